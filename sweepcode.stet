@@ -1,1 +1,1 @@
-import ./reader/ean13
+import ./reader/ranking

@@ -1,0 +1,153 @@
+// Finds the most believable reading and its closest rival.
+//
+// The check digit plays no part in the ranking. If it broke ties, it would pass one guess in ten,
+// and have nothing left to catch the wrong ones with.
+
+import ./ean13 { Digit, Digits, Slot, SymbolSet, symbol_count, symbol_set }
+
+// A misfit says how far the samples are from what a reading should look like, and 0 is a perfect
+// match. A symbol that's 100 worse than another has about 2.7 times its squared error.
+pub const worst_symbol_misfit = 1000
+
+pub type SymbolMisfit = Int where 0 <= it <= worst_symbol_misfit
+
+// No reading comes near this, so it stands for a rival that hasn't been found.
+const beyond_any_misfit = 20 * worst_symbol_misfit
+
+pub type Misfit = Int where 0 <= it <= beyond_any_misfit
+
+// How badly each symbol matches each slot, in one look at the samples.
+pub data Misfits {
+  guards: SymbolMisfit,
+  // The indexes are the slot, the symbol set and the digit.
+  symbols: [[[SymbolMisfit; 10]; 3]; symbol_count],
+}
+
+fn Misfits.choices(self, first_digit: Digit, slot: Slot) -> [SymbolMisfit; 10] {
+  @symbols[slot][Int(symbol_set(first_digit, slot))]
+}
+
+// A reading's misfit is that of the guards plus that of each of its symbols.
+pub spec fn Misfits.of(self, digits: Digits) -> Int { @of_first(digits, symbol_count) }
+
+spec fn Misfits.of_first(self, digits: Digits, slots: Int) -> Int {
+  if slots <= 0 or slots > symbol_count { return @guards }
+  @of_first(digits, slots - 1)
+    + @symbols[slots - 1][Int(symbol_set(digits[0], slots - 1))][digits[slots]]
+}
+
+// `rival` is the misfit of the best reading that has other digits.
+pub data Ranking { digits: Digits, misfit: Misfit, rival: Misfit }
+
+// Ranks all 10^13 readings, whether or not they pass the check digit.
+pub fn rank(misfits: Misfits) -> Ranking {
+  claim result.misfit == misfits.of(result.digits)
+  claim result.misfit <= result.rival
+  claim every other: Digits { other == result.digits or misfits.of(other) >= result.rival }
+
+  var ranking = rank_with_first_digit(misfits, 0)
+  for first_digit in 1..10 {
+    invariant ranking.misfit == misfits.of(ranking.digits) and ranking.misfit <= ranking.rival
+    invariant every other: Digits {
+      other[0] >= first_digit or other == ranking.digits or misfits.of(other) >= ranking.rival
+    }
+
+    ranking = merge(ranking, rank_with_first_digit(misfits, u8(first_digit)))
+  }
+
+  ranking
+}
+
+// The first digit fixes each slot's symbol set, so each slot can then be chosen by itself. The
+// closest rival differs in just the slot where the choice was closest.
+fn rank_with_first_digit(misfits: Misfits, first_digit: Digit) -> Ranking {
+  claim result.digits[0] == first_digit
+  claim result.misfit == misfits.of(result.digits)
+  claim result.misfit <= result.rival
+  claim every other: Digits {
+    other[0] != first_digit or other == result.digits or misfits.of(other) >= result.rival
+  }
+
+  var digits: Digits = [first_digit; 13], lead: SymbolMisfit = worst_symbol_misfit
+  for slot in 0..symbol_count {
+    invariant digits[0] == first_digit
+    invariant every done in 0..slot {
+      leads_by(misfits.choices(first_digit, done), digits[done + 1], lead)
+    }
+
+    choice = choose(misfits.choices(first_digit, slot))
+    digits[slot + 1] = choice.digit
+    lead = min(lead, choice.lead)
+  }
+
+  var misfit: Int = misfits.guards
+  for slot in 0..symbol_count {
+    invariant misfit == misfits.of_first(digits, slot)
+    invariant 0 <= misfit <= (slot + 1) * worst_symbol_misfit
+
+    misfit += misfits.choices(first_digit, slot)[digits[slot + 1]]
+  }
+
+  prove every other: Digits {
+    other[0] != first_digit or other == digits or misfits.of(other) >= misfit + lead
+  } by {
+    leads_add_up(misfits, digits, other, lead, symbol_count)
+  }
+
+  Ranking { digits, misfit, rival: misfit + lead }
+}
+
+data Choice { digit: Digit, lead: SymbolMisfit }
+
+spec fn leads_by(choices: [SymbolMisfit; 10], digit: Digit, lead: Int) -> Bool {
+  every other in 0..10 { other == digit or choices[other] >= choices[digit] + lead }
+}
+
+fn choose(choices: [SymbolMisfit; 10]) -> Choice {
+  claim leads_by(choices, result.digit, result.lead)
+
+  var best: Digit = 0, second: SymbolMisfit = worst_symbol_misfit
+  for digit in 1..10 {
+    invariant choices[best] <= second
+    invariant every other in 0..digit { other == best or choices[other] >= second }
+
+    second = min(second, max(choices[digit], choices[best]))
+    if choices[digit] < choices[best] { best = u8(digit) }
+  }
+
+  Choice { digit: best, lead: second - choices[best] }
+}
+
+proof fn leads_add_up(
+  misfits: Misfits,
+  best: Digits,
+  other: Digits,
+  lead: SymbolMisfit,
+  slots: Int,
+) {
+  require 0 <= slots <= symbol_count
+  require every slot in 0..symbol_count {
+    leads_by(misfits.choices(best[0], slot), best[slot + 1], lead)
+  }
+
+  claim if other[0] == best[0] {
+    misfits.of_first(other, slots)
+      >= misfits.of_first(best, slots)
+        + if every at in 0..=slots { other[at] == best[at] } { 0 } else { lead }
+  }
+
+  if slots > 0 { leads_add_up(misfits, best, other, lead, slots - 1) }
+}
+
+// Ranks the readings of both, giving each reading the better of its two misfits.
+pub fn merge(a: Ranking, b: Ranking) -> Ranking {
+  claim [a, b].any(each => each.digits == result.digits and each.misfit == result.misfit)
+  claim result.misfit == min(a.misfit, b.misfit)
+  claim result.rival <= min(a.rival, b.rival)
+  claim a.digits == result.digits or result.rival <= a.misfit
+  claim b.digits == result.digits or result.rival <= b.misfit
+
+  (winner, loser) = if b.misfit < a.misfit { (b, a) } else { (a, b) }
+  rival = min(a.rival, b.rival)
+  Ranking { ..winner, rival: if a.digits == b.digits { rival } else { min(rival, loser.misfit) } }
+}

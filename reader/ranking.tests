@@ -1,0 +1,41 @@
+import ./helpers { digits_of }
+
+const carton = digits_of("4006381333931")
+
+// Every symbol has a misfit of 500, apart from the carton's, which have 10.
+fn clear_misfits() -> Misfits {
+  var misfits = Misfits { guards: 5, symbols: [[[500; 10]; 3]; symbol_count] }
+  for slot in 0..symbol_count {
+    misfits.symbols[slot][Int(symbol_set(carton[0], slot))][carton[slot + 1]] = 10
+  }
+
+  misfits
+}
+
+test "the rival differs in the slot where the choice was closest" {
+  var misfits = clear_misfits()
+  expect rank(misfits) == Ranking { digits: carton, misfit: 125, rival: 615 }
+  misfits.symbols[8][Int(SymbolSet.right)][0] = 17
+  expect rank(misfits) == Ranking { digits: carton, misfit: 125, rival: 132 }
+}
+
+test "the rival may have another first digit" {
+  // Swapping the sets of the third and fifth slots turns a first digit of 4 into a 5.
+  var misfits = clear_misfits()
+  misfits.symbols[2][Int(SymbolSet.left_mirrored)][7] = 11
+  misfits.symbols[4][Int(SymbolSet.left)][7] = 12
+  expect rank(misfits) == Ranking { digits: carton, misfit: 125, rival: 128 }
+}
+
+test "a symbol from a set that no first digit allows is no rival" {
+  var misfits = clear_misfits()
+  misfits.symbols[0][Int(SymbolSet.left_mirrored)][3] = 0
+  expect rank(misfits) == Ranking { digits: carton, misfit: 125, rival: 615 }
+}
+
+test "a reading isn't its own rival" {
+  better = Ranking { digits: carton, misfit: 100, rival: 400 }
+  worse = Ranking { digits: carton, misfit: 110, rival: 300 }
+  expect merge(worse, better) == Ranking { digits: carton, misfit: 100, rival: 300 }
+  expect merge(better, Ranking { ..worse, digits: [0; 13] }).rival == 110
+}
