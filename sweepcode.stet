@@ -1,1 +1,2 @@
 import ./reader/ranking
+import ./reader/sweep
