@@ -1,0 +1,125 @@
+// Finds the times at which the wand crossed from a space to a bar, and back.
+//
+// There's no fixed level between black and white, since glare moves it and blur keeps thin bars
+// from reaching it. An edge lies between each peak of brightness and the valley next to it.
+
+import ./sweep { Sweep }
+
+// What counts as a bar. The samples are averaged over `smoothing` of them at a time, and a rise
+// or a fall that's no more than `noise` is ignored.
+pub data Filter { smoothing: Size, noise: F64 } where smoothing >= 1
+
+// A sweep can have any number of edges, so they're found in batches that fit on the stack. The
+// batches overlap by enough to hold the most scuffed label that can be followed.
+pub const batch_turns = 128
+
+const turns_between_batches = 28
+
+// Each neighboring pair of `times` encloses a stretch of light or of dark, starting with light.
+// So the odd ones are the starts of bars. The first and last are just where the search started
+// and ended.
+pub data Edges {
+  times: [F64; batch_turns + 1],
+  count: Int,
+  // The sample at which the next batch starts, if there is one.
+  next_batch: Size?,
+} where 2 <= count <= batch_turns + 1
+
+// A peak or a valley.
+data Turn { at: Size, level: F64 }
+
+// The even ones are peaks.
+data Turns { items: [Turn; batch_turns], count: Int } where 1 <= count <= batch_turns
+
+pub fn find_edges(sweep: Sweep, filter: Filter, from: Size) -> Edges {
+  require from <= sweep.size() - filter.smoothing
+  claim if result.next_batch is some(next) { from < next <= sweep.size() - filter.smoothing }
+
+  turns = find_turns(sweep, filter, from)
+  var times = [F64(from); batch_turns + 1]
+  for turn in 1..turns.count {
+    times[turn] =
+      crossing(sweep, filter, turns.items[turn - 1], turns.items[turn], edge_level(turns, turn))
+  }
+
+  is_full = turns.count == batch_turns
+  times[turns.count] = F64(if is_full { turns.items[batch_turns - 1].at } else { sweep.size() })
+  Edges {
+    times,
+    count: turns.count + 1,
+    next_batch: if is_full { turns.items[turns_between_batches].at } else { none },
+  }
+}
+
+// Smoothed samples overlap by half, so a pass costs the same however wide the smoothing is.
+fn Filter.stride(self) -> Size { max(@smoothing / 2, 1) }
+
+fn find_turns(sweep: Sweep, filter: Filter, from: Size) -> Turns {
+  require from <= sweep.size() - filter.smoothing
+  claim every turn in 0..result.count { result.items[turn].at <= sweep.size() - filter.smoothing }
+  claim every turn in 1..result.count { result.items[turn].at > from }
+
+  // The newest turn keeps moving until the brightness has come back from it by more than the noise.
+  first = Turn { at: from, level: sweep.smoothed(from, filter.smoothing) }
+  var items = [first; batch_turns], newest = 0
+  for at in from + filter.stride()..=sweep.size() - filter.smoothing by filter.stride() {
+    invariant 0 <= newest < batch_turns
+    invariant every turn in 0..=newest { items[turn].at <= sweep.size() - filter.smoothing }
+    invariant every turn in 1..=newest { items[turn].at > from }
+
+    level = sweep.smoothed(at, filter.smoothing)
+    rise = level - items[newest].level
+    gain = if newest % 2 == 0 { rise } else { -rise }
+    if gain > 0.0 {
+      items[newest] = Turn { at, level }
+    } else if -gain > filter.noise {
+      if newest == batch_turns - 1 { break }
+      newest += 1
+      items[newest] = Turn { at, level }
+    }
+  }
+
+  Turns { items, count: newest + 1 }
+}
+
+// The brightness at which to put the edge that comes before a turn. Under blur, halfway between
+// its own peak and valley makes thin bars too wide, and halfway between the nearby white and black
+// makes them too thin, so this is a blend.
+fn edge_level(turns: Turns, turn: Int) -> F64 {
+  require 1 <= turn < turns.count
+
+  var black = F64.infinity(), white = 0.0
+  for near in max(turn - 5, 0)..min(turn + 5, turns.count) {
+    black = min(black, turns.items[near].level)
+    white = max(white, turns.items[near].level)
+  }
+
+  before = turns.items[turn - 1].level
+  after = turns.items[turn].level
+  halfway = (before + after) / 2.0
+
+  // It has to stay on the slope, or a faint bar would have no width.
+  leeway = 0.2 * (before - after).abs()
+  halfway + max(-leeway, min(0.6 * ((black + white) / 2.0 - halfway), leeway))
+}
+
+// When the brightness passed `level` on its way from one turn to the next. Noise can make it cross
+// several times, so this adds up all the time that it spent on the starting side.
+fn crossing(sweep: Sweep, filter: Filter, from: Turn, to: Turn, level: F64) -> F64 {
+  require to.at <= sweep.size() - filter.smoothing
+
+  side = if from.level > to.level { 1.0 } else { -1.0 }
+  var strides = 0.0, before = side * (from.level - level)
+  for at in from.at + filter.stride()..=to.at by filter.stride() {
+    after = side * (sweep.smoothed(at, filter.smoothing) - level)
+    strides += positive_share(before, after)
+    before = after
+  }
+
+  F64(from.at) + strides * F64(filter.stride()) + F64(filter.smoothing) / 2.0
+}
+
+// How much of a straight line between two values is above 0.
+fn positive_share(a: F64, b: F64) -> F64 {
+  if max(a, b) <= 0.0 { 0.0 } else if min(a, b) > 0.0 { 1.0 } else { max(a, b) / (a - b).abs() }
+}
