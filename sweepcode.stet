@@ -1,2 +1,2 @@
-import ./reader/edges
 import ./reader/ranking
+import ./reader/stroke
