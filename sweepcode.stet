@@ -1,2 +1,1 @@
-import ./reader/ranking
-import ./reader/stroke
+import ./reader/matching

@@ -53,6 +53,8 @@ pub fn first_module(slot: Slot) -> Int {
   3 + symbol_modules * slot + if slot >= 6 { 5 } else { 0 }
 }
 
+pub fn is_in_symbol(module: Int) -> Bool { 3 <= module < 45 or 50 <= module < 92 }
+
 // Says which of a symbol's modules are bars. It includes one more module on each side, which is
 // the same whatever the neighboring digit is.
 pub fn symbol_bars(set: SymbolSet, digit: Digit) -> [Bool; 9] {

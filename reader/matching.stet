@@ -1,0 +1,189 @@
+// Measures how well each symbol matches the brightness of each slot.
+//
+// It compares shades and not the widths between edges. So a bar that's too blurred to have edges
+// still counts, and a gray smudge counts partly for each of the readings that it lies between.
+
+import ./ean13 { Digits, SymbolSet, label_modules, symbol_count, symbol_modules }
+import ./ranking { Misfits, SymbolMisfit, rank, worst_symbol_misfit }
+import ./stroke { Stroke }
+import ./sweep { Sweep }
+
+// A strip has a number for each module of a label, and for this many of each margin.
+const margin = 4
+const strip_size = label_modules + 2 * margin
+
+pub type Strip = [F64; strip_size]
+type Bars = [Bool; strip_size]
+
+// The brightness of each module. It leaves out their sides, which an error in the speed would
+// affect most.
+pub fn measure(sweep: Sweep, stroke: Stroke) -> Strip {
+  var brightness = [0.0; strip_size]
+  for at in 0..strip_size {
+    place = F64(at - margin)
+    brightness[at] = sweep.mean_between(stroke.time_at(place + 0.15), stroke.time_at(place + 0.85))
+  }
+
+  brightness
+}
+
+// Matches the symbols to a strip, from left to right. A rough reading shows which modules are bars,
+// and that gives better measures of the lighting and the blur for the next one.
+//
+// Returns none if the strip is too unlike a label to measure those.
+pub fn match_strip(brightness: Strip) -> Misfits? {
+  var misfits = compare(try rough_shades(brightness), typical_bleed), bleed = typical_bleed
+  for _ in 0..2 {
+    bars = strip_bars(rank(misfits).digits)
+    bleed = fitted_bleed(try fitted_shades(brightness, bars, bleed), bars)
+    misfits = compare(try fitted_shades(brightness, bars, bleed), bleed)
+  }
+
+  misfits
+}
+
+fn strip_bars(digits: Digits) -> Bars {
+  var bars = [false; strip_size]
+  bars[margin..margin + label_modules].copy_from(ean13.label_bars(digits))
+  bars
+}
+
+// How far blur and spreading ink move a module's shade toward each neighbor of the other color.
+// A shade is 0 for paper and 1 for solid ink.
+data Bleed { into_bar: F64, into_space: F64 }
+
+const typical_bleed = Bleed { into_bar: 0.15, into_space: 0.15 }
+
+fn Bleed.expected_shade(self, bars: [Bool], at: Int) -> F64 {
+  require 0 <= at < bars.size
+
+  unlike = unlike_neighbors(bars, at)
+  if bars[at] { 1.0 - @into_bar * unlike } else { @into_space * unlike }
+}
+
+fn unlike_neighbors(bars: [Bool], at: Int) -> F64 {
+  require 0 <= at < bars.size
+
+  left = at > 0 and bars[at - 1] != bars[at]
+  right = at + 1 < bars.size and bars[at + 1] != bars[at]
+  if left and right { 2.0 } else if left or right { 1.0 } else { 0.0 }
+}
+
+// Takes the brightest module nearby for paper, and the darkest for ink.
+fn rough_shades(brightness: Strip) -> Strip? {
+  var shades = [0.0; strip_size]
+  for at in 0..strip_size {
+    var ink = F64.infinity(), paper = 0.0
+    for near in max(at - 6, 0)..min(at + 7, strip_size) {
+      ink = min(ink, brightness[near])
+      paper = max(paper, brightness[near])
+    }
+
+    if paper <= ink { return none }
+    shades[at] = (paper - brightness[at]) / (paper - ink)
+  }
+
+  shades
+}
+
+// Finds the levels of paper and ink around each module, by a least-squares fit to a reading. A
+// wider window would lag behind glare. A narrower one would bend to suit the reading, and so hide
+// the doubt in it.
+fn fitted_shades(brightness: Strip, bars: Bars, bleed: Bleed) -> Strip? {
+  var shades = [0.0; strip_size]
+  for at in 0..strip_size {
+    var line = LineFit {}
+    for near in max(at - 8, 0)..min(at + 9, strip_size) {
+      line.add(bleed.expected_shade(bars, near), brightness[near])
+    }
+
+    (paper, slope) = line.intercept_and_slope()
+    if not (slope < 0.0) { return none }
+    shades[at] = (brightness[at] - paper) / slope
+  }
+
+  shades
+}
+
+data LineFit { count: F64 = 0.0, x: F64 = 0.0, y: F64 = 0.0, xx: F64 = 0.0, xy: F64 = 0.0 }
+
+fn LineFit.add(edit self, x: F64, y: F64) {
+  @count += 1.0
+  @x += x
+  @y += y
+  @xx += x * x
+  @xy += x * y
+}
+
+fn LineFit.intercept_and_slope(self) -> (F64, F64) {
+  slope = (@count * @xy - @x * @y) / (@count * @xx - @x * @x)
+  ((@y - slope * @x) / @count, slope)
+}
+
+// The bleed that best explains how the shades depend on their neighbors. Much past a third, a thin
+// bar would be paler than the spaces beside it, which no blur can cause.
+fn fitted_bleed(shades: Strip, bars: Bars) -> Bleed {
+  var of_bars = LineFit {}, of_spaces = LineFit {}
+  for at in 0..strip_size {
+    edit line = if bars[at] { of_bars } else { of_spaces }
+    line.add(unlike_neighbors(bars, at), shades[at])
+  }
+
+  (ink, paling) = of_bars.intercept_and_slope()
+  (paper, darkening) = of_spaces.intercept_and_slope()
+  Bleed {
+    into_bar: max(0.0, min(-paling / (ink - paper), 0.35)),
+    into_space: max(0.0, min(darkening / (ink - paper), 0.35)),
+  }
+}
+
+fn compare(shades: Strip, bleed: Bleed) -> Misfits {
+  var misfits = Misfits {
+    guards: misfit_for(guard_error(shades, bleed), bleed),
+    symbols: [[[worst_symbol_misfit; 10]; 3]; symbol_count],
+  }
+
+  for slot in 0..symbol_count {
+    start = margin + ean13.first_module(slot)
+    for set in SymbolSet.all {
+      if (set == :right) != (slot >= 6) { continue }
+      for digit in 0..10 {
+        bars = ean13.symbol_bars(set, u8(digit))
+        var error = 0.0
+        for module in 0..symbol_modules {
+          error += squared(shades[start + module] - bleed.expected_shade(bars, 1 + module))
+        }
+
+        misfits.symbols[slot][Int(set)][digit] = misfit_for(error, bleed)
+      }
+    }
+  }
+
+  misfits
+}
+
+// The squared error of the guards and the margins, which are the same for all digits. It leaves
+// out the strip's two ends, which something just beyond them may blur into.
+fn guard_error(shades: Strip, bleed: Bleed) -> F64 {
+  bars = strip_bars([0; 13])
+  var error = 0.0
+  for at in 1..strip_size - 1 {
+    if not ean13.is_in_symbol(at - margin) {
+      error += squared(shades[at] - bleed.expected_shade(bars, at))
+    }
+  }
+
+  error
+}
+
+// A scuff spoils one symbol and not the rest, so each symbol is judged by the ratio of its
+// choices' errors. Hence the logarithm. Errors well below `slight` all count as about perfect.
+fn misfit_for(squared_error: F64, bleed: Bleed) -> SymbolMisfit {
+  blur = (bleed.into_bar + bleed.into_space) / 2.0
+  one_wrong_module = squared(1.0 - 2.0 * blur) + 2.0 * squared(blur)
+  slight = 0.15 * one_wrong_module
+  misfit = 100.0 * (1.0 + squared_error / slight).ln()
+  misfit.round().to_int(0, worst_symbol_misfit) else worst_symbol_misfit
+}
+
+fn squared(x: F64) -> F64 { x * x }
