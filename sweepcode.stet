@@ -1,1 +1,2 @@
 import ./reader/matching
+import ./reader/tally

@@ -1,0 +1,71 @@
+// Weighs all the looks that were taken at a sweep, and decides whether to trust the best reading.
+
+import ./ean13 { Digits, passes_check_digit }
+import ./ranking { Misfits, Ranking, merge, rank }
+import ./refusal { Refusal }
+
+// A reading that fits worse than this isn't believable, however poor its rivals are.
+const most_misfit = 900
+
+// `looks` is only there for the claims, and takes no memory.
+pub type Tally { best: Ranking? = none, looks: ProofOnly<List<Misfits>> = proof_only([]) }
+  claim (@best is none) == @looks.is_empty()
+  claim if @best is some(best) {
+    any look in @looks { look.of(best.digits) == best.misfit }
+  }
+  claim if @best is some(best) {
+    every look in @looks { is_outranked(look, best) }
+  }
+
+spec fn is_outranked(look: Misfits, best: Ranking) -> Bool {
+  look.of(best.digits) >= min(best.misfit, best.rival)
+    and every other: Digits { other == best.digits or look.of(other) >= best.rival }
+}
+
+pub fn Tally.new() -> Tally { Tally {} }
+
+pub fn Tally.add(edit self, look: Misfits) {
+  claim @looks == old @looks + [look]
+
+  ranking = rank(look)
+  var merged = ranking
+  if @best is some(best) {
+    merged = merge(best, ranking)
+
+    // The cleaner of two good labels needn't be the one that the picker meant.
+    if best.digits != ranking.digits and is_convincing(best) and is_convincing(ranking) {
+      merged.rival = 0
+    }
+  }
+
+  @looks = proof_only(@looks + [look])
+  @best = merged
+}
+
+// The worse the best reading fits, the further ahead it has to be.
+fn is_convincing(ranking: Ranking) -> Bool {
+  ranking.misfit <= most_misfit and ranking.rival - ranking.misfit >= 100 + ranking.misfit / 16
+}
+
+pub fn Tally.verdict(self) -> Digits fails Refusal {
+  claim succeeds
+    == (@best is some(best) and is_convincing(best) and passes_check_digit(best.digits))
+  claim if succeeds { passes_check_digit(result) }
+
+  // No other number came close in any look, whether or not it passes the check digit.
+  claim if succeeds {
+    any winning in @looks {
+      winning.of(result) <= 900 and every look in @looks {
+        every other: Digits {
+          other == result or look.of(other) >= winning.of(result) + 100
+        }
+      }
+    }
+  }
+
+  best = @best else fail Refusal.unreadable
+  if best.misfit > most_misfit { fail Refusal.unreadable }
+  if not is_convincing(best) { fail Refusal.ambiguous }
+  if not passes_check_digit(best.digits) { fail Refusal.bad_check_digit }
+  best.digits
+}

@@ -1,0 +1,57 @@
+import ./ean13
+import ./helpers { digits_of }
+
+const carton = digits_of("4006381333931")
+const other_carton = digits_of("9780306406157")
+const misprint = digits_of("4006381338931")
+
+// A look in which the guards and the digits' own symbols have this misfit each, and the rest 500.
+fn look_at(digits: Digits, misfit: ranking.SymbolMisfit = 0) -> Misfits {
+  var look = Misfits { guards: misfit, symbols: [[[500; 10]; 3]; 12] }
+  for slot in 0..12 {
+    look.symbols[slot][Int(ean13.symbol_set(digits[0], slot))][digits[slot + 1]] = misfit
+  }
+
+  look
+}
+
+fn verdict_on(looks: [Misfits]) -> Digits {
+  var tally = Tally()
+  for look in looks { tally.add(look) }
+  tally.verdict()
+}
+
+test "a clear reading is given, however many looks agree" {
+  expect verdict_on([look_at(carton)]) == carton
+  expect verdict_on([look_at(carton, 9), look_at(carton), look_at(carton)]) == carton
+}
+
+test "a close rival is refused, even though it fails the check digit" {
+  var look = look_at(carton)
+  look.symbols[8][Int(ean13.SymbolSet.right)][8] = 99
+  expect verdict_on([look]) fails :ambiguous
+  look.symbols[8][Int(ean13.SymbolSet.right)][8] = 100
+  expect verdict_on([look]) == carton
+}
+
+test "a wrong check digit is refused, and not mended with the next best reading" {
+  var look = look_at(misprint)
+  look.symbols[8][Int(ean13.SymbolSet.right)][3] = 100
+  expect verdict_on([look]) fails :bad_check_digit
+}
+
+test "a poor fit is refused, however far ahead it is" {
+  expect verdict_on([]) fails :unreadable
+  expect verdict_on([look_at(carton, 70)]) fails :unreadable
+  expect verdict_on([look_at(carton, 69)]) == carton
+}
+
+test "two good labels are refused, even if one is much cleaner and is seen again" {
+  clean = look_at(carton)
+  worn = look_at(other_carton, 40)
+  expect verdict_on(each([clean, worn, clean], [worn, clean, clean])) fails :ambiguous
+}
+
+test "an unbelievable look doesn't spoil a good one" {
+  expect verdict_on([look_at(other_carton, 80), look_at(carton)]) == carton
+}
