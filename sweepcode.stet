@@ -1,2 +1,60 @@
-import ./reader/matching
-import ./reader/tally
+// Reads an EAN-13 barcode from one sweep of a hand-held wand.
+
+import ./reader/edges { Edges, Filter, find_edges }
+import ./reader/matching { match_strip, measure }
+import ./reader/refusal { Refusal }
+import ./reader/stroke { follow }
+import ./reader/sweep { Sweep }
+import ./reader/ean13
+import ./reader/tally { Tally }
+
+// The 13 digits as they're printed, from left to right. Each is from 0 to 9, and isn't ASCII.
+pub data Barcode { digits: ean13.Digits }
+
+// Reads one sweep, made in either direction. The samples are evenly spaced in time, and higher is
+// brighter, on any scale. They should include some blank paper on each side of the bars.
+export fn read(samples: [u16]) -> Barcode fails Refusal {
+  if samples.is_empty() { fail Refusal.unreadable }
+
+  Barcode { digits: tally_looks(Sweep(samples)).verdict() }
+}
+
+// The shares of a sweep's range that may be noise. A large one ignores specks, and a small one
+// finds thin bars under blur or glare.
+const noise_shares = [0.25, 0.1, 0.04]
+
+// The hand's speed and the noise aren't known, so this tries every filter that might suit them.
+fn tally_looks(sweep: Sweep) -> Tally {
+  var tally = Tally(), smoothing = 1
+  while smoothing <= sweep.size() / ean13.label_modules {
+    (darkest, brightest) = sweep.extremes(smoothing)
+    for share in noise_shares {
+      look_through(edit tally, sweep, Filter { smoothing, noise: share * (brightest - darkest) })
+    }
+
+    smoothing *= 2
+  }
+
+  tally
+}
+
+fn look_through(edit tally: Tally, sweep: Sweep, filter: Filter) {
+  require filter.smoothing <= sweep.size()
+
+  var from: Size = 0
+  loop {
+    batch = find_edges(sweep, filter, from)
+    for start in 1..batch.own_count() by 2 { look_at(edit tally, sweep, batch, start) }
+    from = batch.next_batch else return
+  }
+}
+
+// Supposes that a label begins at this edge, either way round.
+fn look_at(edit tally: Tally, sweep: Sweep, batch: Edges, start: Int) {
+  require 1 <= start < batch.count
+
+  var strip = measure(sweep, follow(batch, start) else return)
+  if match_strip(strip) is some(look) { tally.add(look) }
+  strip[..].reverse()
+  if match_strip(strip) is some(look) { tally.add(look) }
+}

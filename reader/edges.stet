@@ -25,6 +25,14 @@ pub data Edges {
   next_batch: Size?,
 } where 2 <= count <= batch_turns + 1
 
+// A label that starts beyond this many times is left to the next batch, which also has the margin
+// before it.
+pub fn Edges.own_count(self) -> Int {
+  claim result <= @count
+
+  if @next_batch is none { @count } else { min(turns_between_batches + 2, @count) }
+}
+
 // A peak or a valley.
 data Turn { at: Size, level: F64 }
 

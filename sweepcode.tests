@@ -1,0 +1,90 @@
+import ./reader/ean13 { Digits }
+import ./reader/helpers { digits_of }
+
+const carton = digits_of("4006381333931")
+const other_carton = digits_of("9780306406157")
+
+// The ink on each module, from 0 to 1, with ten blank modules on each side.
+fn label(digits: Digits) -> List<F64> {
+  margin = List.filled(10, 0.0)
+  margin + ean13.label_bars(digits)[..].map(is_bar => if is_bar { 1.0 } else { 0.0 }) + margin
+}
+
+// Sweeps with a spot that's one module wide. The paces are in samples per module.
+fn swept(ink: [F64], first_pace: F64 = 4.0, last_pace: F64 = 4.0) -> List<u16> {
+  var samples = List<u16>(), place = 0.0
+  while place.floor().to_int(0, ink.size - 2) is some(module) {
+    shade = ink[module] + (ink[module + 1] - ink[module]) * (place - F64(module))
+    samples.push(u16((3000.0 - 2400.0 * shade).to_int(0, 3000) else panic("a shade is 0 to 1")))
+    place += 1.0 / (first_pace + (last_pace - first_pace) * place / F64(ink.size))
+  }
+
+  samples
+}
+
+fn outcome(samples: [u16]) -> Text {
+  "{read(samples).digits.map(digit => Int(digit))}" catch refusal { "{refusal}" }
+}
+
+fn with_check_digit(digits: Digits) -> Digits {
+  var checked = digits
+  while not ean13.passes_check_digit(checked) { checked[12] = (checked[12] + 1) % 10 }
+  checked
+}
+
+test "any number reads, in either direction" (digits: Digits) {
+  number = with_check_digit(digits)
+  samples = swept(label(number), 6.0, 3.0)
+  expect read(samples).digits == number
+  expect read(samples.reversed()).digits == number
+}
+
+test "a label reads at slow, fast and changing speeds" {
+  (first_pace, last_pace) = each((2.0, 2.0), (60.0, 60.0), (15.0, 3.0), (3.0, 15.0))
+  expect read(swept(label(carton), first_pace, last_pace)).digits == carton
+}
+
+test "a scratch or a speck in any module doesn't stop a read" {
+  var samples = swept(label(carton))
+  at = 4 * (10 + each(0..95))
+  samples[at] = 3600 - samples[at]
+  expect read(samples).digits == carton
+}
+
+test "a label reads after any amount of other print" {
+  stripes = List.filled_by(2 * each(0..70), module => F64(module % 2))
+  expect read(swept(stripes + label(carton) + stripes, 3.0, 3.0)).digits == carton
+}
+
+test "a label reads though the wand rested for most of the sweep" {
+  expect read(List.filled(20_000, u16(3000)) + swept(label(carton))).digits == carton
+}
+
+test "a symbol that's halfway to another digit is refused, though only one passes the check" {
+  var misprint = carton
+  at = each(1..13)
+  misprint[at] = (carton[at] + u8(each(1..10))) % 10
+  var ink = label(carton)
+  for module, other in label(misprint) { ink[module] = (ink[module] + other) / 2.0 }
+  expect read(swept(ink)) fails :ambiguous
+}
+
+test "a label with a wrong check digit is refused" {
+  expect read(swept(label(digits_of("4006381333932")))) fails :bad_check_digit
+}
+
+test "a sweep across two labels reads only if they agree" {
+  expect read(swept(label(carton) + label(other_carton))) fails :ambiguous
+  expect read(swept(label(carton) + label(carton).reversed())).digits == carton
+}
+
+test "a damaged label ends the same way in both directions" (stains: List<(u8, u8)>) {
+  var ink = label(carton)
+  for (place, shade) in stains { ink[Int(place) % ink.size] = F64(shade) / 255.0 }
+  samples = swept(ink, 5.0, 2.5)
+  expect outcome(samples) == outcome(samples.reversed())
+}
+
+test "garbage is refused" (runs: List<(u16, u8)>) {
+  expect read(runs.flat_map(((level, size)) => List.filled(size % 16, level))) fails _
+}
