@@ -1,5 +1,7 @@
 // Reads an EAN-13 barcode from one sweep of a hand-held wand.
 
+must not panic
+
 import ./reader/edges { Edges, Filter, find_edges }
 import ./reader/matching { match_strip, measure }
 import ./reader/refusal { Refusal }
@@ -14,6 +16,10 @@ pub data Barcode { digits: ean13.Digits }
 // Reads one sweep, made in either direction. The samples are evenly spaced in time, and higher is
 // brighter, on any scale. They should include some blank paper on each side of the bars.
 export fn read(samples: [u16]) -> Barcode fails Refusal {
+  claim terminates
+  claim never allocates
+  claim if succeeds { ean13.passes_check_digit(result.digits) }
+
   if samples.is_empty() { fail Refusal.unreadable }
 
   Barcode { digits: tally_looks(Sweep(samples)).verdict() }
@@ -43,6 +49,8 @@ fn look_through(edit tally: Tally, sweep: Sweep, filter: Filter) {
 
   var from: Size = 0
   loop {
+    decreases sweep.size() - from
+
     batch = find_edges(sweep, filter, from)
     for start in 1..batch.own_count() by 2 { look_at(edit tally, sweep, batch, start) }
     from = batch.next_batch else return
