@@ -6,3 +6,12 @@ pub type Refusal =
   | ambiguous
   // One reading is clearly the best, but its check digit is wrong.
   | bad_check_digit
+
+// What to tell the picker, in English.
+export fn Refusal.advice(self) -> Str {
+  match self {
+    :unreadable => "Couldn't make out the bars. Sweep again, steadily."
+    :ambiguous => "That could be more than one number. Sweep one label, on a cleaner line."
+    :bad_check_digit => "The check digit is wrong. Sweep again, or check the label."
+  }
+}

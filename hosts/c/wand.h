@@ -1,0 +1,45 @@
+// A simulated wand: it prints a label, wears it, and drags a noisy sensor across it.
+// It shares no code or tables with the library, so that one slip can't hide in both.
+#ifndef WAND_H
+#define WAND_H
+
+#include <stdbool.h>
+#include <stddef.h>
+#include <stdint.h>
+
+// Lengths are in modules. A module is the width of the thinnest bar, and a label has 95.
+enum { label_modules = 95, wand_max_samples = 1 << 16 };
+
+// A seed. The same seed gives the same sweeps.
+typedef struct { uint64_t state; } Dice;
+
+// The ink on each module, from 0 for bare paper to 1 for a bar.
+typedef struct { double ink[label_modules]; } Label;
+
+typedef struct {
+  double samples_per_module;  // At the stroke's fastest, leaving out the wobble.
+  double speed_change;        // The last speed over the first: 3 triples it, and 0.5 halves it.
+  double wobble;              // The hand's tremor, as a fraction of its speed.
+  bool is_backward;           // The stroke goes from right to left.
+  double stops_short;         // The fraction of the label that the stroke never reaches.
+  double blur;                // The standard deviation of the sensor's spot, in modules.
+  double ink_spread;          // How much wider each bar is printed than it should be.
+  int scuffs;                 // Scratches and smudges, each 0.2 to 1 module wide.
+  double contrast;            // The fraction of the paper's brightness that a bar takes away.
+  double glare;               // A bright patch's peak, as a fraction of the paper's brightness.
+  double noise;               // Its standard deviation, as a fraction of the contrast.
+} Conditions;
+
+double dice_between(Dice *dice, double low, double high);
+
+// Picks 12 digits, and adds their check digit.
+void random_number(Dice *dice, uint8_t digits[13]);
+
+// Prints the digits as they are, even if the check digit is wrong.
+Label print_label(const uint8_t digits[13]);
+
+// Fills `samples` as a 12-bit converter would, and returns how many there are.
+size_t sweep_label(Dice *dice, const Label *label, const Conditions *conditions,
+                   uint16_t samples[wand_max_samples]);
+
+#endif
