@@ -2,13 +2,13 @@
 
 must not panic
 
-import ./reader/edges { Edges, Filter, find_edges }
+import ./reader/edges { Filter, find_edges }
 import ./reader/matching { match_strip, measure }
 import ./reader/refusal { Refusal }
-import ./reader/stroke { follow }
+import ./reader/stroke { Stroke, follow }
 import ./reader/sweep { Sweep }
 import ./reader/ean13
-import ./reader/tally { Tally }
+import ./reader/tally { Extent, Tally }
 
 // The 13 digits as they're printed, from left to right. Each is from 0 to 9, and isn't ASCII.
 pub data Barcode { digits: ean13.Digits }
@@ -52,17 +52,16 @@ fn look_through(edit tally: Tally, sweep: Sweep, filter: Filter) {
     decreases sweep.size() - from
 
     batch = find_edges(sweep, filter, from)
-    for start in 1..batch.own_count() by 2 { look_at(edit tally, sweep, batch, start) }
+    if follow(batch) is some(stroke) { look_along(edit tally, sweep, stroke) }
     from = batch.next_batch else return
   }
 }
 
-// Supposes that a label begins at this edge, either way round.
-fn look_at(edit tally: Tally, sweep: Sweep, batch: Edges, start: Int) {
-  require 1 <= start < batch.count
-
-  var strip = measure(sweep, follow(batch, start) else return)
-  if match_strip(strip) is some(look) { tally.add(look) }
+// The label may be either way round.
+fn look_along(edit tally: Tally, sweep: Sweep, stroke: Stroke) {
+  extent = Extent { start: stroke.time_at(0.0), end: stroke.time_at(F64(ean13.label_modules)) }
+  var strip = measure(sweep, stroke)
+  if match_strip(strip) is some(look) { tally.add(look, extent) }
   strip[..].reverse()
-  if match_strip(strip) is some(look) { tally.add(look) }
+  if match_strip(strip) is some(look) { tally.add(look, extent) }
 }

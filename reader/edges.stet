@@ -13,7 +13,10 @@ pub data Filter { smoothing: Size, noise: F64 } where smoothing >= 1
 // batches overlap by enough to hold the most scuffed label that can be followed.
 pub const batch_turns = 128
 
-const turns_between_batches = 28
+pub const turns_between_batches = 44
+
+// With fewer turns than this left, even the most blurred label can't be followed.
+const fewest_label_turns = 40
 
 // Each neighboring pair of `times` encloses a stretch of light or of dark, starting with light.
 // So the odd ones are the starts of bars. The first and last are just where the search started
@@ -24,14 +27,6 @@ pub data Edges {
   // The sample at which the next batch starts, if there is one.
   next_batch: Size?,
 } where 2 <= count <= batch_turns + 1
-
-// A label that starts beyond this many times is left to the next batch, which also has the margin
-// before it.
-pub fn Edges.own_count(self) -> Int {
-  claim result <= @count
-
-  if @next_batch is none { @count } else { min(turns_between_batches + 2, @count) }
-}
 
 // A peak or a valley.
 data Turn { at: Size, level: F64 }
@@ -51,11 +46,12 @@ pub fn find_edges(sweep: Sweep, filter: Filter, from: Size) -> Edges {
   }
 
   is_full = turns.count == batch_turns
+  has_more = turns.count >= turns_between_batches + fewest_label_turns
   times[turns.count] = F64(if is_full { turns.items[batch_turns - 1].at } else { sweep.size() })
   Edges {
     times,
     count: turns.count + 1,
-    next_batch: if is_full { turns.items[turns_between_batches].at } else { none },
+    next_batch: if has_more { turns.items[turns_between_batches].at } else { none },
   }
 }
 

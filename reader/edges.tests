@@ -33,6 +33,6 @@ test "the next batch repeats the later edges of the one before" {
   stripes = List.filled_by(401, at => u16(if at % 2 == 0 { 900 } else { 100 }))
   first = find_edges(Sweep(stripes), plain, 0)
   second = find_edges(Sweep(stripes), plain, first.next_batch else panic("there are more edges"))
-  expect first.times[29..128] == second.times[1..100]
-  expect find_edges(Sweep(stripes), plain, 300).next_batch is none
+  expect first.times[45..128] == second.times[1..84]
+  expect find_edges(Sweep(stripes), plain, 320).next_batch is none
 }

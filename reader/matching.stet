@@ -90,11 +90,14 @@ fn rough_shades(brightness: Strip) -> Strip? {
 // wider window would lag behind glare. A narrower one would bend to suit the reading, and so hide
 // the doubt in it.
 fn fitted_shades(brightness: Strip, bars: Bars, bleed: Bleed) -> Strip? {
+  var expected = [0.0; strip_size]
+  for at in 0..strip_size { expected[at] = bleed.expected_shade(bars, at) }
+
   var shades = [0.0; strip_size]
   for at in 0..strip_size {
     var line = LineFit {}
     for near in max(at - 8, 0)..min(at + 9, strip_size) {
-      line.add(bleed.expected_shade(bars, near), brightness[near])
+      line.add(expected[near], brightness[near])
     }
 
     (paper, slope) = line.intercept_and_slope()

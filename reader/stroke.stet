@@ -4,7 +4,7 @@
 // ends. On a clean label they could be found by counting edges. But a scuff can add a bar and
 // blur can hide one, so this looks for the landmarks that give the steadiest speed.
 
-import ./edges { Edges, batch_turns }
+import ./edges { Edges, batch_turns, turns_between_batches }
 
 // The spans between the landmarks. They're the same from either end of the label.
 const span_count = 15
@@ -35,20 +35,26 @@ type Routes = [Route?; 2 * most_odd_bars + 1]
 // When the wand passed each landmark, and how many modules into the label that was.
 pub type Stroke { times: [F64; span_count + 1], places: [F64; span_count + 1] }
 
-// Follows a label whose first bar starts at the edge `start`, if there could be one there.
-pub fn follow(edges: Edges, start: Int) -> Stroke? {
-  require 1 <= start < edges.count
-
-  var routes: Routes = [none; 2 * most_odd_bars + 1]
-  routes[most_odd_bars] = Route { landmarks: [u8(start); span_count + 1], pace: 0.0, strain: 0.0 }
-  for span in 0..span_count {
-    routes = extend_all(routes, edges, span)
-    if routes.all(route => route is none) { return none }
+// Follows the likeliest label that starts in this batch, and too early for the next one. There
+// isn't room for two to start there.
+pub fn follow(edges: Edges) -> Stroke? {
+  var steadiest: Route? = none
+  for start in 1..min(turns_between_batches + 2, edges.count) by 2 {
+    for route in routes_from(edges, u8(start)) { keep_steadier(edit steadiest, route) }
   }
 
-  var steadiest: Route? = none
-  for route in routes { keep_steadier(edit steadiest, route) }
   stroke_along(try steadiest, edges)
+}
+
+fn routes_from(edges: Edges, start: EdgeIndex) -> Routes {
+  var routes: Routes = [none; 2 * most_odd_bars + 1]
+  routes[most_odd_bars] = Route { landmarks: [start; span_count + 1], pace: 0.0, strain: 0.0 }
+  for span in 0..span_count {
+    routes = extend_all(routes, edges, span)
+    if routes.all(route => route is none) { break }
+  }
+
+  routes
 }
 
 fn extend_all(routes: Routes, edges: Edges, span: Span) -> Routes {

@@ -16,10 +16,10 @@ fn edge_places(spread: F64 = 0.0) -> List<F64> {
   places
 }
 
-fn followed(places: List<F64>, start: Int = 1, ends_at: F64 = 104.0) -> Stroke? {
-  var times = [true_time(-9.0); batch_turns + 1]
+fn followed(places: List<F64>, starts_at: F64 = -9.0, ends_at: F64 = 104.0) -> Stroke? {
+  var times = [true_time(starts_at); batch_turns + 1]
   for at, place in places.sorted_by(each => each) + [ends_at] { times[at + 1] = true_time(place) }
-  follow(Edges { times, count: places.size + 2, next_batch: none }, start)
+  follow(Edges { times, count: places.size + 2, next_batch: none })
 }
 
 fn is_accurate(found: Stroke?) -> Bool {
@@ -47,6 +47,11 @@ test "a hidden bar or space doesn't throw the landmarks off" {
 
 test "bars that stop early, or have no margin, aren't a label" {
   expect followed(copy edge_places()[..30]) is none
-  expect followed(edge_places() + [-2.0, -1.0], start: 3) is none
   expect followed(edge_places(), ends_at: 95.5) is none
+}
+
+test "a label doesn't start at a bar that has no margin before it" {
+  // It may still be tried from after a wide space, and matching then rejects it.
+  stroke = followed(edge_places(), starts_at: -0.5)
+  expect (stroke?.time_at(0.0) else F64.infinity()) > true_time(1.0)
 }

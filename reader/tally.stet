@@ -7,8 +7,17 @@ import ./refusal { Refusal }
 // A reading that fits worse than this isn't believable, however poor its rivals are.
 const most_misfit = 900
 
-// `looks` is only there for the claims, and takes no memory.
-pub type Tally { best: Ranking? = none, looks: ProofOnly<List<Misfits>> = proof_only([]) }
+// The times at which a label's bars start and end.
+pub data Extent { start: F64, end: F64 }
+
+fn Extent.overlaps(self, other: Extent) -> Bool { @start < other.end and other.start < @end }
+
+pub type Tally {
+  best: Ranking? = none,
+  best_extent: Extent = Extent { start: 0.0, end: 0.0 },
+  // This is only there for the claims, and takes no memory.
+  looks: ProofOnly<List<Misfits>> = proof_only([]),
+}
   claim (@best is none) == @looks.is_empty()
   claim if @best is some(best) {
     any look in @looks { look.of(best.digits) == best.misfit }
@@ -24,7 +33,7 @@ spec fn is_outranked(look: Misfits, best: Ranking) -> Bool {
 
 pub fn Tally.new() -> Tally { Tally {} }
 
-pub fn Tally.add(edit self, look: Misfits) {
+pub fn Tally.add(edit self, look: Misfits, extent: Extent) {
   claim @looks == old @looks + [look]
 
   ranking = rank(look)
@@ -33,11 +42,11 @@ pub fn Tally.add(edit self, look: Misfits) {
     merged = merge(best, ranking)
 
     // The cleaner of two good labels needn't be the one that the picker meant.
-    if best.digits != ranking.digits and is_convincing(best) and is_convincing(ranking) {
-      merged.rival = 0
-    }
+    is_other_label = best.digits != ranking.digits and not extent.overlaps(@best_extent)
+    if is_other_label and is_convincing(best) and is_convincing(ranking) { merged.rival = 0 }
   }
 
+  if merged.misfit == ranking.misfit { @best_extent = extent }
   @looks = proof_only(@looks + [look])
   @best = merged
 }

@@ -15,9 +15,14 @@ fn look_at(digits: Digits, misfit: ranking.SymbolMisfit = 0) -> Misfits {
   look
 }
 
-fn verdict_on(looks: [Misfits]) -> Digits {
+// Each look is `spacing` samples after the one before, and is 400 long.
+fn verdict_on(looks: [Misfits], spacing: F64 = 0.0) -> Digits {
   var tally = Tally()
-  for look in looks { tally.add(look) }
+  for at, look in looks {
+    start = spacing * F64(at)
+    tally.add(look, Extent { start, end: start + 400.0 })
+  }
+
   tally.verdict()
 }
 
@@ -49,9 +54,13 @@ test "a poor fit is refused, however far ahead it is" {
 test "two good labels are refused, even if one is much cleaner and is seen again" {
   clean = look_at(carton)
   worn = look_at(other_carton, 40)
-  expect verdict_on(each([clean, worn, clean], [worn, clean, clean])) fails :ambiguous
+  expect verdict_on(each([clean, worn, clean], [worn, clean, clean]), 500.0) fails :ambiguous
+}
+
+test "a much worse look at the same bars isn't a second label" {
+  expect verdict_on([look_at(other_carton, 40), look_at(carton)], 10.0) == carton
 }
 
 test "an unbelievable look doesn't spoil a good one" {
-  expect verdict_on([look_at(other_carton, 80), look_at(carton)]) == carton
+  expect verdict_on([look_at(other_carton, 80), look_at(carton)], 500.0) == carton
 }
