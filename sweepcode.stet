@@ -52,8 +52,20 @@ fn look_through(edit tally: Tally, sweep: Sweep, filter: Filter) {
     decreases sweep.size() - from
 
     batch = find_edges(sweep, filter, from)
-    if follow(batch) is some(stroke) { look_along(edit tally, sweep, stroke) }
+    if follow(batch) is some(stroke) { look_along_variants(edit tally, sweep, stroke) }
     from = batch.next_batch else return
+  }
+}
+
+// Up to this many of a stroke's landmarks are supposed to have been moved by scuffs.
+const most_moved_landmarks = 2
+
+fn look_along_variants(edit tally: Tally, sweep: Sweep, found: Stroke) {
+  var stroke = found
+  look_along(edit tally, sweep, stroke)
+  for _ in 0..most_moved_landmarks {
+    stroke = stroke.steadied() else return
+    look_along(edit tally, sweep, stroke)
   }
 }
 

@@ -69,6 +69,16 @@ test "a symbol that's halfway to another digit is refused, though only one passe
   expect read(swept(ink)) fails :ambiguous
 }
 
+test "two scuffs that lean toward another valid number are refused" {
+  // These differ in just two modules. A simulated sweep once read the first as the second.
+  var ink = label(digits_of("3514527337831"))
+  for module, other in label(digits_of("9574327337831")) {
+    ink[module] = 0.35 * ink[module] + 0.65 * other
+  }
+
+  expect read(swept(ink)) fails :ambiguous
+}
+
 test "a label with a wrong check digit is refused" {
   expect read(swept(label(digits_of("4006381333932")))) fails :bad_check_digit
 }

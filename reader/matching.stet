@@ -32,11 +32,15 @@ pub fn measure(sweep: Sweep, stroke: Stroke) -> Strip {
 //
 // Returns none if the strip is too unlike a label to measure those.
 pub fn match_strip(brightness: Strip) -> Misfits? {
-  var misfits = compare(try rough_shades(brightness), typical_bleed), bleed = typical_bleed
+  var shades = try rough_shades(brightness), bleed = typical_bleed
+  var misfits = compare(shades, bleed)
   for _ in 0..2 {
     bars = strip_bars(rank(misfits).digits)
-    bleed = fitted_bleed(try fitted_shades(brightness, bars, bleed), bars)
-    misfits = compare(try fitted_shades(brightness, bars, bleed), bleed)
+    shades = try fitted_shades(brightness, bleed.expected_shades(bars), [1.0; strip_size])
+    bleed = fitted_bleed(shades, bars)
+    expected = bleed.expected_shades(bars)
+    shades = try fitted_shades(brightness, expected, trust_in(shades, expected))
+    misfits = compare(shades, bleed)
   }
 
   misfits
@@ -59,6 +63,12 @@ fn Bleed.expected_shade(self, bars: [Bool], at: Int) -> F64 {
 
   unlike = unlike_neighbors(bars, at)
   if bars[at] { 1.0 - @into_bar * unlike } else { @into_space * unlike }
+}
+
+fn Bleed.expected_shades(self, bars: Bars) -> Strip {
+  var expected = [0.0; strip_size]
+  for at in 0..strip_size { expected[at] = @expected_shade(bars, at) }
+  expected
 }
 
 fn unlike_neighbors(bars: [Bool], at: Int) -> F64 {
@@ -89,15 +99,12 @@ fn rough_shades(brightness: Strip) -> Strip? {
 // Finds the levels of paper and ink around each module, by a least-squares fit to a reading. A
 // wider window would lag behind glare. A narrower one would bend to suit the reading, and so hide
 // the doubt in it.
-fn fitted_shades(brightness: Strip, bars: Bars, bleed: Bleed) -> Strip? {
-  var expected = [0.0; strip_size]
-  for at in 0..strip_size { expected[at] = bleed.expected_shade(bars, at) }
-
+fn fitted_shades(brightness: Strip, expected: Strip, trust: Strip) -> Strip? {
   var shades = [0.0; strip_size]
   for at in 0..strip_size {
     var line = LineFit {}
-    for near in max(at - 8, 0)..min(at + 9, strip_size) {
-      line.add(expected[near], brightness[near])
+    for near in max(at - 7, 0)..min(at + 8, strip_size) {
+      line.add(expected[near], brightness[near], trust[near])
     }
 
     (paper, slope) = line.intercept_and_slope()
@@ -108,19 +115,30 @@ fn fitted_shades(brightness: Strip, bars: Bars, bleed: Bleed) -> Strip? {
   shades
 }
 
-data LineFit { count: F64 = 0.0, x: F64 = 0.0, y: F64 = 0.0, xx: F64 = 0.0, xy: F64 = 0.0 }
+// A module that's far from its expected shade gets little say in the levels. Otherwise a gray
+// smudge would pull them toward whichever reading happened to be ahead.
+fn trust_in(shades: Strip, expected: Strip) -> Strip {
+  var trust = [0.0; strip_size]
+  for at in 0..strip_size {
+    trust[at] = 1.0 / (1.0 + squared((shades[at] - expected[at]) / 0.1))
+  }
 
-fn LineFit.add(edit self, x: F64, y: F64) {
-  @count += 1.0
-  @x += x
-  @y += y
-  @xx += x * x
-  @xy += x * y
+  trust
+}
+
+data LineFit { weight: F64 = 0.0, x: F64 = 0.0, y: F64 = 0.0, xx: F64 = 0.0, xy: F64 = 0.0 }
+
+fn LineFit.add(edit self, x: F64, y: F64, weight: F64 = 1.0) {
+  @weight += weight
+  @x += weight * x
+  @y += weight * y
+  @xx += weight * x * x
+  @xy += weight * x * y
 }
 
 fn LineFit.intercept_and_slope(self) -> (F64, F64) {
-  slope = (@count * @xy - @x * @y) / (@count * @xx - @x * @x)
-  ((@y - slope * @x) / @count, slope)
+  slope = (@weight * @xy - @x * @y) / (@weight * @xx - @x * @x)
+  ((@y - slope * @x) / @weight, slope)
 }
 
 // The bleed that best explains how the shades depend on their neighbors. Much past a third, a thin

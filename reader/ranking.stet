@@ -36,7 +36,7 @@ spec fn Misfits.of_first(self, digits: Digits, slots: Int) -> Int {
     + @symbols[slots - 1][Int(symbol_set(digits[0], slots - 1))][digits[slots]]
 }
 
-// `rival` is the misfit of the best reading that has other digits.
+// No reading that has other digits has a misfit below `rival`.
 pub data Ranking { digits: Digits, misfit: Misfit, rival: Misfit }
 
 // Ranks all 10^13 readings, whether or not they pass the check digit.
@@ -139,6 +139,10 @@ proof fn leads_add_up(
   if slots > 0 { leads_add_up(misfits, best, other, lead, slots - 1) }
 }
 
+// Another first digit changes the sets of at least two symbols, so two scuffs that each left a
+// close call could add up to a clear lead. Such a rival counts as this much closer than it is.
+const first_digit_allowance = 100
+
 // Ranks the readings of both, giving each reading the better of its two misfits.
 pub fn merge(a: Ranking, b: Ranking) -> Ranking {
   claim [a, b].any(each => each.digits == result.digits and each.misfit == result.misfit)
@@ -148,6 +152,11 @@ pub fn merge(a: Ranking, b: Ranking) -> Ranking {
   claim b.digits == result.digits or result.rival <= b.misfit
 
   (winner, loser) = if b.misfit < a.misfit { (b, a) } else { (a, b) }
-  rival = min(a.rival, b.rival)
-  Ranking { ..winner, rival: if a.digits == b.digits { rival } else { min(rival, loser.misfit) } }
+  var rival = min(a.rival, b.rival)
+  if a.digits != b.digits { rival = min(rival, loser.misfit) }
+  if a.digits[0] != b.digits[0] {
+    rival = min(rival, max(loser.misfit - first_digit_allowance, winner.misfit))
+  }
+
+  Ranking { ..winner, rival }
 }

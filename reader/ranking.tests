@@ -19,12 +19,14 @@ test "the rival differs in the slot where the choice was closest" {
   expect rank(misfits) == Ranking { digits: carton, misfit: 125, rival: 132 }
 }
 
-test "the rival may have another first digit" {
+test "a rival with another first digit counts as closer than it is" {
   // Swapping the sets of the third and fifth slots turns a first digit of 4 into a 5.
   var misfits = clear_misfits()
   misfits.symbols[2][Int(SymbolSet.left_mirrored)][7] = 11
   misfits.symbols[4][Int(SymbolSet.left)][7] = 12
-  expect rank(misfits) == Ranking { digits: carton, misfit: 125, rival: 128 }
+  expect rank(misfits) == Ranking { digits: carton, misfit: 125, rival: 125 }
+  misfits.symbols[4][Int(SymbolSet.left)][7] = 209
+  expect rank(misfits) == Ranking { digits: carton, misfit: 125, rival: 225 }
 }
 
 test "a symbol from a set that no first digit allows is no rival" {
@@ -37,5 +39,5 @@ test "a reading isn't its own rival" {
   better = Ranking { digits: carton, misfit: 100, rival: 400 }
   worse = Ranking { digits: carton, misfit: 110, rival: 300 }
   expect merge(worse, better) == Ranking { digits: carton, misfit: 100, rival: 300 }
-  expect merge(better, Ranking { ..worse, digits: [0; 13] }).rival == 110
+  expect merge(better, Ranking { ..worse, digits: digits_of("4006381338931") }).rival == 110
 }

@@ -23,6 +23,9 @@ const least_margin = 2.5
 const strain_per_bar = 0.15
 const most_strain = 1.5
 
+// A landmark that's out of line by no more than this many modules can't change a digit.
+const least_jerk = 0.2
+
 // No route within `most_strain` can be off by more bars than this.
 const most_odd_bars = 10
 
@@ -145,6 +148,43 @@ fn mean_width(edges: Edges, from: Int, to: Int, of_bars: Bool) -> F64 {
   }
 
   total / count
+}
+
+// A scuff beside a landmark moves it, which looks like a jerk of the hand, and can make the
+// symbols on both sides pass for other digits. This gives the stroke with its most jerky landmark
+// put back in line with the others, or none if they're all in line.
+pub fn Stroke.steadied(self) -> Stroke? {
+  var steadier: Stroke? = none, worst = least_jerk
+  for landmark in 1..span_count {
+    expected = @time_by_neighbors(landmark)
+    jerk = (@times[landmark] - expected).abs() / @pace_where_spans_meet(landmark - 1, landmark)
+    if jerk > worst and @times[landmark - 1] < expected < @times[landmark + 1] {
+      var times = @times
+      times[landmark] = expected
+      steadier = Stroke { times, places: @places }
+      worst = jerk
+    }
+  }
+
+  steadier
+}
+
+// Where a cubic through the four nearest other landmarks puts this one, by Lagrange's formula.
+fn Stroke.time_by_neighbors(self, landmark: Span) -> F64 {
+  first = (landmark - 2).clamp(0, span_count - 4)
+  var time = 0.0
+  for near in first..=first + 4 {
+    if near == landmark { continue }
+    var weight = 1.0
+    for other in first..=first + 4 {
+      if other == landmark or other == near { continue }
+      weight *= (@places[landmark] - @places[other]) / (@places[near] - @places[other])
+    }
+
+    time += weight * @times[near]
+  }
+
+  time
 }
 
 // When the wand was `place` modules into the label. Between landmarks this is a cubic curve, so

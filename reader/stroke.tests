@@ -55,3 +55,11 @@ test "a label doesn't start at a bar that has no margin before it" {
   stroke = followed(edge_places(), starts_at: -0.5)
   expect (stroke?.time_at(0.0) else F64.infinity()) > true_time(1.0)
 }
+
+test "a landmark that a scuff has moved can be put back" {
+  var places = edge_places()
+  expect followed(places)?.steadied() is none
+  places[each(7, 11, 23, 36, 48)] += each(-0.7, 0.7)
+  expect not is_accurate(followed(places))
+  expect is_accurate(followed(places)?.steadied())
+}
