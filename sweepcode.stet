@@ -72,8 +72,9 @@ fn look_along_variants(edit tally: Tally, sweep: Sweep, found: Stroke) {
 // The label may be either way round.
 fn look_along(edit tally: Tally, sweep: Sweep, stroke: Stroke) {
   extent = Extent { start: stroke.time_at(0.0), end: stroke.time_at(F64(ean13.label_modules)) }
+  jerk = stroke.worst_jerk().size
   var strip = measure(sweep, stroke)
-  if match_strip(strip) is some(look) { tally.add(look, extent) }
+  if match_strip(strip, jerk) is some(look) { tally.add(look, extent) }
   strip[..].reverse()
-  if match_strip(strip) is some(look) { tally.add(look, extent) }
+  if match_strip(strip, jerk) is some(look) { tally.add(look, extent) }
 }

@@ -79,6 +79,16 @@ test "two scuffs that lean toward another valid number are refused" {
   expect read(swept(ink)) fails :ambiguous
 }
 
+test "one module of the wrong color never gives another number" {
+  // Simulated sweeps once misread each of these, by taking a moved landmark for a jerk of the hand.
+  number = digits_of(each("3496007774179", "5792772874129", "0674323519206", "1084712942321"))
+  var ink = label(number)
+  module = 10 + each(0..95)
+  ink[module] = 1.0 - ink[module]
+  barcode = read(swept(ink)) catch _ { return }
+  expect barcode.digits == number
+}
+
 test "a label with a wrong check digit is refused" {
   expect read(swept(label(digits_of("4006381333932")))) fails :bad_check_digit
 }

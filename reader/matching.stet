@@ -27,11 +27,15 @@ pub fn measure(sweep: Sweep, stroke: Stroke) -> Strip {
   brightness
 }
 
+// A scuff is far likelier than a hand to put a landmark a whole module out of line.
+const misfit_of_one_module_jerk = 600.0
+
 // Matches the symbols to a strip, from left to right. A rough reading shows which modules are bars,
 // and that gives better measures of the lighting and the blur for the next one.
 //
-// Returns none if the strip is too unlike a label to measure those.
-pub fn match_strip(brightness: Strip) -> Misfits? {
+// `jerk` is the size of the stroke's worst jerk. Returns none if the strip is too unlike a label to
+// measure.
+pub fn match_strip(brightness: Strip, jerk: F64 = 0.0) -> Misfits? {
   var shades = try rough_shades(brightness), bleed = typical_bleed
   var misfits = compare(shades, bleed)
   for _ in 0..2 {
@@ -43,6 +47,7 @@ pub fn match_strip(brightness: Strip) -> Misfits? {
     misfits = compare(shades, bleed)
   }
 
+  misfits.common = capped(F64(misfits.common) + misfit_of_one_module_jerk * squared(jerk))
   misfits
 }
 
@@ -160,7 +165,7 @@ fn fitted_bleed(shades: Strip, bars: Bars) -> Bleed {
 
 fn compare(shades: Strip, bleed: Bleed) -> Misfits {
   var misfits = Misfits {
-    guards: misfit_for(guard_error(shades, bleed), bleed),
+    common: misfit_for(guard_error(shades, bleed), bleed),
     symbols: [[[worst_symbol_misfit; 10]; 3]; symbol_count],
   }
 
@@ -203,7 +208,11 @@ fn misfit_for(squared_error: F64, bleed: Bleed) -> SymbolMisfit {
   blur = (bleed.into_bar + bleed.into_space) / 2.0
   one_wrong_module = squared(1.0 - 2.0 * blur) + 2.0 * squared(blur)
   slight = 0.15 * one_wrong_module
-  misfit = 100.0 * (1.0 + squared_error / slight).ln()
+  capped(100.0 * (1.0 + squared_error / slight).ln())
+}
+
+// Garbage can give a misfit that's huge or isn't a number, and either is as bad as can be.
+fn capped(misfit: F64) -> SymbolMisfit {
   misfit.round().to_int(0, worst_symbol_misfit) else worst_symbol_misfit
 }
 

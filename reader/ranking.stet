@@ -18,7 +18,8 @@ pub type Misfit = Int where 0 <= it <= beyond_any_misfit
 
 // How badly each symbol matches each slot, in one look at the samples.
 pub data Misfits {
-  guards: SymbolMisfit,
+  // That of the guards, the margins and the stroke, which is the same for every reading.
+  common: SymbolMisfit,
   // The indexes are the slot, the symbol set and the digit.
   symbols: [[[SymbolMisfit; 10]; 3]; symbol_count],
 }
@@ -27,11 +28,11 @@ fn Misfits.choices(self, first_digit: Digit, slot: Slot) -> [SymbolMisfit; 10] {
   @symbols[slot][Int(symbol_set(first_digit, slot))]
 }
 
-// A reading's misfit is that of the guards plus that of each of its symbols.
+// A reading's misfit is the common one plus that of each of its symbols.
 pub spec fn Misfits.of(self, digits: Digits) -> Int { @of_first(digits, symbol_count) }
 
 spec fn Misfits.of_first(self, digits: Digits, slots: Int) -> Int {
-  if slots <= 0 or slots > symbol_count { return @guards }
+  if slots <= 0 or slots > symbol_count { return @common }
   @of_first(digits, slots - 1)
     + @symbols[slots - 1][Int(symbol_set(digits[0], slots - 1))][digits[slots]]
 }
@@ -80,7 +81,7 @@ fn rank_with_first_digit(misfits: Misfits, first_digit: Digit) -> Ranking {
     lead = min(lead, choice.lead)
   }
 
-  var misfit: Int = misfits.guards
+  var misfit: Int = misfits.common
   for slot in 0..symbol_count {
     invariant misfit == misfits.of_first(digits, slot)
     invariant 0 <= misfit <= (slot + 1) * worst_symbol_misfit

@@ -4,7 +4,7 @@ const carton = digits_of("4006381333931")
 
 // Every symbol has a misfit of 500, apart from the carton's, which have 10.
 fn clear_misfits() -> Misfits {
-  var misfits = Misfits { guards: 5, symbols: [[[500; 10]; 3]; symbol_count] }
+  var misfits = Misfits { common: 5, symbols: [[[500; 10]; 3]; symbol_count] }
   for slot in 0..symbol_count {
     misfits.symbols[slot][Int(symbol_set(carton[0], slot))][carton[slot + 1]] = 10
   }

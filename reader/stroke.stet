@@ -12,7 +12,7 @@ const span_modules: [u8; span_count] = [3, 7, 7, 7, 7, 7, 7, 5, 7, 7, 7, 7, 7, 7
 const span_edges: [u8; span_count] = [3, 4, 4, 4, 4, 4, 4, 5, 4, 4, 4, 4, 4, 4, 3]
 const guard_spans: [Span; 3] = [0, 7, 14]
 
-type Span = Int where 0 <= it < span_count
+pub type Span = Int where 0 <= it < span_count
 type EdgeIndex = u8 where 1 <= it <= batch_turns
 
 // The standard asks for 7 blank modules at each end, but dirt or a late trigger often leaves fewer.
@@ -38,8 +38,8 @@ type Routes = [Route?; 2 * most_odd_bars + 1]
 // When the wand passed each landmark, and how many modules into the label that was.
 pub type Stroke { times: [F64; span_count + 1], places: [F64; span_count + 1] }
 
-// Follows the likeliest label that starts in this batch, and too early for the next one. There
-// isn't room for two to start there.
+// Follows the likeliest label that starts in this batch, and too early for the next one. A
+// label has more edges than that, so two can't start there.
 pub fn follow(edges: Edges) -> Stroke? {
   var steadiest: Route? = none
   for start in 1..min(turns_between_batches + 2, edges.count) by 2 {
@@ -150,23 +150,32 @@ fn mean_width(edges: Edges, from: Int, to: Int, of_bars: Bool) -> F64 {
   total / count
 }
 
-// A scuff beside a landmark moves it, which looks like a jerk of the hand, and can make the
-// symbols on both sides pass for other digits. This gives the stroke with its most jerky landmark
-// put back in line with the others, or none if they're all in line.
-pub fn Stroke.steadied(self) -> Stroke? {
-  var steadier: Stroke? = none, worst = least_jerk
+// How many modules out of line a landmark is, and the time at which it would be in line. That's
+// either a jerk of the hand, or a scuff beside the landmark that has moved it. Such a scuff can
+// make the symbols on both sides pass for other digits.
+pub data Jerk { landmark: Span, size: F64, steady_time: F64 }
+
+pub fn Stroke.worst_jerk(self) -> Jerk {
+  var worst = Jerk { landmark: 0, size: 0.0, steady_time: @times[0] }
   for landmark in 1..span_count {
-    expected = @time_by_neighbors(landmark)
-    jerk = (@times[landmark] - expected).abs() / @pace_where_spans_meet(landmark - 1, landmark)
-    if jerk > worst and @times[landmark - 1] < expected < @times[landmark + 1] {
-      var times = @times
-      times[landmark] = expected
-      steadier = Stroke { times, places: @places }
-      worst = jerk
+    steady_time = @time_by_neighbors(landmark)
+    size = (@times[landmark] - steady_time).abs() / @pace_where_spans_meet(landmark - 1, landmark)
+    if size > worst.size and @times[landmark - 1] < steady_time < @times[landmark + 1] {
+      worst = Jerk { landmark, size, steady_time }
     }
   }
 
-  steadier
+  worst
+}
+
+// Puts the most jerky landmark back in line with the others, or gives none if they all are.
+pub fn Stroke.steadied(self) -> Stroke? {
+  jerk = @worst_jerk()
+  if jerk.size <= least_jerk { return none }
+
+  var times = @times
+  times[jerk.landmark] = jerk.steady_time
+  Stroke { times, places: @places }
 }
 
 // Where a cubic through the four nearest other landmarks puts this one, by Lagrange's formula.

@@ -7,7 +7,7 @@ const misprint = digits_of("4006381338931")
 
 // A look in which the guards and the digits' own symbols have this misfit each, and the rest 500.
 fn look_at(digits: Digits, misfit: ranking.SymbolMisfit = 0) -> Misfits {
-  var look = Misfits { guards: misfit, symbols: [[[500; 10]; 3]; 12] }
+  var look = Misfits { common: misfit, symbols: [[[500; 10]; 3]; 12] }
   for slot in 0..12 {
     look.symbols[slot][Int(ean13.symbol_set(digits[0], slot))][digits[slot + 1]] = misfit
   }
