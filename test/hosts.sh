@@ -19,3 +19,6 @@ buzz: Couldn't make out the bars. Sweep again, steadily.
 buzz: Couldn't make out the bars. Sweep again, steadily.
 beep: 4006381333931
 END
+
+compile trials
+dist/trials

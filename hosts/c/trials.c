@@ -1,0 +1,153 @@
+// Sweeps many random labels under each set of conditions, and counts misreads and refusals
+// separately. Any misread fails the run, and so do too many refusals.
+#include <math.h>
+#include <stdio.h>
+#include <stdlib.h>
+#include <string.h>
+
+#include "sweepcode.h"
+#include "wand.h"
+
+typedef struct {
+  Dice dice;
+  uint8_t digits[13];
+  Label label;
+  Conditions conditions;
+} Scene;
+
+static double pick(Scene *scene, double low, double high) {
+  return dice_between(&scene->dice, low, high);
+}
+
+// A decent label at an ordinary hand speed. Each trial starts from one, and makes it worse.
+static Scene decent_scene(uint64_t seed) {
+  Scene scene = {.dice = {seed}};
+  random_number(&scene.dice, scene.digits);
+  scene.label = print_label(scene.digits);
+  scene.conditions.samples_per_module = 3 * pow(10, pick(&scene, 0, 1));
+  scene.conditions.speed_change = pow(3, pick(&scene, -1, 1));
+  scene.conditions.wobble = pick(&scene, 0, 0.1);
+  scene.conditions.is_backward = pick(&scene, 0, 1) < 0.5;
+  scene.conditions.blur = pick(&scene, 0.1, 0.45);
+  scene.conditions.ink_spread = pick(&scene, -0.15, 0.15);
+  scene.conditions.contrast = pick(&scene, 0.4, 0.9);
+  scene.conditions.glare = pick(&scene, 0, 0.25);
+  scene.conditions.noise = pick(&scene, 0, 0.04);
+  return scene;
+}
+
+static void decent(Scene *scene) { (void)scene; }
+static void fast(Scene *scene) { scene->conditions.samples_per_module = pick(scene, 1.3, 3); }
+static void slow(Scene *scene) { scene->conditions.samples_per_module = pick(scene, 30, 100); }
+static void blurred(Scene *scene) { scene->conditions.blur = pick(scene, 0.45, 0.75); }
+static void noisy(Scene *scene) { scene->conditions.noise = pick(scene, 0.05, 0.25); }
+static void glaring(Scene *scene) { scene->conditions.glare = pick(scene, 0.3, 1.2); }
+static void scuffed(Scene *scene) { scene->conditions.scuffs = (int)pick(scene, 1, 7); }
+static void badly_inked(Scene *scene) { scene->conditions.ink_spread = pick(scene, -0.5, 0.5); }
+
+static void jerky(Scene *scene) {
+  scene->conditions.speed_change = pow(8, pick(scene, -1, 1));
+  scene->conditions.wobble = pick(scene, 0.1, 0.3);
+}
+
+static void awful(Scene *scene) {
+  scene->conditions.samples_per_module = pick(scene, 2, 8);
+  scene->conditions.wobble = pick(scene, 0, 0.25);
+  scene->conditions.blur = pick(scene, 0.3, 0.7);
+  scene->conditions.ink_spread = pick(scene, -0.3, 0.3);
+  scene->conditions.scuffs = (int)pick(scene, 0, 12);
+  scene->conditions.glare = pick(scene, 0, 0.8);
+  scene->conditions.noise = pick(scene, 0.03, 0.15);
+}
+
+// One whole module is the wrong color. That mostly leaves two readings tied, so few are read.
+static void gouged(Scene *scene) {
+  int at = (int)pick(scene, 0, label_modules);
+  scene->label.ink[at] = 1 - scene->label.ink[at];
+}
+
+// One symbol is printed half as itself and half as another digit, which fails the check digit.
+static void two_faced(Scene *scene) {
+  uint8_t digits[13];
+  memcpy(digits, scene->digits, sizeof digits);
+  int at = (int)pick(scene, 1, 13);
+  digits[at] = (uint8_t)((digits[at] + (int)pick(scene, 1, 10)) % 10);
+
+  Label other = print_label(digits);
+  for (int i = 0; i < label_modules; i++) {
+    scene->label.ink[i] = (scene->label.ink[i] + other.ink[i]) / 2;
+  }
+}
+
+// Random bars of a label's size, so any number that's read from them is a misread.
+static void not_ean13(Scene *scene) {
+  bool is_bar = true;
+  for (int at = 0; at < label_modules; is_bar = !is_bar) {
+    int width = 1 + (int)(3.3 * pow(pick(scene, 0, 1), 3));
+    for (; width > 0 && at < label_modules; width--) scene->label.ink[at++] = is_bar;
+  }
+}
+
+typedef struct {
+  const char *name;
+  void (*worsen)(Scene *);
+  // These are percentages, set a little wide of what's measured so that a step back is noticed.
+  double least_read, most_read;
+} Trial;
+
+static const Trial trials[] = {
+    {"decent", decent, 99.9, 100},
+    {"fast", fast, 98, 100},
+    {"slow", slow, 99.9, 100},
+    {"jerky", jerky, 95, 100},
+    {"blurred", blurred, 66, 100},
+    {"noisy", noisy, 80, 100},
+    {"glaring", glaring, 75, 100},
+    {"badly inked", badly_inked, 98, 100},
+    {"scuffed", scuffed, 72, 100},
+    {"gouged", gouged, 3, 100},
+    {"awful", awful, 13, 100},
+    {"two-faced", two_faced, 0, 0.1},
+    {"not EAN-13", not_ean13, 0, 0},
+};
+
+// Prints one row of counts, and returns whether the trial passed.
+static bool run(const Trial *trial, int sweeps, Dice *seeds) {
+  static uint16_t samples[wand_max_samples];
+  int right = 0, misread = 0, refused = 0;
+  for (int i = 0; i < sweeps; i++) {
+    Scene scene = decent_scene((uint64_t)dice_between(seeds, 0, 0x1p63));
+    trial->worsen(&scene);
+    size_t count = sweep_label(&scene.dice, &scene.label, &scene.conditions, samples);
+
+    sweepcode_BarcodeOrRefusal result = sweepcode_read((sweepcode_U16Slice){samples, count});
+    if (result.kind == sweepcode_BarcodeOrRefusal_failed) {
+      refused++;
+    } else if (memcmp(result.ok.digits.data, scene.digits, 13) == 0) {
+      right++;
+    } else {
+      misread++;
+    }
+  }
+
+  double percent = 100.0 * right / sweeps;
+  bool passed = misread == 0 && trial->least_read <= percent && percent <= trial->most_read;
+  printf("%-12s %8d %8d %8d%s\n", trial->name, right, misread, refused, passed ? "" : "  FAILED");
+  return passed;
+}
+
+int main(int argc, char **argv) {
+  int sweeps = argc > 1 ? atoi(argv[1]) : 1000;
+  Dice seeds = {argc > 2 ? strtoull(argv[2], NULL, 10) : 1};
+  if (sweeps < 1 || argc > 3) {
+    fprintf(stderr, "usage: trials [SWEEPS [SEED]]\n");
+    return 2;
+  }
+
+  bool passed = true;
+  printf("%-12s %8s %8s %8s\n", "", "read", "misread", "refused");
+  for (size_t i = 0; i < sizeof trials / sizeof *trials; i++) {
+    passed &= run(&trials[i], sweeps, &seeds);
+  }
+  return passed ? 0 : 1;
+}
