@@ -2,12 +2,13 @@
 
 must not panic
 
+import ./reader/diagnosis { diagnose }
+import ./reader/ean13
 import ./reader/edges { Filter, find_edges }
 import ./reader/matching { match_strip, measure }
 import ./reader/refusal { Refusal }
 import ./reader/stroke { Stroke, follow }
 import ./reader/sweep { Sweep }
-import ./reader/ean13
 import ./reader/tally { Extent, Tally }
 
 // The 13 digits as they're printed, from left to right. Each is from 0 to 9, and isn't ASCII.
@@ -20,9 +21,11 @@ export fn read(samples: [u16]) -> Barcode fails Refusal {
   claim never allocates
   claim if succeeds { ean13.passes_check_digit(result.digits) }
 
-  if samples.is_empty() { fail Refusal.unreadable }
+  if samples.is_empty() { fail Refusal.incomplete_sweep }
 
-  Barcode { digits: tally_looks(Sweep(samples)).verdict() }
+  sweep = Sweep(samples)
+  digits = tally_looks(sweep).verdict() catch :unreadable { fail diagnose(sweep) }
+  Barcode { digits }
 }
 
 // The shares of a sweep's range that may be noise. A large one ignores specks, and a small one

@@ -1,3 +1,4 @@
+import random
 import ./reader/ean13 { Digits }
 import ./reader/helpers { digits_of }
 
@@ -91,6 +92,34 @@ test "one module of the wrong color never gives another number" {
 
 test "a label with a wrong check digit is refused" {
   expect read(swept(label(digits_of("4006381333932")))) fails :bad_check_digit
+}
+
+test "a sweep that starts late or stops early is incomplete" {
+  ink = label(carton)
+  cut = each(25..100)
+  expect read(swept(ink[..cut])) fails :incomplete_sweep
+  expect read(swept(ink[ink.size - cut..])) fails :incomplete_sweep
+  expect read([]) fails :incomplete_sweep
+}
+
+test "a sweep that drifts off the label is incomplete" {
+  expect read(swept(label(carton)[..each(30..95)] + List.filled(40, 0.0))) fails :incomplete_sweep
+}
+
+test "a faint label reads if it's clean, and is weak contrast if it's lost in noise" {
+  faint = swept(label(carton).map(ink => 0.03 * ink))
+  expect read(faint).digits == carton
+
+  var rng = random.new(1)
+  expect read(
+    List.filled_by(faint.size, at => faint[at] + u16(rng.below(200)))
+  ) fails :weak_contrast
+  expect read(List.filled(500, u16(each(0, 3000, 65535)))) fails :weak_contrast
+}
+
+test "bars that aren't EAN-13 are unreadable" {
+  margin = List.filled(10, 0.0)
+  expect read(swept(margin + List.filled_by(95, at => F64(1 - at % 2)) + margin)) fails :unreadable
 }
 
 test "a sweep across two labels reads only if they agree" {

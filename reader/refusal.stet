@@ -1,5 +1,9 @@
 // Why a sweep gave no number.
 pub type Refusal =
+  // The bars are too faint to read, or there aren't any.
+  | weak_contrast
+  // The sweep covers only part of a label.
+  | incomplete_sweep
   // There are bars, but they're too scuffed, blurred or fast to read, or they aren't EAN-13.
   | unreadable
   // Two readings are about equally believable, or the sweep crossed two different labels.
@@ -10,6 +14,8 @@ pub type Refusal =
 // What to tell the picker, in English.
 export fn Refusal.advice(self) -> Str {
   match self {
+    :weak_contrast => "The bars are too faint. Hold the wand against the label."
+    :incomplete_sweep => "That was only part of a label. Sweep from margin to margin."
     :unreadable => "Couldn't make out the bars. Sweep again, steadily."
     :ambiguous => "That could be more than one number. Sweep one label, on a cleaner line."
     :bad_check_digit => "The check digit is wrong. Sweep again, or check the label."

@@ -15,7 +15,7 @@ compile() {
 compile demo
 dist/demo 4006381333931 >dist/demo.txt
 diff - dist/demo.txt <<'END'
-buzz: Couldn't make out the bars. Sweep again, steadily.
+buzz: That was only part of a label. Sweep from margin to margin.
 buzz: Couldn't make out the bars. Sweep again, steadily.
 beep: 4006381333931
 END

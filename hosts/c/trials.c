@@ -79,6 +79,19 @@ static void two_faced(Scene *scene) {
   }
 }
 
+// The ink is dark, so that the blur doesn't also leave the contrast weak.
+static void unfocused(Scene *scene) {
+  scene->conditions.blur = pick(scene, 0.9, 1.4);
+  scene->conditions.contrast = pick(scene, 0.7, 0.9);
+}
+
+static void cut_short(Scene *scene) { scene->conditions.stops_short = pick(scene, 0.02, 0.8); }
+
+static void faded(Scene *scene) {
+  scene->conditions.contrast = pick(scene, 0.01, 0.05);
+  scene->conditions.noise = pick(scene, 0.4, 0.8);
+}
+
 // Random bars of a label's size, so any number that's read from them is a misread.
 static void not_ean13(Scene *scene) {
   bool is_bar = true;
@@ -88,33 +101,40 @@ static void not_ean13(Scene *scene) {
   }
 }
 
+enum { any_reason = -1, reason_count = sweepcode_Refusal_bad_check_digit + 1 };
+
 typedef struct {
   const char *name;
   void (*worsen)(Scene *);
   // These are percentages, set a little wide of what's measured so that a step back is noticed.
   double least_read, most_read;
+  // At least nine refusals in ten have to give this reason, unless it's `any_reason`.
+  int reason;
 } Trial;
 
 static const Trial trials[] = {
-    {"decent", decent, 99.9, 100},
-    {"fast", fast, 98, 100},
-    {"slow", slow, 99.9, 100},
-    {"jerky", jerky, 95, 100},
-    {"blurred", blurred, 66, 100},
-    {"noisy", noisy, 80, 100},
-    {"glaring", glaring, 75, 100},
-    {"badly inked", badly_inked, 98, 100},
-    {"scuffed", scuffed, 72, 100},
-    {"gouged", gouged, 3, 100},
-    {"awful", awful, 13, 100},
-    {"two-faced", two_faced, 0, 0.1},
-    {"not EAN-13", not_ean13, 0, 0},
+    {"decent", decent, 99.9, 100, any_reason},
+    {"fast", fast, 98, 100, any_reason},
+    {"slow", slow, 99.9, 100, any_reason},
+    {"jerky", jerky, 95, 100, any_reason},
+    {"blurred", blurred, 66, 100, any_reason},
+    {"noisy", noisy, 80, 100, any_reason},
+    {"glaring", glaring, 75, 100, any_reason},
+    {"badly inked", badly_inked, 98, 100, any_reason},
+    {"scuffed", scuffed, 72, 100, any_reason},
+    {"gouged", gouged, 3, 100, any_reason},
+    {"awful", awful, 13, 100, any_reason},
+    {"two-faced", two_faced, 0, 0.1, sweepcode_Refusal_ambiguous},
+    {"unfocused", unfocused, 0, 10, sweepcode_Refusal_unreadable},
+    {"cut short", cut_short, 0, 0, sweepcode_Refusal_incomplete_sweep},
+    {"faded", faded, 0, 10, sweepcode_Refusal_weak_contrast},
+    {"not EAN-13", not_ean13, 0, 0, any_reason},
 };
 
 // Prints one row of counts, and returns whether the trial passed.
 static bool run(const Trial *trial, int sweeps, Dice *seeds) {
   static uint16_t samples[wand_max_samples];
-  int right = 0, misread = 0, refused = 0;
+  int right = 0, misread = 0, refused = 0, reasons[reason_count] = {0};
   for (int i = 0; i < sweeps; i++) {
     Scene scene = decent_scene((uint64_t)dice_between(seeds, 0, 0x1p63));
     trial->worsen(&scene);
@@ -123,6 +143,7 @@ static bool run(const Trial *trial, int sweeps, Dice *seeds) {
     sweepcode_BarcodeOrRefusal result = sweepcode_read((sweepcode_U16Slice){samples, count});
     if (result.kind == sweepcode_BarcodeOrRefusal_failed) {
       refused++;
+      reasons[result.failed]++;
     } else if (memcmp(result.ok.digits.data, scene.digits, 13) == 0) {
       right++;
     } else {
@@ -132,7 +153,11 @@ static bool run(const Trial *trial, int sweeps, Dice *seeds) {
 
   double percent = 100.0 * right / sweeps;
   bool passed = misread == 0 && trial->least_read <= percent && percent <= trial->most_read;
-  printf("%-12s %8d %8d %8d%s\n", trial->name, right, misread, refused, passed ? "" : "  FAILED");
+  if (trial->reason != any_reason && reasons[trial->reason] < 0.9 * refused) passed = false;
+
+  printf("%-12s %7d %7d %7d |", trial->name, right, misread, refused);
+  for (int reason = 0; reason < reason_count; reason++) printf(" %10d", reasons[reason]);
+  puts(passed ? "" : "  FAILED");
   return passed;
 }
 
@@ -145,7 +170,7 @@ int main(int argc, char **argv) {
   }
 
   bool passed = true;
-  printf("%-12s %8s %8s %8s\n", "", "read", "misread", "refused");
+  puts("                read misread refused |       weak incomplete unreadable  ambiguous  bad check");
   for (size_t i = 0; i < sizeof trials / sizeof *trials; i++) {
     passed &= run(&trials[i], sweeps, &seeds);
   }
