@@ -9,7 +9,7 @@ grep -q '#define sweepcode_stet_finishes_read' dist/c/sweepcode.h
 
 compile() {
   cc -O2 -Wall -Wextra -Werror -iquote dist/c "hosts/c/$1.c" hosts/c/wand.c \
-    dist/c/sweepcode_rt.c dist/c/libsweepcode.a -lm -o "dist/$1"
+    dist/c/sweepcode_rt.c dist/c/libsweepcode.a -lm -pthread -o "dist/$1"
 }
 
 compile demo
@@ -19,6 +19,9 @@ buzz: That was only part of a label. Sweep from margin to margin.
 buzz: Couldn't make out the bars. Sweep again, steadily.
 beep: 4006381333931
 END
+
+compile garbage
+dist/garbage
 
 compile trials
 dist/trials
