@@ -1,6 +1,7 @@
 // Sweeps many random labels under each set of conditions, and counts misreads and refusals
 // separately. Any misread fails the run, and so do too many refusals.
 #include <math.h>
+#include <pthread.h>
 #include <stdio.h>
 #include <stdlib.h>
 #include <string.h>
@@ -18,6 +19,8 @@ typedef struct {
 static double pick(Scene *scene, double low, double high) {
   return dice_between(&scene->dice, low, high);
 }
+
+static uint64_t next_seed(Dice *seeds) { return (uint64_t)dice_between(seeds, 0, 0x1p63); }
 
 // A decent label at an ordinary hand speed. Each trial starts from one, and makes it worse.
 static Scene decent_scene(uint64_t seed) {
@@ -131,32 +134,47 @@ static const Trial trials[] = {
     {"not EAN-13", not_ean13, 0, 0, any_reason},
 };
 
-// Prints one row of counts, and returns whether the trial passed.
-static bool run(const Trial *trial, int sweeps, Dice *seeds) {
-  static uint16_t samples[wand_max_samples];
-  int right = 0, misread = 0, refused = 0, reasons[reason_count] = {0};
-  for (int i = 0; i < sweeps; i++) {
-    Scene scene = decent_scene((uint64_t)dice_between(seeds, 0, 0x1p63));
-    trial->worsen(&scene);
-    size_t count = sweep_label(&scene.dice, &scene.label, &scene.conditions, samples);
+enum { trial_count = sizeof trials / sizeof *trials };
 
-    sweepcode_BarcodeOrRefusal result = sweepcode_read((sweepcode_U16Slice){samples, count});
+// Each trial has a thread of its own, which also shows that calls share no state.
+typedef struct {
+  const Trial *trial;
+  int sweeps;
+  Dice seeds;
+  pthread_t thread;
+  uint16_t samples[wand_max_samples];
+  int right, misread, refused, reasons[reason_count];
+} Run;
+
+static void *sweep_all(void *argument) {
+  Run *run = argument;
+  for (int i = 0; i < run->sweeps; i++) {
+    Scene scene = decent_scene(next_seed(&run->seeds));
+    run->trial->worsen(&scene);
+    size_t count = sweep_label(&scene.dice, &scene.label, &scene.conditions, run->samples);
+
+    sweepcode_BarcodeOrRefusal result = sweepcode_read((sweepcode_U16Slice){run->samples, count});
     if (result.kind == sweepcode_BarcodeOrRefusal_failed) {
-      refused++;
-      reasons[result.failed]++;
+      run->refused++;
+      run->reasons[result.failed]++;
     } else if (memcmp(result.ok.digits.data, scene.digits, 13) == 0) {
-      right++;
+      run->right++;
     } else {
-      misread++;
+      run->misread++;
     }
   }
+  return NULL;
+}
 
-  double percent = 100.0 * right / sweeps;
-  bool passed = misread == 0 && trial->least_read <= percent && percent <= trial->most_read;
-  if (trial->reason != any_reason && reasons[trial->reason] < 0.9 * refused) passed = false;
+// Prints one row of counts, and returns whether the trial passed.
+static bool report(const Run *run) {
+  const Trial *trial = run->trial;
+  double percent = 100.0 * run->right / run->sweeps;
+  bool passed = run->misread == 0 && trial->least_read <= percent && percent <= trial->most_read &&
+                (trial->reason == any_reason || run->reasons[trial->reason] >= 0.9 * run->refused);
 
-  printf("%-12s %7d %7d %7d |", trial->name, right, misread, refused);
-  for (int reason = 0; reason < reason_count; reason++) printf(" %10d", reasons[reason]);
+  printf("%-12s %7d %7d %7d |", trial->name, run->right, run->misread, run->refused);
+  for (int reason = 0; reason < reason_count; reason++) printf(" %10d", run->reasons[reason]);
   puts(passed ? "" : "  FAILED");
   return passed;
 }
@@ -169,10 +187,17 @@ int main(int argc, char **argv) {
     return 2;
   }
 
+  static Run runs[trial_count];
+  for (int i = 0; i < trial_count; i++) {
+    runs[i] = (Run){.trial = &trials[i], .sweeps = sweeps, .seeds = {next_seed(&seeds)}};
+    if (pthread_create(&runs[i].thread, NULL, sweep_all, &runs[i])) abort();
+  }
+
   bool passed = true;
   puts("                read misread refused |       weak incomplete unreadable  ambiguous  bad check");
-  for (size_t i = 0; i < sizeof trials / sizeof *trials; i++) {
-    passed &= run(&trials[i], sweeps, &seeds);
+  for (int i = 0; i < trial_count; i++) {
+    if (pthread_join(runs[i].thread, NULL)) abort();
+    passed &= report(&runs[i]);
   }
   return passed ? 0 : 1;
 }
