@@ -7,7 +7,7 @@ import ./reader/ean13
 import ./reader/edges { Filter, find_edges }
 import ./reader/matching { match_strip, measure }
 import ./reader/refusal { Refusal }
-import ./reader/stroke { Stroke, follow }
+import ./reader/stroke { Stroke, Suddenness, follow }
 import ./reader/sweep { Sweep }
 import ./reader/tally { Extent, Tally }
 
@@ -63,7 +63,12 @@ fn look_through(edit tally: Tally, sweep: Sweep, filter: Filter) {
 // Up to this many of a stroke's landmarks are supposed to have been moved by scuffs.
 const most_moved_landmarks = 2
 
+// The same landmarks could come from a lurch, a smooth stroke or scuffs, so the samples decide.
 fn look_along_variants(edit tally: Tally, sweep: Sweep, found: Stroke) {
+  for suddenness in Suddenness.all {
+    if found.with_lurch(suddenness) is some(lurching) { look_along(edit tally, sweep, lurching) }
+  }
+
   var stroke = found
   look_along(edit tally, sweep, stroke)
   for _ in 0..most_moved_landmarks {

@@ -45,6 +45,13 @@ test "a label reads at slow, fast and changing speeds" {
   expect read(swept(label(carton), first_pace, last_pace)).digits == carton
 }
 
+test "a label reads if the hand suddenly doubles its speed" {
+  slow = swept(label(carton), 8.0, 8.0)
+  lurch_at = 8 * (10 + each(12..84))
+  fast = List.filled_by((slow.size - lurch_at) / 2, at => slow[lurch_at + 2 * at])
+  expect read(slow[..lurch_at] + fast).digits == carton
+}
+
 test "a scratch or a speck in any module doesn't stop a read" {
   var samples = swept(label(carton))
   at = 4 * (10 + each(0..95))

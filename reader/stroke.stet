@@ -20,14 +20,17 @@ const least_margin = 2.5
 
 // A route's strain is the sum of its squared relative changes of speed, plus this for each bar
 // that it takes to have been added or hidden.
-const strain_per_bar = 0.15
-const most_strain = 1.5
+const strain_per_bar = 0.25
+const most_strain = 2.0
 
 // A landmark that's out of line by no more than this many modules can't change a digit.
 const least_jerk = 0.2
 
+// A change of pace by less than this ratio isn't a lurch, since the curve can follow it.
+const least_lurch = 1.4
+
 // No route within `most_strain` can be off by more bars than this.
-const most_odd_bars = 10
+const most_odd_bars = 8
 
 // A choice of edges for the landmarks so far. `pace` is the last span's, in samples per module.
 data Route { landmarks: [EdgeIndex; span_count + 1], pace: F64, strain: F64 }
@@ -35,8 +38,29 @@ data Route { landmarks: [EdgeIndex; span_count + 1], pace: F64, strain: F64 }
 // The steadiest route for each number of bars added, from `-most_odd_bars` up.
 type Routes = [Route?; 2 * most_odd_bars + 1]
 
-// When the wand passed each landmark, and how many modules into the label that was.
-pub type Stroke { times: [F64; span_count + 1], places: [F64; span_count + 1] }
+// When the wand passed each landmark, and how many modules into the label that was. The times leave
+// out the lurch's delay.
+pub type Stroke {
+  times: [F64; span_count + 1],
+  places: [F64; span_count + 1],
+  lurch: Lurch? = none,
+}
+
+// A change of pace that's too sudden for a curve through the landmarks. It's spread over `length`
+// modules around `place`.
+data Lurch { place: F64, length: F64, change: F64 }
+
+// How much later the wand reaches a place than it would at the mean of the two paces.
+fn Lurch.delay(self, place: F64) -> F64 {
+  distance = (place - @place).abs()
+  rounded = if distance >= @length / 2.0 {
+    distance
+  } else {
+    distance * distance / @length + @length / 4.0
+  }
+
+  rounded * @change / 2.0
+}
 
 // Follows the likeliest label that starts in this batch, and too early for the next one. A
 // label has more edges than that, so two can't start there.
@@ -175,7 +199,42 @@ pub fn Stroke.steadied(self) -> Stroke? {
 
   var times = @times
   times[jerk.landmark] = jerk.steady_time
-  Stroke { times, places: @places }
+  Stroke { ..self, times }
+}
+
+// The landmarks can't show how sudden a lurch was, so each of these is tried.
+pub table Suddenness | spans: Int | modules: F64 {
+  sharp              | 1          | 3.0
+  rounded            | 2          | 10.0
+}
+
+// Supposes that the hand lurched in the run of spans across which its pace changes most.
+pub fn Stroke.with_lurch(self, suddenness: Suddenness) -> Stroke? {
+  spans = suddenness.spans
+  var sharpest: Lurch? = none, most = least_lurch
+  for first in 1..span_count - spans {
+    before = @pace(first - 1)
+    after = @pace(first + spans)
+    ratio = max(before, after) / min(before, after)
+
+    // It came at the place where the two paces add up to the time that the run took.
+    length = @places[first + spans] - @places[first]
+    lead_in = (@times[first + spans] - @times[first] - after * length) / (before - after)
+    if ratio > most and -1.0 < lead_in < length + 1.0 {
+      sharpest = Lurch {
+        place: @places[first] + lead_in,
+        length: suddenness.modules,
+        change: after - before,
+      }
+
+      most = ratio
+    }
+  }
+
+  lurch = try sharpest
+  var times = @times
+  for landmark, place in @places { times[landmark] -= lurch.delay(place) }
+  Stroke { times, places: @places, lurch }
 }
 
 // Where a cubic through the four nearest other landmarks puts this one, by Lagrange's formula.
@@ -199,6 +258,10 @@ fn Stroke.time_by_neighbors(self, landmark: Span) -> F64 {
 // When the wand was `place` modules into the label. Between landmarks this is a cubic curve, so
 // that the speed changes smoothly within a symbol too. In the margins, the speed is steady.
 pub fn Stroke.time_at(self, place: F64) -> F64 {
+  @curve_at(place) + if @lurch is some(lurch) { lurch.delay(place) } else { 0.0 }
+}
+
+fn Stroke.curve_at(self, place: F64) -> F64 {
   span = @places[1..span_count].count(landmark => landmark < place)
   length = @length(span)
   pace = @pace(span)

@@ -7,6 +7,9 @@ import ./refusal { Refusal }
 // A reading that fits worse than this isn't believable, however poor its rivals are.
 const most_misfit = 900
 
+// A close call between readings that fit worse than this is no sign that either is right.
+const most_ambiguous_misfit = 600
+
 // The times at which a label's bars start and end.
 pub data Extent { start: F64, end: F64 }
 
@@ -73,8 +76,10 @@ pub fn Tally.verdict(self) -> Digits fails Refusal {
   }
 
   best = @best else fail Refusal.unreadable
-  if best.misfit > most_misfit { fail Refusal.unreadable }
-  if not is_convincing(best) { fail Refusal.ambiguous }
+  if not is_convincing(best) {
+    fail if best.misfit > most_ambiguous_misfit { Refusal.unreadable } else { Refusal.ambiguous }
+  }
+
   if not passes_check_digit(best.digits) { fail Refusal.bad_check_digit }
   best.digits
 }

@@ -30,8 +30,9 @@ int main(int argc, char **argv) {
   for (int i = 0; i < 13; i++) digits[i] = (uint8_t)(argv[1][i] - '0');
   Label label = print_label(digits);
 
-  Conditions fair = {.samples_per_module = 4, .speed_change = 2.5, .wobble = 0.05, .blur = 0.35,
-                     .is_backward = true, .scuffs = 1, .contrast = 0.7, .glare = 0.2, .noise = 0.03};
+  Conditions fair = {.samples_per_module = 4, .speed_change = 2.5, .change_length = 40,
+                     .wobble = 0.05, .is_backward = true, .blur = 0.35, .scuffs = 1,
+                     .contrast = 0.7, .glare = 0.2, .noise = 0.03};
   Conditions tries[] = {fair, fair, fair};
   tries[0].stops_short = 0.4;
   tries[1].blur = 1.2;

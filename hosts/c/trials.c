@@ -29,6 +29,7 @@ static Scene decent_scene(uint64_t seed) {
   scene.label = print_label(scene.digits);
   scene.conditions.samples_per_module = 3 * pow(10, pick(&scene, 0, 1));
   scene.conditions.speed_change = pow(3, pick(&scene, -1, 1));
+  scene.conditions.change_length = pick(&scene, 16, 80);
   scene.conditions.wobble = pick(&scene, 0, 0.1);
   scene.conditions.is_backward = pick(&scene, 0, 1) < 0.5;
   scene.conditions.blur = pick(&scene, 0.1, 0.45);
@@ -42,6 +43,7 @@ static Scene decent_scene(uint64_t seed) {
 static void decent(Scene *scene) { (void)scene; }
 static void fast(Scene *scene) { scene->conditions.samples_per_module = pick(scene, 1.3, 3); }
 static void slow(Scene *scene) { scene->conditions.samples_per_module = pick(scene, 30, 100); }
+static void lurching(Scene *scene) { scene->conditions.change_length = pick(scene, 0.1, 16); }
 static void blurred(Scene *scene) { scene->conditions.blur = pick(scene, 0.45, 0.75); }
 static void noisy(Scene *scene) { scene->conditions.noise = pick(scene, 0.05, 0.25); }
 static void glaring(Scene *scene) { scene->conditions.glare = pick(scene, 0.3, 1.2); }
@@ -120,6 +122,7 @@ static const Trial trials[] = {
     {"fast", fast, 98, 100, any_reason},
     {"slow", slow, 99.9, 100, any_reason},
     {"jerky", jerky, 95, 100, any_reason},
+    {"lurching", lurching, 95, 100, any_reason},
     {"blurred", blurred, 66, 100, any_reason},
     {"noisy", noisy, 80, 100, any_reason},
     {"glaring", glaring, 75, 100, any_reason},

@@ -108,8 +108,7 @@ size_t sweep_label(Dice *dice, const Label *label, const Conditions *conditions,
   draw_paper(dice, label, conditions, sharp);
   blur_paper(sharp, conditions->blur, paper);
 
-  // Most of the change in speed comes within 16 to 80 modules, somewhere mid-stroke.
-  double change_at = dice_between(dice, 20, 75), change_span = dice_between(dice, 8, 40);
+  double change_at = dice_between(dice, 20, 75);
   double wobble_length = dice_between(dice, 25, 60), wobble_phase = dice_between(dice, 0, 2 * pi);
   double glare_at = dice_between(dice, 0, label_modules), glare_span = dice_between(dice, 6, 25);
   double paper_level = dice_between(dice, 1500, 2600), tilt = dice_between(dice, -0.2, 0.2);
@@ -118,7 +117,7 @@ size_t sweep_label(Dice *dice, const Label *label, const Conditions *conditions,
 
   size_t count = 0;
   for (double gone = start, step; gone < end && count < wand_max_samples; gone += step) {
-    double changed = (1 + tanh((gone - change_at) / change_span)) / 2;
+    double changed = (1 + tanh(2 * (gone - change_at) / conditions->change_length)) / 2;
     double speed = pow(conditions->speed_change, changed) / fmax(conditions->speed_change, 1);
     speed *= 1 + conditions->wobble * sin(2 * pi * gone / wobble_length + wobble_phase);
     step = speed / conditions->samples_per_module;

@@ -19,6 +19,7 @@ typedef struct { double ink[label_modules]; } Label;
 typedef struct {
   double samples_per_module;  // At the stroke's fastest, leaving out the wobble.
   double speed_change;        // The last speed over the first: 3 triples it, and 0.5 halves it.
+  double change_length;       // Most of that change comes within this many modules, mid-stroke.
   double wobble;              // The hand's tremor, as a fraction of its speed.
   bool is_backward;           // The stroke goes from right to left.
   double stops_short;         // The fraction of the label that the stroke never reaches.
