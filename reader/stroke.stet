@@ -1,27 +1,7 @@
 // Follows the hand's changing speed across a label, to learn when the wand was over each module.
-//
-// Whatever its digits, a label has 16 landmarks: the edges where a guard or a symbol starts or
-// ends. On a clean label they could be found by counting edges. But a scuff can add a bar and
-// blur can hide one, so this looks for the landmarks that give the steadiest speed.
 
-import ./edges { Edges, batch_turns, turns_between_batches }
-
-// The spans between the landmarks. They're the same from either end of the label.
-const span_count = 15
-const span_modules: [u8; span_count] = [3, 7, 7, 7, 7, 7, 7, 5, 7, 7, 7, 7, 7, 7, 3]
-const span_edges: [u8; span_count] = [3, 4, 4, 4, 4, 4, 4, 5, 4, 4, 4, 4, 4, 4, 3]
-const guard_spans: [Span; 3] = [0, 7, 14]
-
-pub type Span = Int where 0 <= it < span_count
-type EdgeIndex = u8 where 1 <= it <= batch_turns
-
-// The standard asks for 7 blank modules at each end, but dirt or a late trigger often leaves fewer.
-const least_margin = 2.5
-
-// A route's strain is the sum of its squared relative changes of speed, plus this for each bar
-// that it takes to have been added or hidden.
-const strain_per_bar = 0.25
-const most_strain = 2.0
+import ./edges { Edges }
+import ./landmarks { Span, find_landmarks, span_count }
 
 // A landmark that's out of line by no more than this many modules can't change a digit.
 const least_jerk = 0.2
@@ -29,17 +9,7 @@ const least_jerk = 0.2
 // A change of pace by less than this ratio isn't a lurch, since the curve can follow it.
 const least_lurch = 1.4
 
-// No route within `most_strain` can be off by more bars than this.
-const most_odd_bars = 8
-
-// A choice of edges for the landmarks so far. `pace` is the last span's, in samples per module.
-data Route { landmarks: [EdgeIndex; span_count + 1], pace: F64, strain: F64 }
-
-// The steadiest route for each number of bars added, from `-most_odd_bars` up.
-type Routes = [Route?; 2 * most_odd_bars + 1]
-
-// When the wand passed each landmark, and how many modules into the label that was. The times leave
-// out the lurch's delay.
+// The times and places are the landmarks', but the times leave out the lurch's delay.
 pub type Stroke {
   times: [F64; span_count + 1],
   places: [F64; span_count + 1],
@@ -62,116 +32,10 @@ fn Lurch.delay(self, place: F64) -> F64 {
   rounded * @change / 2.0
 }
 
-// Follows the likeliest label that starts in this batch, and too early for the next one. A
-// label has more edges than that, so two can't start there.
+// The smooth stroke through the landmarks of this batch's label, if it has one.
 pub fn follow(edges: Edges) -> Stroke? {
-  var steadiest: Route? = none
-  for start in 1..min(turns_between_batches + 2, edges.count) by 2 {
-    for route in routes_from(edges, u8(start)) { keep_steadier(edit steadiest, route) }
-  }
-
-  stroke_along(try steadiest, edges)
-}
-
-fn routes_from(edges: Edges, start: EdgeIndex) -> Routes {
-  var routes: Routes = [none; 2 * most_odd_bars + 1]
-  routes[most_odd_bars] = Route { landmarks: [start; span_count + 1], pace: 0.0, strain: 0.0 }
-  for span in 0..span_count {
-    routes = extend_all(routes, edges, span)
-    if routes.all(route => route is none) { break }
-  }
-
-  routes
-}
-
-fn extend_all(routes: Routes, edges: Edges, span: Span) -> Routes {
-  var extended: Routes = [none; 2 * most_odd_bars + 1]
-  for at, found in routes {
-    route = found else continue
-    for added in max(-1, -at)..min(3, routes.size - at) {
-      keep_steadier(edit extended[at + added], extend(route, edges, span, added))
-    }
-  }
-
-  extended
-}
-
-fn keep_steadier(edit kept: Route?, offered: Route?) {
-  if offered is some(route) and route.strain < (kept?.strain else most_strain) { kept = route }
-}
-
-// Takes a route across one more span, supposing that it has `added` more bars than it should.
-fn extend(route: Route, edges: Edges, span: Span, added: Int) -> Route? {
-  require -1 <= added <= 2
-
-  from = Int(route.landmarks[span])
-  to = from + Int(span_edges[span]) + 2 * added
-  if to <= from or to >= edges.count - 1 { return none }
-
-  times = edges.times
-  pace = (times[to] - times[from]) / F64(span_modules[span])
-  if pace <= 0.0 { return none }
-
-  // A margin has to be wide by the nearest symbol's pace too, or one thin bar could pass for a
-  // whole guard with a margin beside it.
-  start = Int(route.landmarks[0])
-  if span <= 1 and times[start] - times[start - 1] < least_margin * pace { return none }
-  if span == span_count - 1 and times[to + 1] - times[to] < least_margin * max(pace, route.pace) {
-    return none
-  }
-
-  change = if span == 0 { 0.0 } else { 2.0 * (pace - route.pace) / (pace + route.pace) }
-  var landmarks = route.landmarks
-  landmarks[span + 1] = u8(to)
-  Route {
-    landmarks,
-    pace,
-    strain: route.strain + change * change + strain_per_bar * F64(added.abs()),
-  }
-}
-
-fn stroke_along(route: Route, edges: Edges) -> Stroke {
-  spread = ink_spread(route, edges)
-  var stroke = Stroke { times: [0.0; span_count + 1], places: [0.0; span_count + 1] }, place = 0.0
-  for landmark, edge in route.landmarks {
-    stroke.times[landmark] = edges.times[edge]
-    stroke.places[landmark] = place + if edge % 2 == 1 { -spread / 2.0 } else { spread / 2.0 }
-    if landmark < span_count { place += F64(span_modules[landmark]) }
-  }
-
-  stroke
-}
-
-// How many modules too wide the bars were printed. The guards show it, since their bars and spaces
-// should all be the same width.
-fn ink_spread(route: Route, edges: Edges) -> F64 {
-  var total = 0.0, guards = 0.0
-  for span in guard_spans {
-    from = Int(route.landmarks[span])
-    to = Int(route.landmarks[span + 1])
-    if to - from != span_edges[span] { continue }
-
-    bar = mean_width(edges, from, to, true)
-    space = mean_width(edges, from, to, false)
-    total += (bar - space) / (bar + space)
-    guards += 1.0
-  }
-
-  if guards == 0.0 { 0.0 } else { total / guards }
-}
-
-// The mean width of the bars, or of the spaces, between two edges.
-fn mean_width(edges: Edges, from: Int, to: Int, of_bars: Bool) -> F64 {
-  require 0 <= from and to <= batch_turns
-
-  var total = 0.0, count = 0.0
-  for edge in from..to {
-    if (edge % 2 == 1) != of_bars { continue }
-    total += edges.times[edge + 1] - edges.times[edge]
-    count += 1.0
-  }
-
-  total / count
+  found = try find_landmarks(edges)
+  Stroke { times: found.times, places: found.places }
 }
 
 // How many modules out of line a landmark is, and the time at which it would be in line. That's

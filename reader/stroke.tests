@@ -1,4 +1,5 @@
 import ./ean13
+import ./edges { batch_turns }
 import ./helpers { digits_of }
 
 // The wand starts at 12 samples per module, and ends four times as fast.
