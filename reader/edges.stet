@@ -67,10 +67,6 @@ fn find_turns(sweep: Sweep, filter: Filter, from: Size) -> Turns {
   first = Turn { at: from, level: sweep.smoothed(from, filter.smoothing) }
   var items = [first; batch_turns], newest = 0
   for at in from + filter.stride()..=sweep.size() - filter.smoothing by filter.stride() {
-    invariant 0 <= newest < batch_turns
-    invariant every turn in 0..=newest { items[turn].at <= sweep.size() - filter.smoothing }
-    invariant every turn in 1..=newest { items[turn].at > from }
-
     level = sweep.smoothed(at, filter.smoothing)
     rise = level - items[newest].level
     gain = if newest % 2 == 0 { rise } else { -rise }

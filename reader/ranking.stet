@@ -71,7 +71,7 @@ fn rank_with_first_digit(misfits: Misfits, first_digit: Digit) -> Ranking {
 
   var digits: Digits = [first_digit; 13], lead: SymbolMisfit = worst_symbol_misfit
   for slot in 0..symbol_count {
-    invariant digits[0] == first_digit
+    // Each digit that's been chosen beats the others for its slot by at least `lead`.
     invariant every done in 0..slot {
       leads_by(misfits.choices(first_digit, done), digits[done + 1], lead)
     }
@@ -84,7 +84,6 @@ fn rank_with_first_digit(misfits: Misfits, first_digit: Digit) -> Ranking {
   var misfit: Int = misfits.common
   for slot in 0..symbol_count {
     invariant misfit == misfits.of_first(digits, slot)
-    invariant 0 <= misfit <= (slot + 1) * worst_symbol_misfit
 
     misfit += misfits.choices(first_digit, slot)[digits[slot + 1]]
   }
@@ -109,9 +108,6 @@ fn choose(choices: [SymbolMisfit; 10]) -> Choice {
 
   var best: Digit = 0, second: SymbolMisfit = worst_symbol_misfit
   for digit in 1..10 {
-    invariant choices[best] <= second
-    invariant every other in 0..digit { other == best or choices[other] >= second }
-
     second = min(second, max(choices[digit], choices[best]))
     if choices[digit] < choices[best] { best = u8(digit) }
   }

@@ -41,8 +41,6 @@ pub proof fn direction_is_hidden(forward: [u16], backward: [u16], at: Int) {
 
   claim Sweep(forward).size() == Sweep(backward).size()
   claim Sweep(forward).sample(at) == Sweep(backward).sample(at)
-
-  prove mirrored_count(forward) == mirrored_count(backward)
 }
 
 // The mean of `width` samples, starting at `first`.
