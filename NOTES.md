@@ -1,12 +1,22 @@
 # Notes
 ## Open questions
-- SPEC.md gives no numbers for "a decent label", "ordinary hand speed" or "about equally believable". I chose them, and no real wand's sweeps were at hand to check them against.
+- What processor does the wand have? The library needs a 64-bit one with floating point, since Stet has no target for a 32-bit microcontroller.
+- SPEC.md gives no numbers for "a decent label", "ordinary hand speed" or "about equally believable". I chose them against a simulated wand, and they should be checked against real sweeps. `decent_scene` in hosts/c/trials.c has the first two, and `is_convincing` in reader/tally.stet has the third.
+- How rare does a misread have to be? One sweep can't rule out scuffs that make a label look like another valid one. If that's too risky, the firmware could ask for two sweeps that agree.
 
 ## Rules that must always hold
-1. The wand never gives me the wrong number. If it isn't sure, it asks me to sweep again.
+1. The wand never guesses. If it isn't sure of the number, it asks me to sweep again.
 2. When two readings are about equally believable, I'm asked to sweep again, even if only one of them passes the check digit.
-3. A number that I'm given always passes its check digit, and the check digit is never used to guess a digit.
+3. A number that I'm given always passes its check digit, and the check digit is never used to fill in a digit.
 4. A label reads the same whichever way I sweep it.
 5. A decent label reads at any ordinary hand speed, even if I speed up mid-stroke.
 6. No samples, however senseless, hang or crash the wand.
 7. When a sweep fails, I'm told why.
+
+## Other rules
+- A faint label is read if it's clear enough. Weak contrast is only given as the reason when nothing could be read.
+- A label needs about three blank modules at each end. Other print beyond those is ignored, and so is a rest before or after the stroke.
+- A stroke that nearly stops or turns back in the middle of the bars is refused.
+- A sweep that crosses the same number twice reads as that number.
+- A UPC-A label reads as 13 digits that start with 0. Light bars on a dark ground aren't read.
+- A sweep of fewer than 95 samples, or of none, is an incomplete sweep.

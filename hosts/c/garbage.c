@@ -11,7 +11,7 @@
 // That's about four seconds of sweeping at 30,000 samples a second.
 enum { longest = 1 << 17 };
 
-// This is ten times what the slowest kind takes, so only a hang should reach it.
+// This is several times what the slowest kind takes, so only a hang should reach it.
 static const double most_seconds = 20;
 
 typedef enum { flat, spikes, hiss, ramp, stripes, random_walk, random_bars, kind_count } Kind;
