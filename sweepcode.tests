@@ -23,6 +23,15 @@ fn swept(ink: [F64], first_pace: F64 = 4.0, last_pace: F64 = 4.0) -> List<u16> {
   samples
 }
 
+// A sweep with no blur or noise. The margin is in modules, and the pace in samples per module.
+fn sharp(digits: Digits, paper: u16, ink: u16, margin: Size = 11, pace: Size = 4) -> List<u16> {
+  blank = List.filled(margin, false)
+  bars = blank + ean13.label_bars(digits)[..] + blank
+  bars.flat_map(is_bar => List.filled(pace, if is_bar { ink } else { paper }))
+}
+
+const lamp: List<u16> = List.filled(40, u16(4095))
+
 fn outcome(samples: [u16]) -> Text {
   "{read(samples).digits.map(digit => Int(digit))}" catch refusal { "{refusal}" }
 }
@@ -143,4 +152,26 @@ test "a damaged label ends the same way in both directions" (stains: List<(u8, u
 
 test "garbage is refused" (runs: List<(u16, u8)>) {
   expect read(runs.flat_map(((level, size)) => List.filled(size % 16, level))) fails _
+}
+
+test "a label reads with a lamp before it, after it or at both ends" {
+  clean = sharp(carton, 1000, 200, margin: each(11, 4))
+  samples = each(lamp + clean, clean + lamp, lamp + clean + lamp)
+  expect read(each(samples, samples.reversed())).digits == carton
+}
+
+test "a label reads after something that's twice as bright as its paper" {
+  samples = List.filled(40, u16(3000)) + sharp(carton, 1500, 300)
+  expect read(each(samples, samples.reversed())).digits == carton
+}
+
+test "a label reads with one very bright sample in its margin" {
+  var samples = sharp(carton, 600, 100)
+  samples[2] = 65535
+  expect read(each(samples, samples.reversed())).digits == carton
+}
+
+test "a misprint between two lamps is refused for its check digit" {
+  samples = lamp + sharp(digits_of("4006381333932"), 1000, 200) + lamp
+  expect read(each(samples, samples.reversed())) fails :bad_check_digit
 }
