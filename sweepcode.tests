@@ -175,3 +175,30 @@ test "a misprint between two lamps is refused for its check digit" {
   samples = lamp + sharp(digits_of("4006381333932"), 1000, 200) + lamp
   expect read(each(samples, samples.reversed())) fails :bad_check_digit
 }
+
+// Any light at all in which the ink is darker than the paper.
+data Light { paper: u16, ink: u16 } where ink < paper
+
+type Margin = Int where 3 <= it <= 12
+type Pace = Int where 2 <= it <= 6
+
+// Each stretch is a brightness, and the number of samples that it lasts.
+type Surroundings = List<(u16, u8)> where it.size <= 6
+
+fn samples_of(surroundings: Surroundings) -> List<u16> {
+  surroundings.flat_map(((level, size)) => List.filled(size, level))
+}
+
+test "a label reads whatever lies beyond its margins" (
+  digits: Digits,
+  light: Light,
+  margin: Margin,
+  pace: Pace,
+  before: Surroundings,
+  after: Surroundings,
+) {
+  number = with_check_digit(digits)
+  clean = sharp(number, light.paper, light.ink, margin, pace)
+  expect read(clean).digits == number
+  expect read(samples_of(before) + clean + samples_of(after)).digits == number
+}

@@ -9,11 +9,13 @@
 #include "sweepcode.h"
 #include "wand.h"
 
-typedef struct {
+typedef struct Scene {
   Dice dice;
   uint8_t digits[13];
   Label label;
   Conditions conditions;
+  // Makes the sweep, and returns how many samples it has.
+  size_t (*sweep)(struct Scene *, uint16_t samples[wand_max_samples]);
 } Scene;
 
 static double pick(Scene *scene, double low, double high) {
@@ -22,9 +24,13 @@ static double pick(Scene *scene, double low, double high) {
 
 static uint64_t next_seed(Dice *seeds) { return (uint64_t)dice_between(seeds, 0, 0x1p63); }
 
+static size_t sweep_alone(Scene *scene, uint16_t samples[wand_max_samples]) {
+  return sweep_label(&scene->dice, &scene->label, &scene->conditions, samples);
+}
+
 // A decent label at an ordinary hand speed. Each trial starts from one, and makes it worse.
 static Scene decent_scene(uint64_t seed) {
-  Scene scene = {.dice = {seed}};
+  Scene scene = {.dice = {seed}, .sweep = sweep_alone};
   random_number(&scene.dice, scene.digits);
   scene.label = print_label(scene.digits);
   scene.conditions.samples_per_module = 3 * pow(10, pick(&scene, 0, 1));
@@ -106,6 +112,28 @@ static void not_ean13(Scene *scene) {
   }
 }
 
+// The margins are 3 to 12 modules wide, and half the time there's ambient light on top.
+static size_t sweep_in_any_light(Scene *scene, uint16_t samples[wand_max_samples]) {
+  scene->conditions.margin = 3 * pow(4, pick(scene, 0, 1));
+  size_t count = sweep_alone(scene, samples);
+  double gain = pow(10, pick(scene, -1, 1));
+  relight(samples, count, gain, fmax(pick(scene, -20000, 20000), 0));
+  return count;
+}
+
+static size_t sweep_with_surroundings(Scene *scene, uint16_t samples[wand_max_samples]) {
+  size_t count = run_on(&scene->dice, samples, sweep_in_any_light(scene, samples));
+  for (size_t i = 0; i < count / 2; i++) {
+    uint16_t first = samples[i];
+    samples[i] = samples[count - 1 - i];
+    samples[count - 1 - i] = first;
+  }
+  return run_on(&scene->dice, samples, count);
+}
+
+// Brighter and darker things lie beyond both margins.
+static void surrounded(Scene *scene) { scene->sweep = sweep_with_surroundings; }
+
 enum { any_reason = -1, reason_count = sweepcode_Refusal_bad_check_digit + 1 };
 
 typedef struct {
@@ -135,6 +163,7 @@ static const Trial trials[] = {
     {"cut short", cut_short, 0, 0, sweepcode_Refusal_incomplete_sweep},
     {"faded", faded, 0, 10, sweepcode_Refusal_weak_contrast},
     {"not EAN-13", not_ean13, 0, 0, any_reason},
+    {"surrounded", surrounded, 99.7, 100, any_reason},
 };
 
 enum { trial_count = sizeof trials / sizeof *trials };
@@ -154,7 +183,7 @@ static void *sweep_all(void *argument) {
   for (int i = 0; i < run->sweeps; i++) {
     Scene scene = decent_scene(next_seed(&run->seeds));
     run->trial->worsen(&scene);
-    size_t count = sweep_label(&scene.dice, &scene.label, &scene.conditions, run->samples);
+    size_t count = scene.sweep(&scene, run->samples);
 
     sweepcode_BarcodeOrRefusal result = sweepcode_read((sweepcode_U16Slice){run->samples, count});
     if (result.kind == sweepcode_BarcodeOrRefusal_failed) {

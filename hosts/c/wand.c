@@ -113,6 +113,7 @@ size_t sweep_label(Dice *dice, const Label *label, const Conditions *conditions,
   double glare_at = dice_between(dice, 0, label_modules), glare_span = dice_between(dice, 6, 25);
   double paper_level = dice_between(dice, 1500, 2600), tilt = dice_between(dice, -0.2, 0.2);
   double start = -dice_between(dice, 7, 12), end = label_modules + dice_between(dice, 7, 12);
+  if (conditions->margin > 0) start = -conditions->margin, end = label_modules + conditions->margin;
   if (conditions->stops_short > 0) end = label_modules * (1 - conditions->stops_short);
 
   size_t count = 0;
@@ -128,6 +129,30 @@ size_t sweep_label(Dice *dice, const Label *label, const Conditions *conditions,
     light += conditions->glare * exp(-0.5 * pow((x - glare_at) / glare_span, 2));
     light += conditions->noise * conditions->contrast * dice_normal(dice);
     samples[count++] = (uint16_t)fmin(fmax(round(light * paper_level), 0), 4095);
+  }
+  return count;
+}
+
+static uint16_t to_sample(double light) { return (uint16_t)fmin(fmax(round(light), 0), 65535); }
+
+void relight(uint16_t *samples, size_t count, double gain, double ambient) {
+  for (size_t i = 0; i < count; i++) samples[i] = to_sample(samples[i] * gain + ambient);
+}
+
+size_t run_on(Dice *dice, uint16_t samples[wand_max_samples], size_t count) {
+  double paper = samples[count - 1], before = paper;
+  for (int things = (int)dice_between(dice, 0, 4); things > 0; things--) {
+    // Half are close to the paper's brightness, where they're the hardest to tell from it.
+    double most = dice_between(dice, 0, 1) < 0.5 ? 2 : 100;
+    double level = paper * pow(most, dice_between(dice, -0.5, 1));
+    double length = pow(3000, dice_between(dice, 0, 1));
+    double fade = 1 + length * pow(dice_between(dice, 0, 1), 4);
+    double noise = 0.1 * pow(dice_between(dice, 0, 1), 3);
+    for (int i = 1; i <= length && count < wand_max_samples; i++) {
+      double light = before + (level - before) * fmin(i / fade, 1);
+      samples[count++] = to_sample(light * (1 + noise * dice_normal(dice)));
+    }
+    before = samples[count - 1];
   }
   return count;
 }

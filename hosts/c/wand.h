@@ -23,6 +23,7 @@ typedef struct {
   double wobble;              // The hand's tremor, as a fraction of its speed.
   bool is_backward;           // The stroke goes from right to left.
   double stops_short;         // The fraction of the label that the stroke never reaches.
+  double margin;              // The blank paper that it covers at each end, or 0 for 7 to 12.
   double blur;                // The standard deviation of the sensor's spot, in modules.
   double ink_spread;          // How much wider each bar is printed than it should be.
   int scuffs;                 // Scratches and smudges, each 0.2 to 1 module wide.
@@ -42,5 +43,13 @@ Label print_label(const uint8_t digits[13]);
 // Fills `samples` as a 12-bit converter would, and returns how many there are.
 size_t sweep_label(Dice *dice, const Label *label, const Conditions *conditions,
                    uint16_t samples[wand_max_samples]);
+
+// Puts a sweep in another light, which may take all 16 bits: each sample is multiplied by `gain`,
+// and `ambient` is added.
+void relight(uint16_t *samples, size_t count, double gain, double ambient);
+
+// Adds up to three things that the wand might see after a sweep's last sample, such as a lamp,
+// shiny wrap, tape or a shadow. Returns the new count.
+size_t run_on(Dice *dice, uint16_t samples[wand_max_samples], size_t count);
 
 #endif
