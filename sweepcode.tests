@@ -202,3 +202,12 @@ test "a label reads whatever lies beyond its margins" (
   expect read(clean).digits == number
   expect read(samples_of(before) + clean + samples_of(after)).digits == number
 }
+
+test "a sweep across a dim label and a bright one reads only if they agree" {
+  dim = sharp(carton, 1000, 200)
+  different = dim + sharp(digits_of("5901234123457"), 3500, 700)
+  expect read(each(different, different.reversed())) fails :ambiguous
+
+  same = dim + sharp(carton, 3500, 700)
+  expect read(each(same, same.reversed())).digits == carton
+}
