@@ -211,3 +211,22 @@ test "a sweep across a dim label and a bright one reads only if they agree" {
   same = dim + sharp(carton, 3500, 700)
   expect read(each(same, same.reversed())).digits == carton
 }
+
+data Printing { digits: Digits, light: Light, margin: Margin, pace: Pace }
+
+fn Printing.number(self) -> Digits { with_check_digit(@digits) }
+
+fn Printing.samples(self) -> List<u16> {
+  sharp(@number(), @light.paper, @light.ink, @margin, @pace)
+}
+
+test "two labels read only if they agree, however they're lit" (
+  first: Printing,
+  second: Printing,
+  between: Surroundings,
+) {
+  lead_in = first.samples() + samples_of(between)
+  again = Printing { ..second, digits: first.digits }
+  expect read(lead_in + again.samples().reversed()).digits == first.number()
+  if second.number() != first.number() { expect read(lead_in + second.samples()) fails :ambiguous }
+}

@@ -134,6 +134,30 @@ static size_t sweep_with_surroundings(Scene *scene, uint16_t samples[wand_max_sa
 // Brighter and darker things lie beyond both margins.
 static void surrounded(Scene *scene) { scene->sweep = sweep_with_surroundings; }
 
+// Two decent sweeps take less than half of the buffer.
+static size_t sweep_both(Scene *first, Scene *second, uint16_t samples[wand_max_samples]) {
+  uint16_t later[wand_max_samples];
+  size_t count = sweep_in_any_light(first, samples), more = sweep_in_any_light(second, later);
+  memcpy(samples + count, later, more * sizeof *later);
+  return count + more;
+}
+
+static size_t sweep_same_twice(Scene *scene, uint16_t samples[wand_max_samples]) {
+  Scene second = decent_scene(next_seed(&scene->dice));
+  second.label = scene->label;
+  return sweep_both(scene, &second, samples);
+}
+
+static size_t sweep_two_labels(Scene *scene, uint16_t samples[wand_max_samples]) {
+  Scene second = decent_scene(next_seed(&scene->dice));
+  memset(scene->digits, 0xff, sizeof scene->digits);  // Either number would be a misread.
+  return sweep_both(scene, &second, samples);
+}
+
+// The sweep crosses two decent labels, each in a light of its own.
+static void same_twice(Scene *scene) { scene->sweep = sweep_same_twice; }
+static void two_labels(Scene *scene) { scene->sweep = sweep_two_labels; }
+
 enum { any_reason = -1, reason_count = sweepcode_Refusal_bad_check_digit + 1 };
 
 typedef struct {
@@ -164,6 +188,8 @@ static const Trial trials[] = {
     {"faded", faded, 0, 10, sweepcode_Refusal_weak_contrast},
     {"not EAN-13", not_ean13, 0, 0, any_reason},
     {"surrounded", surrounded, 99.7, 100, any_reason},
+    {"same twice", same_twice, 99, 100, any_reason},
+    {"two labels", two_labels, 0, 0, sweepcode_Refusal_ambiguous},
 };
 
 enum { trial_count = sizeof trials / sizeof *trials };
