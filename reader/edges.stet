@@ -3,6 +3,7 @@
 // There's no fixed level between black and white, since glare moves it and blur keeps thin bars
 // from reaching it. An edge lies between each peak of brightness and the valley next to it.
 
+import ./levels { Levels }
 import ./sweep { Sweep }
 
 // What counts as a bar. The samples are averaged over `smoothing` of them at a time, and a rise
@@ -88,19 +89,45 @@ fn find_turns(sweep: Sweep, filter: Filter, from: Size) -> Turns {
 fn edge_level(turns: Turns, turn: Int) -> F64 {
   require 1 <= turn < turns.count
 
-  var black = F64.infinity(), white = 0.0
-  for near in max(turn - 5, 0)..min(turn + 5, turns.count) {
-    black = min(black, turns.items[near].level)
-    white = max(white, turns.items[near].level)
-  }
-
-  before = turns.items[turn - 1].level
-  after = turns.items[turn].level
+  Levels { black, white } = levels_around(turns, turn)
+  before = min(turns.items[turn - 1].level, white)
+  after = min(turns.items[turn].level, white)
   halfway = (before + after) / 2.0
 
   // It has to stay on the slope, or a faint bar would have no width.
   leeway = 0.2 * (before - after).abs()
   halfway + max(-leeway, min(0.6 * ((black + white) / 2.0 - halfway), leeway))
+}
+
+// Blur dims the thin spaces, but a label has one that's nearly as bright as its paper within this
+// many turns. With more, glare further along would hide a strip of tape beyond the margin.
+const turns_to_paper = 28
+
+// The ink and the paper around the edge that comes before a turn. A margin runs into whatever is
+// brighter beyond it with no valley between, so its peak may be a lamp's. Then the paper is judged
+// by the bars on the edge's other side.
+fn levels_around(turns: Turns, turn: Int) -> Levels {
+  require 1 <= turn < turns.count
+
+  var levels = turns.levels(turn - 5, turn + 5)
+  for side in [-1, 1] {
+    near = turns.levels(turn, turn + side * 8)
+    far = turn + side * turns_to_paper
+    if near.is_too_bright(levels.white)
+        and 0 <= far <= turns.count
+        and turns.levels(turn, far).is_too_bright(levels.white) {
+      levels.white = near.white
+    }
+  }
+
+  levels
+}
+
+// The levels of the turns that lie between two edges, which may be in either order.
+fn Turns.levels(self, a: Int, b: Int) -> Levels {
+  var levels = Levels {}
+  for turn in max(min(a, b), 0)..min(max(a, b), @count) { levels.add(@items[turn].level) }
+  levels
 }
 
 // When the brightness passed `level` on its way from one turn to the next. Noise can make it cross

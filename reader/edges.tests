@@ -36,3 +36,10 @@ test "the next batch repeats the later edges of the one before" {
   expect first.times[45..128] == second.times[1..84]
   expect find_edges(Sweep(stripes), plain, 320).next_batch is none
 }
+
+test "something brighter beyond the margins doesn't move an edge" {
+  paper = List.filled(6, u16(900))
+  bars = paper + List.filled_by(61, at => u16(if at % 2 == 0 { 100 } else { 900 })) + paper
+  beyond = List.filled(5, u16(each(1100, 4095, 65535)))
+  expect times_in(beyond + bars + beyond) == times_in(paper[..5] + bars + paper[..5])
+}

@@ -4,6 +4,7 @@
 // still counts, and a gray smudge counts partly for each of the readings that it lies between.
 
 import ./ean13 { Digits, SymbolSet, label_modules, symbol_count, symbol_modules }
+import ./levels { Levels }
 import ./ranking { Misfits, SymbolMisfit, rank, worst_symbol_misfit }
 import ./stroke { Stroke }
 import ./sweep { Sweep }
@@ -16,7 +17,7 @@ pub type Strip = [F64; strip_size]
 type Bars = [Bool; strip_size]
 
 // The brightness of each module. It leaves out their sides, which an error in the speed would
-// affect most.
+// affect most, and whatever is beyond the margins.
 pub fn measure(sweep: Sweep, stroke: Stroke) -> Strip {
   var brightness = [0.0; strip_size]
   for at in 0..strip_size {
@@ -24,7 +25,24 @@ pub fn measure(sweep: Sweep, stroke: Stroke) -> Strip {
     brightness[at] = sweep.mean_between(stroke.time_at(place + 0.15), stroke.time_at(place + 0.85))
   }
 
+  for _ in 0..2 {
+    hide_surroundings(edit brightness)
+    brightness[..].reverse()
+  }
+
   brightness
+}
+
+// A label needs only about three blank modules, so a strip's first two may see beyond them. One
+// that's neither ink nor paper would throw off the levels of the modules near it.
+fn hide_surroundings(edit brightness: Strip) {
+  var levels = Levels {}
+  for level in brightness[2..margin + 8] { levels.add(level) }
+  for at in 0..2 {
+    if levels.is_too_bright(brightness[at]) or levels.is_too_dark(brightness[at]) {
+      brightness[at] = brightness[2]
+    }
+  }
 }
 
 // A scuff is far likelier than a hand to put a landmark a whole module out of line.
