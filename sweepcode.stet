@@ -6,6 +6,7 @@ import ./reader/diagnosis { diagnose }
 import ./reader/ean13
 import ./reader/edges { Filter, find_edges }
 import ./reader/matching { match_strip, measure }
+import ./reader/patches { least_patch }
 import ./reader/refusal { Refusal }
 import ./reader/stroke { Stroke, Suddenness, follow }
 import ./reader/sweep { Sweep }
@@ -28,17 +29,25 @@ export fn read(samples: [u16]) -> Barcode fails Refusal {
   Barcode { digits }
 }
 
-// The shares of a sweep's range that may be noise. A large one ignores specks, and a small one
-// finds thin bars under blur or glare.
-const noise_shares = [0.25, 0.1, 0.04]
+// The shares of a sweep's range that may be noise: 0.25, 0.1, 0.04 and so on. A large one ignores
+// specks, and a small one finds thin bars under blur or glare. The last suits a label whose ink is
+// one step darker than its paper, in a sweep that takes all 16 bits.
+const noise_shares: List<F64> = List.filled_by(15, step => least_noise * 2.5.powi(2 - step))
+
+// No filter is finer than this share of a label's contrast.
+const least_noise = 0.04
 
 // The hand's speed and the noise aren't known, so this tries every filter that might suit them.
+// Fine filters are slow, so they're only tried if some bars are faint enough to need them.
 fn tally_looks(sweep: Sweep) -> Tally {
+  faintest = least_patch(sweep, levels => levels.contrast())?.levels.contrast() else F64.infinity()
   var tally = Tally(), smoothing = 1
   while smoothing <= sweep.size() / ean13.label_modules {
     (darkest, brightest) = sweep.extremes(smoothing)
+    range = brightest - darkest
     for share in noise_shares {
-      look_through(edit tally, sweep, Filter { smoothing, noise: share * (brightest - darkest) })
+      if share * range < least_noise * min(range, faintest) { break }
+      look_through(edit tally, sweep, Filter { smoothing, noise: share * range })
     }
 
     smoothing *= 2

@@ -180,7 +180,7 @@ test "a misprint between two lamps is refused for its check digit" {
 data Light { paper: u16, ink: u16 } where ink < paper
 
 type Margin = Int where 3 <= it <= 12
-type Pace = Int where 2 <= it <= 6
+type Pace = Int where 1 <= it <= 6
 
 // Each stretch is a brightness, and the number of samples that it lasts.
 type Surroundings = List<(u16, u8)> where it.size <= 6
