@@ -64,3 +64,21 @@ test "a much worse look at the same bars isn't a second label" {
 test "an unbelievable look doesn't spoil a good one" {
   expect verdict_on([look_at(other_carton, 80), look_at(carton)], 500.0) == carton
 }
+
+test "a second label isn't hidden by a doubtful look at the first" {
+  var doubtful = look_at(carton, 30)
+  doubtful.symbols[8][Int(ean13.SymbolSet.right)][8] = 40
+  var tally = Tally()
+  tally.add(doubtful, Extent { start: 0.0, end: 400.0 })
+  tally.add(look_at(other_carton, 40), Extent { start: 500.0, end: 900.0 })
+  tally.add(look_at(carton), Extent { start: 0.0, end: 400.0 })
+  expect tally.verdict() fails :ambiguous
+}
+
+test "a poor look at a repeat of the label isn't another number" {
+  var tally = Tally()
+  tally.add(look_at(carton), Extent { start: 0.0, end: 400.0 })
+  tally.add(look_at(carton, 5), Extent { start: 500.0, end: 900.0 })
+  tally.add(look_at(misprint, 40), Extent { start: 500.0, end: 900.0 })
+  expect tally.verdict() == carton
+}
