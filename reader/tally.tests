@@ -82,3 +82,32 @@ test "a poor look at a repeat of the label isn't another number" {
   tally.add(look_at(misprint, 40), Extent { start: 500.0, end: 900.0 })
   expect tally.verdict() == carton
 }
+
+type Spot = Int where 0 <= it < 3
+type Wear = Int where 0 <= it < 70
+
+// A look at one of three spots in a sweep. A doubtful one has a close rival.
+data Glimpse { spot: Spot, is_other: Bool, wear: Wear, is_doubtful: Bool }
+
+fn number_in(glimpses: [Glimpse]) -> Digits? {
+  var tally = Tally()
+  for glimpse in glimpses {
+    var look = look_at(if glimpse.is_other { other_carton } else { carton }, glimpse.wear)
+    if glimpse.is_doubtful {
+      look.symbols[8][Int(ean13.SymbolSet.right)][9] = glimpse.wear
+    }
+
+    start = 500.0 * F64(glimpse.spot)
+    tally.add(look, Extent { start, end: start + 400.0 })
+  }
+
+  tally.verdict() catch _ { none }
+}
+
+test "no number is given if another spot would give another by itself" (glimpses: List<Glimpse>) {
+  number = number_in(glimpses) else return
+  for spot in 0..3 {
+    alone = number_in(glimpses.filter(glimpse => glimpse.spot == spot))
+    expect alone is none or alone == number
+  }
+}
