@@ -8,9 +8,10 @@ import ./reader/edges { Filter, find_edges }
 import ./reader/matching { match_strip, measure }
 import ./reader/patches { least_patch }
 import ./reader/refusal { Refusal }
+import ./reader/sightings { Extent }
 import ./reader/stroke { Stroke, Suddenness, follow }
 import ./reader/sweep { Sweep }
-import ./reader/tally { Extent, Tally }
+import ./reader/tally { Tally }
 
 // The 13 digits as they're printed, from left to right. Each is from 0 to 9, and isn't ASCII.
 pub data Barcode { digits: ean13.Digits }

@@ -3,6 +3,7 @@
 import ./ean13 { Digits, passes_check_digit }
 import ./ranking { Misfits, Ranking, merge, rank }
 import ./refusal { Refusal }
+import ./sightings { Extent, Sightings }
 
 // A reading that fits worse than this isn't believable, however poor its rivals are.
 const most_misfit = 900
@@ -10,14 +11,9 @@ const most_misfit = 900
 // A close call between readings that fit worse than this is no sign that either is right.
 const most_ambiguous_misfit = 600
 
-// The times at which a label's bars start and end.
-pub data Extent { start: F64, end: F64 }
-
-fn Extent.overlaps(self, other: Extent) -> Bool { @start < other.end and other.start < @end }
-
 pub type Tally {
   best: Ranking? = none,
-  best_extent: Extent = Extent { start: 0.0, end: 0.0 },
+  sightings: Sightings = Sightings(),
   // This is only there for the claims, and takes no memory.
   looks: ProofOnly<List<Misfits>> = proof_only([]),
 }
@@ -40,18 +36,9 @@ pub fn Tally.add(edit self, look: Misfits, extent: Extent) {
   claim @looks == old @looks + [look]
 
   ranking = rank(look)
-  var merged = ranking
-  if @best is some(best) {
-    merged = merge(best, ranking)
-
-    // The cleaner of two good labels needn't be the one that the picker meant.
-    is_other_label = best.digits != ranking.digits and not extent.overlaps(@best_extent)
-    if is_other_label and is_convincing(best) and is_convincing(ranking) { merged.rival = 0 }
-  }
-
-  if merged.misfit == ranking.misfit { @best_extent = extent }
+  if ranking.misfit <= most_misfit { @sightings.add(ranking, extent) }
   @looks = proof_only(@looks + [look])
-  @best = merged
+  @best = if @best is some(best) { merge(best, ranking) } else { ranking }
 }
 
 // The worse the best reading fits, the further ahead it has to be.
@@ -61,7 +48,10 @@ fn is_convincing(ranking: Ranking) -> Bool {
 
 pub fn Tally.verdict(self) -> Digits fails Refusal {
   claim succeeds
-    == (@best is some(best) and is_convincing(best) and passes_check_digit(best.digits))
+    == (@best is some(best)
+      and is_convincing(best)
+      and not @sightings.has_other_label(best.digits)
+      and passes_check_digit(best.digits))
   claim if succeeds { passes_check_digit(result) }
 
   // No other number came close in any look, whether or not it passes the check digit.
@@ -80,6 +70,8 @@ pub fn Tally.verdict(self) -> Digits fails Refusal {
     fail if best.misfit > most_ambiguous_misfit { Refusal.unreadable } else { Refusal.ambiguous }
   }
 
+  // The cleaner of two good labels needn't be the one that the picker meant.
+  if @sightings.has_other_label(best.digits) { fail Refusal.ambiguous }
   if not passes_check_digit(best.digits) { fail Refusal.bad_check_digit }
   best.digits
 }

@@ -111,3 +111,22 @@ test "no number is given if another spot would give another by itself" (glimpses
     expect alone is none or alone == number
   }
 }
+
+test "one other label is noticed among any number of repeats" {
+  var looks = List.filled(20, look_at(carton, 45))
+  looks[each(0..20)] = look_at(other_carton, 40)
+  expect verdict_on(looks + [look_at(carton)], 500.0) fails :ambiguous
+  expect verdict_on(List.filled(20, look_at(carton)), 500.0) == carton
+}
+
+test "a label with one doubtful digit counts as another only if its other digits differ" {
+  (digits, is_other) = each((misprint, false), (other_carton, true))
+  var worn = look_at(digits, 30)
+  worn.symbols[8][Int(ean13.SymbolSet.right)][3] = 31
+  looks = [look_at(carton), worn]
+  if is_other {
+    expect verdict_on(looks, 500.0) fails :ambiguous
+  } else {
+    expect verdict_on(looks, 500.0) == carton
+  }
+}

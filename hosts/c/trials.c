@@ -188,7 +188,7 @@ static const Trial trials[] = {
     {"faded", faded, 0, 10, sweepcode_Refusal_weak_contrast},
     {"not EAN-13", not_ean13, 0, 0, any_reason},
     {"surrounded", surrounded, 99.7, 100, any_reason},
-    {"same twice", same_twice, 99, 100, any_reason},
+    {"same twice", same_twice, 99.7, 100, any_reason},
     {"two labels", two_labels, 0, 0, sweepcode_Refusal_ambiguous},
 };
 
