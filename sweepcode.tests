@@ -230,3 +230,9 @@ test "two labels read only if they agree, however they're lit" (
   expect read(lead_in + again.samples().reversed()).digits == first.number()
   if second.number() != first.number() { expect read(lead_in + second.samples()) fails :ambiguous }
 }
+
+test "a lamp doesn't change the reason for half a label, or for blank paper" {
+  half = lamp + sharp(carton, 1000, 200)[..234]
+  expect read(each(half, half.reversed())) fails :incomplete_sweep
+  expect read(lamp + List.filled(468, u16(1000)) + lamp) fails :weak_contrast
+}
