@@ -236,3 +236,20 @@ test "a lamp doesn't change the reason for half a label, or for blank paper" {
   expect read(each(half, half.reversed())) fails :incomplete_sweep
   expect read(lamp + List.filled(468, u16(1000)) + lamp) fails :weak_contrast
 }
+
+type Paper = u16 where 100 <= it <= 10_000
+type LampSize = Int where 1 <= it <= 5000
+
+test "a lamp of any brightness and size doesn't change why a sweep is refused" (
+  paper: Paper,
+  brightness: u16,
+  size: LampSize,
+) {
+  before = List.filled(size, max(brightness, paper))
+  expect read(before + sharp(carton, paper, paper / 5)[..234]) fails :incomplete_sweep
+  expect read(before + sharp(carton, paper, paper - paper / 20)[..234]) fails :weak_contrast
+
+  margin = List.filled(44, paper)
+  stripes = List.filled_by(380, at => if at / 4 % 2 == 0 { paper / 5 } else { paper })
+  expect read(before + margin + stripes + margin) fails :unreadable
+}
