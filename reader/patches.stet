@@ -70,7 +70,7 @@ fn count_swings(brightness: Brightness, levels: Levels) -> Int {
 fn is_noise(brightness: Brightness, levels: Levels) -> Bool {
   gray = (levels.black + levels.white) / 2.0
   from_gray = brightness[..].sum(level => (level - gray).abs()) / F64(patch_size)
-  roughness(brightness, 2) <= 2.5 * roughness(brightness, 1) and from_gray < levels.contrast() / 3.0
+  roughness(brightness, 2) <= 3.0 * roughness(brightness, 1) and from_gray < levels.contrast() / 3.0
 }
 
 // How far the samples are from the line between their neighbors `step` away. A slope adds nothing.
