@@ -35,7 +35,7 @@ export fn read(samples: [u16]) -> Barcode fails Refusal {
 // one step darker than its paper, in a sweep that takes all 16 bits.
 const noise_shares: List<F64> = List.filled_by(15, step => least_noise * 2.5.powi(2 - step))
 
-// No filter is finer than this share of a label's contrast.
+// A label doesn't need a filter that's much finer than this share of its contrast.
 const least_noise = 0.04
 
 // The hand's speed and the noise aren't known, so this tries every filter that might suit them.
@@ -65,7 +65,13 @@ fn look_through(edit tally: Tally, sweep: Sweep, filter: Filter) {
     decreases sweep.size() - from
 
     batch = find_edges(sweep, filter, from)
-    if follow(batch) is some(stroke) { look_along_variants(edit tally, sweep, stroke) }
+
+    // A filter for faint bars finds only noise in the bolder parts, and following that is slow.
+    is_suited = filter.noise >= least_noise / 2.0 * batch.least_contrast
+    if is_suited and follow(batch) is some(stroke) {
+      look_along_variants(edit tally, sweep, stroke)
+    }
+
     from = batch.next_batch else return
   }
 }

@@ -27,6 +27,8 @@ pub data Edges {
   count: Int,
   // The sample at which the next batch starts, if there is one.
   next_batch: Size?,
+  // No label that starts in this batch has less contrast than this.
+  least_contrast: F64 = 0.0,
 } where 2 <= count <= batch_turns + 1
 
 // A peak or a valley.
@@ -53,7 +55,17 @@ pub fn find_edges(sweep: Sweep, filter: Filter, from: Size) -> Edges {
     times,
     count: turns.count + 1,
     next_batch: if has_more { turns.items[turns_between_batches].at } else { none },
+    least_contrast: least_contrast(turns),
   }
+}
+
+fn least_contrast(turns: Turns) -> F64 {
+  var least = F64.infinity()
+  for start in 1..=min(turns_between_batches + 1, turns.count - fewest_label_turns) by 2 {
+    least = min(least, turns.levels(start, start + fewest_label_turns).contrast())
+  }
+
+  least
 }
 
 // Smoothed samples overlap by half, so a pass costs the same however wide the smoothing is.

@@ -14,10 +14,12 @@ enum { longest = 1 << 17 };
 // This is several times what the slowest kind takes, so only a hang should reach it.
 static const double most_seconds = 20;
 
-typedef enum { flat, spikes, hiss, ramp, stripes, random_walk, random_bars, kind_count } Kind;
+typedef enum {
+  flat, spikes, hiss, ramp, stripes, random_walk, random_bars, faint_in_hiss, kind_count
+} Kind;
 
-static const char *const names[] = {"flat",    "spikes",      "hiss",       "ramp",
-                                    "stripes", "random walk", "random bars"};
+static const char *const names[] = {"flat",    "spikes",      "hiss",        "ramp",
+                                    "stripes", "random walk", "random bars", "faint + hiss"};
 
 static void fill(Dice *dice, Kind kind, uint16_t *samples, size_t count) {
   uint16_t level = (uint16_t)dice_between(dice, 0, 65536);
@@ -29,6 +31,9 @@ static void fill(Dice *dice, Kind kind, uint16_t *samples, size_t count) {
     if (kind == ramp) level = (uint16_t)(level + 37);
     if (kind == stripes) level = i % 2 ? 0 : 65535;
     if (kind == random_walk) level = (uint16_t)(level + (int)(2000 * roll) - 1000);
+
+    // The faintest of bars bring in every filter, and the hiss gives each one edges to search.
+    if (kind == faint_in_hiss) level = (uint16_t)(i < 100 ? i / 2 % 2 : roll * 65536);
 
     // These make a lot of work, since almost any stretch of them might be a label.
     if (kind == random_bars && run-- == 0) {
