@@ -21,7 +21,12 @@ beep: 4006381333931
 END
 
 compile garbage
-dist/garbage
-
 compile trials
-dist/trials
+
+# The garbage keeps just one core busy, so it runs beside the trials.
+dist/garbage &
+garbage=$!
+status=0
+dist/trials || status=$?
+wait "$garbage"
+exit "$status"

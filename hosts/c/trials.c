@@ -194,6 +194,9 @@ static const Trial trials[] = {
 
 enum { trial_count = sizeof trials / sizeof *trials };
 
+// The last few kinds have sweeps that take about four times as long, so they get a quarter as many.
+enum { long_trial_count = 3 };
+
 // Each trial has a thread of its own, which also shows that calls share no state.
 typedef struct {
   const Trial *trial;
@@ -247,7 +250,8 @@ int main(int argc, char **argv) {
 
   static Run runs[trial_count];
   for (int i = 0; i < trial_count; i++) {
-    runs[i] = (Run){.trial = &trials[i], .sweeps = sweeps, .seeds = {next_seed(&seeds)}};
+    int share = i < trial_count - long_trial_count ? sweeps : (sweeps + 3) / 4;
+    runs[i] = (Run){.trial = &trials[i], .sweeps = share, .seeds = {next_seed(&seeds)}};
     if (pthread_create(&runs[i].thread, NULL, sweep_all, &runs[i])) abort();
   }
 
