@@ -253,3 +253,9 @@ test "a lamp of any brightness and size doesn't change why a sweep is refused" (
   stripes = List.filled_by(380, at => if at / 4 % 2 == 0 { paper / 5 } else { paper })
   expect read(before + margin + stripes + margin) fails :unreadable
 }
+
+test "a label needs its margins, whether the sweep ends there or meets dark print" {
+  beyond = List.filled(each(0, 40), u16(200))
+  expect read(beyond + sharp(carton, 1000, 200, margin: 3) + beyond).digits == carton
+  expect read(beyond + sharp(carton, 1000, 200, margin: 2) + beyond) fails _
+}
