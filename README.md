@@ -30,7 +30,7 @@ void on_trigger_released(const uint16_t *samples, size_t count) {
   }
 }
 ```
-The samples are evenly spaced in time, and higher is brighter, on any scale. Include the blank margins, and aim for at least 3 samples per module at the fastest hand speed. A module is the width of the thinnest bar.
+The samples are evenly spaced in time, and higher is brighter, on any scale. Include the blank margins, and aim for at least 3 samples per module at the fastest hand speed. A module is the width of the thinnest bar. Beyond three blank modules at each end, the sweep may see anything, such as a lamp, shiny wrap or a shadow.
 
 | `sweepcode_Refusal_…` | What it means |
 |-|-|
@@ -42,17 +42,26 @@ The samples are evenly spaced in time, and higher is brighter, on any scale. Inc
 
 `sweepcode_Refusal_advice` gives a sentence for the picker. The first three reasons are a best guess.
 
-It needs a 64-bit processor with floating point, and about 125 KB of code on x86-64. Its own frames take about 19 KB of stack, and the header's `sweepcode_stet_stack` asks for 88 KB to be safe. On a desktop processor, a typical sweep takes about 3 ms. The slowest garbage that was tried takes 25 ms for each 1,000 samples, so the size of your buffer bounds the wait.
+It needs a 64-bit processor with floating point, and about 140 KB of code on x86-64. Its own frames take about 22 KB of stack, and the header's `sweepcode_stet_stack` asks for 92 KB to be safe. On a desktop processor, a typical sweep takes about 4 ms, and one with a long stretch of something else about 20 ms. The slowest garbage that was tried takes about 50 ms for each 1,000 samples, so the size of your buffer bounds the wait.
+
+## Limits in uneven light
+- Glare on the bars themselves may be refused, and so may a bright spot within the three blank modules.
+- Tape that's only a little brighter than the paper is the hardest thing to ignore. With it three or four modules from both ends, 1 or 2 decent sweeps in 1,000 are refused.
+- A label that only just reads alone can go unnoticed beside a good one, whose number is then given. In simulated pairs, that happened for up to 1 in 200 of the blurred, noisy, glaring or scuffed labels that read alone, and about 1 in 20 of the gouged ones. It didn't happen with two decent labels.
+- Part of a label that runs straight into something noisy is often called unreadable, and not incomplete.
 
 ## How it works
 | In reader/ | Its job |
 |-|-|
 | sweep.stet | Puts the samples in one order, whichever way the wand went |
+| patches.stet | Finds the faintest bars by their shape, so that nothing brighter hides them |
 | edges.stet | Finds the bars' edges, for each of several guesses at the noise |
+| levels.stet | Says what's too bright or too dark to be part of a label |
 | landmarks.stet | Picks the edges that start each guard and symbol, allowing for added and hidden bars |
 | stroke.stet | Follows the speed between those, to learn when the wand was over each module |
 | matching.stet | Scores each symbol against the modules' shades, allowing for blur, ink spread and glare |
 | ranking.stet | Finds the best reading and its closest rival, ignoring the check digit |
+| sightings.stet | Keeps the best look at each place, to notice a second label |
 | tally.stet | Combines all those looks, and only then tests the check digit |
 | diagnosis.stet | Guesses what went wrong, if no reading is believable |
 
@@ -63,28 +72,31 @@ It needs a 64-bit processor with floating point, and about 125 KB of code on x86
 - A sweep and its mirror image give the rest of the reader the same samples in the same order. That the two then end the same way is tested.
 
 ## What's only tested
-That the number is the one on the label, that a decent label reads at all, and which reason is given. test/hosts.sh runs the C callers: hosts/c/garbage.c feeds it nonsense on a small stack, and hosts/c/trials.c sweeps simulated labels and counts misreads and refusals. No real wand's sweeps have been tried.
+That the number is the one on the label, that a decent label reads at all, whatever is beyond its margins, that a second label is noticed, and which reason is given. test/hosts.sh runs the C callers: hosts/c/garbage.c feeds it nonsense on a small stack, and hosts/c/trials.c sweeps simulated labels and counts misreads and refusals. No real wand's sweeps have been tried.
 
-These are from 20,000 sweeps of each kind. A decent sweep has 3 to 30 samples per module, up to a threefold change of speed, and mild blur, glare and noise. Each other kind makes that worse, as trials.c describes.
+These are from 20,000 sweeps of each kind, unless its row says otherwise. A decent sweep has 3 to 30 samples per module, up to a threefold change of speed, and mild blur, glare and noise. Each other kind makes that worse, as trials.c describes.
 
 | Kind | Read | Misread | Refused |
 |-|-:|-:|-:|
-| Decent | 19,991 | 0 | 9 |
-| Fast, down to 1.3 samples per module | 19,885 | 0 | 115 |
-| Slow, up to 100 samples per module | 19,997 | 0 | 3 |
-| Jerky | 19,600 | 0 | 400 |
-| Lurching to another speed | 19,651 | 0 | 349 |
-| Blurred | 14,260 | 0 | 5,740 |
-| Noisy | 16,721 | 0 | 3,279 |
-| Glaring | 15,531 | 0 | 4,469 |
-| Badly inked | 19,882 | 0 | 118 |
-| Scuffed, one to six times | 15,478 | 1 | 4,521 |
-| Gouged, with one whole module wrong | 1,399 | 0 | 18,601 |
-| Awful in every way | 3,339 | 0 | 16,661 |
+| Decent | 19,990 | 0 | 10 |
+| Fast, down to 1.3 samples per module | 19,876 | 0 | 124 |
+| Slow, up to 100 samples per module | 19,996 | 0 | 4 |
+| Jerky | 19,594 | 0 | 406 |
+| Lurching to another speed | 19,649 | 0 | 351 |
+| Blurred | 14,146 | 0 | 5,854 |
+| Noisy | 16,719 | 0 | 3,281 |
+| Glaring | 15,478 | 0 | 4,522 |
+| Badly inked | 19,875 | 0 | 125 |
+| Scuffed, one to six times | 15,465 | 1 | 4,534 |
+| Gouged, with one whole module wrong | 1,402 | 0 | 18,598 |
+| Awful in every way | 3,236 | 0 | 16,764 |
 | One symbol halfway between two digits | 3 | 0 | 19,997 |
-| Unfocused, cut short, faded or not EAN-13 (80,000) | 110 | 0 | 79,890 |
+| Unfocused, cut short, faded or not EAN-13 (80,000) | 116 | 0 | 79,884 |
+| Decent, with brighter and darker things beyond its margins (5,000) | 4,996 | 0 | 4 |
+| The same number twice, in different light (5,000) | 5,000 | 0 | 0 |
+| Two different labels, in different light (5,000) | 0 | 0 | 5,000 |
 
-Misreads are rare but possible. Some valid numbers differ in just two modules, so two scuffs can make one label look more like another. Repeating that run takes about ten minutes, and its one misread makes it exit with 1:
+Misreads are rare but possible. Some valid numbers differ in just two modules, so two scuffs can make one label look more like another. Repeating that run takes about twenty minutes, and its one misread makes it exit with 1:
 
     cc -O2 -iquote dist/c hosts/c/trials.c hosts/c/wand.c dist/c/sweepcode_rt.c dist/c/libsweepcode.a -lm -pthread -o dist/trials
     dist/trials 20000 2
