@@ -72,7 +72,7 @@ It needs a 64-bit processor with floating point, and about 140 KB of code on x86
 - A sweep and its mirror image give the rest of the reader the same samples in the same order. That the two then end the same way is tested.
 
 ## What's only tested
-That the number is the one on the label, that a decent label reads at all, whatever is beyond its margins, that a second label is noticed, and which reason is given. test/hosts.sh runs the C callers: hosts/c/garbage.c feeds it nonsense on a small stack, and hosts/c/trials.c sweeps simulated labels and counts misreads and refusals. No real wand's sweeps have been tried.
+That the number is the one on the label, that a decent label reads at all, whatever is beyond its margins, that a second label is noticed, and which reason is given. The scripts in test/ run the C callers: hosts/c/garbage.c feeds it nonsense on a small stack, and hosts/c/trials.c sweeps simulated labels and counts misreads and refusals. No real wand's sweeps have been tried.
 
 These are from 20,000 sweeps of each kind, unless its row says otherwise. A decent sweep has 3 to 30 samples per module, up to a threefold change of speed, and mild blur, glare and noise. Each other kind makes that worse, as trials.c describes.
 

@@ -1,6 +1,6 @@
 #!/bin/sh
 set -eu
-# Builds the library as firmware would have it, and runs the C programs that call it.
+# Builds the library as firmware would have it, and runs the demo and the trials.
 
 stet release --lib c --freestanding sweepcode.stet -o dist/c
 
@@ -20,13 +20,5 @@ buzz: Couldn't make out the bars. Sweep again, steadily.
 beep: 4006381333931
 END
 
-compile garbage
 compile trials
-
-# The garbage keeps just one core busy, so it runs beside the trials.
-dist/garbage &
-garbage=$!
-status=0
-dist/trials || status=$?
-wait "$garbage"
-exit "$status"
+dist/trials
