@@ -21,7 +21,7 @@ pub data Barcode { digits: ean13.Digits }
 export fn read(samples: [u16]) -> Barcode fails Refusal {
   claim terminates
   claim never allocates
-  claim if succeeds { ean13.passes_check_digit(result.digits) }
+  claim if succeeds { ean13.has_right_check_digit(result.digits) }
 
   if samples.is_empty() { fail Refusal.incomplete_sweep }
 

@@ -42,7 +42,28 @@ const mirrored_slots: [u8; 10] = [
   0b011001, 0b011100, 0b010101, 0b010110, 0b011010,
 ]
 
+// The standard's own table. Claims use this and the code doesn't, so that one slip can't change
+// both.
+pub spec fn standard_set(first_digit: Digit, slot: Slot) -> SymbolSet {
+  letters = match first_digit {
+    0 => "LLLLLL"
+    1 => "LLGLGG"
+    2 => "LLGGLG"
+    3 => "LLGGGL"
+    4 => "LGLLGG"
+    5 => "LGGLLG"
+    6 => "LGGGLL"
+    7 => "LGLGLG"
+    8 => "LGLGGL"
+    else => "LGGLGL"
+  }
+
+  if slot >= 6 { :right } else if letters[slot] == 'G' { :left_mirrored } else { :left }
+}
+
 pub fn symbol_set(first_digit: Digit, slot: Slot) -> SymbolSet {
+  claim result == standard_set(first_digit, slot)
+
   if slot >= 6 { return :right }
   if ((mirrored_slots[first_digit] >> (5 - slot)) & 1) == 1 { :left_mirrored } else { :left }
 }
@@ -80,7 +101,16 @@ pub fn label_bars(digits: Digits) -> [Bool; label_modules] {
   bars
 }
 
+// The last digit is what a printer would work out from the other twelve, by the standard's recipe.
+pub spec fn has_right_check_digit(digits: Digits) -> Bool {
+  odd = digits[0] + digits[2] + digits[4] + digits[6] + digits[8] + digits[10]
+  even = digits[1] + digits[3] + digits[5] + digits[7] + digits[9] + digits[11]
+  digits[12] == (10 - (odd + 3 * even) % 10) % 10
+}
+
 pub fn passes_check_digit(digits: Digits) -> Bool {
+  claim result == has_right_check_digit(digits)
+
   var sum = 0
   for at in 0..13 {
     sum += Int(digits[at]) * if at % 2 == 0 { 1 } else { 3 }
@@ -94,5 +124,5 @@ pub proof fn one_wrong_digit_is_caught(right: Digits, wrong: Digits, at: Int) {
   require 0 <= at < 13 and right[at] != wrong[at]
   require every other in 0..13 { other == at or right[other] == wrong[other] }
 
-  claim not (passes_check_digit(right) and passes_check_digit(wrong))
+  claim not (has_right_check_digit(right) and has_right_check_digit(wrong))
 }

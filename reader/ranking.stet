@@ -3,7 +3,7 @@
 // The check digit plays no part in the ranking. If it broke ties, it would pass one guess in ten,
 // and have nothing left to catch the wrong ones with.
 
-import ./ean13 { Digit, Digits, Slot, SymbolSet, symbol_count, symbol_set }
+import ./ean13 { Digit, Digits, Slot, SymbolSet, standard_set, symbol_count, symbol_set }
 
 // A misfit says how far the samples are from what a reading should look like, and 0 is a perfect
 // match. A symbol that's 100 worse than another has about 2.7 times its squared error.
@@ -34,7 +34,7 @@ pub spec fn Misfits.of(self, digits: Digits) -> Int { @of_first(digits, symbol_c
 spec fn Misfits.of_first(self, digits: Digits, slots: Int) -> Int {
   if slots <= 0 or slots > symbol_count { return @common }
   @of_first(digits, slots - 1)
-    + @symbols[slots - 1][Int(symbol_set(digits[0], slots - 1))][digits[slots]]
+    + @symbols[slots - 1][Int(standard_set(digits[0], slots - 1))][digits[slots]]
 }
 
 // No reading that has other digits has a misfit below `rival`.

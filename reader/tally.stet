@@ -1,6 +1,6 @@
 // Weighs all the looks that were taken at a sweep, and decides whether to trust the best reading.
 
-import ./ean13 { Digits, passes_check_digit }
+import ./ean13 { Digits, has_right_check_digit, passes_check_digit }
 import ./ranking { Misfits, Ranking, merge, rank }
 import ./refusal { Refusal }
 import ./sightings { Extent, Sightings }
@@ -51,8 +51,8 @@ pub fn Tally.verdict(self) -> Digits fails Refusal {
     == (@best is some(best)
       and is_convincing(best)
       and not @sightings.has_other_label(best.digits)
-      and passes_check_digit(best.digits))
-  claim if succeeds { passes_check_digit(result) }
+      and has_right_check_digit(best.digits))
+  claim if succeeds { has_right_check_digit(result) }
 
   // No other number came close in any look, whether or not it passes the check digit.
   claim if succeeds {
