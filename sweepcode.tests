@@ -259,3 +259,15 @@ test "a label needs its margins, whether the sweep ends there or meets dark prin
   expect read(beyond + sharp(carton, 1000, 200, margin: 3) + beyond).digits == carton
   expect read(beyond + sharp(carton, 1000, 200, margin: 2) + beyond) fails _
 }
+
+test "a worn label makes a sweep ambiguous, however many good ones it crosses" {
+  var worn = label(other_carton)
+  for module, other in label(digits_of("9780306708137")) {
+    worn[module] = (worn[module] + other) / 2.0
+  }
+
+  expect read(swept(worn)) fails :ambiguous
+  row = List.filled(each(1, 10), label(carton)).flat_map(ink => ink)
+  expect read(swept(row)).digits == carton
+  expect read(swept(each(worn + row, row + worn, row + worn + row))) fails :ambiguous
+}

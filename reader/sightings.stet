@@ -15,6 +15,9 @@ data Sighting { ranking: Ranking, extent: Extent }
 // half of the lead that would get it read.
 fn Sighting.is_clear(self) -> Bool { @ranking.rival - @ranking.misfit >= 50 }
 
+// Anything less may be just other print.
+fn Sighting.is_label(self) -> Bool { @is_clear() or @ranking.misfit <= 600 }
+
 // Whether this is a label with some other number. Wear may leave a few digits of a well-fitting
 // label in doubt, but not five.
 fn Sighting.contradicts(self, digits: Digits) -> Bool {
@@ -23,12 +26,26 @@ fn Sighting.contradicts(self, digits: Digits) -> Bool {
     if @ranking.digits[at] != digit { unlike += 1 }
   }
 
-  if @is_clear() { unlike > 0 } else { unlike >= 5 and @ranking.misfit <= 600 }
+  @is_label() and unlike >= if @is_clear() { 1 } else { 5 }
 }
 
 const most_places = 8
 
-pub type Sightings { places: [Sighting?; most_places] = [none; most_places] }
+// There's no heap, so this is all that's kept of the labels that lost their places to others.
+type CrowdedOut = nothing | only(Digits) | several
+
+fn CrowdedOut.contradicts(self, digits: Digits) -> Bool {
+  match self {
+    :nothing => false
+    :only(number) => number != digits
+    :several => true
+  }
+}
+
+pub type Sightings {
+  places: [Sighting?; most_places] = [none; most_places],
+  crowded_out: CrowdedOut = :nothing,
+}
 
 pub fn Sightings.new() -> Sightings { Sightings {} }
 
@@ -43,23 +60,30 @@ pub fn Sightings.add(edit self, ranking: Ranking, extent: Extent) {
     return
   }
 
-  @places[@spare_place()] = Sighting { ranking, extent }
+  spare = @spare_place()
+  if @places[spare] is some(seen) and seen.is_label() {
+    number = seen.ranking.digits
+    @crowded_out = if @crowded_out.contradicts(number) { :several } else { :only(number) }
+  }
+
+  @places[spare] = Sighting { ranking, extent }
 }
 
-// There's no heap, so a sweep across very many labels forgets one that's doubtful or repeated. If
-// there's none such, those that are left still contradict every number.
+// No better look can correct a number that's been crowded out, so this prefers a place that has no
+// label, or whose number was seen twice.
 fn Sightings.spare_place(self) -> Int {
   claim 0 <= result < most_places
 
   for at, place in @places {
     seen = place else return at
     is_repeat = @places[..at].any(earlier => earlier?.ranking.digits == seen.ranking.digits)
-    if is_repeat or not seen.is_clear() { return at }
+    if is_repeat or not seen.is_label() { return at }
   }
 
   0
 }
 
 pub fn Sightings.has_other_label(self, digits: Digits) -> Bool {
-  @places.any(place => place is some(seen) and seen.contradicts(digits))
+  @crowded_out.contradicts(digits)
+    or @places.any(place => place is some(seen) and seen.contradicts(digits))
 }

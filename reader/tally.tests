@@ -130,3 +130,31 @@ test "a label with one doubtful digit counts as another only if its other digits
     expect verdict_on(looks, 500.0) == carton
   }
 }
+
+test "a worn label isn't forgotten, however many good ones come after it" {
+  var worn = look_at(other_carton, 30)
+  worn.symbols[8][Int(ean13.SymbolSet.right)][3] = 31
+  var looks = List.filled(20, look_at(carton))
+  looks[each(0..20)] = worn
+  expect verdict_on(looks, 500.0) fails :ambiguous
+}
+
+test "a label isn't forgotten because a poor look elsewhere gave the same number" {
+  var tally = Tally()
+  for spot in 0..9 {
+    look = if spot < 2 { look_at(other_carton, 40) } else { look_at(carton) }
+    tally.add(look, Extent { start: 500.0 * F64(spot), end: 500.0 * F64(spot) + 400.0 })
+  }
+
+  // The first label turns out to be the carton's, but the second is still another.
+  tally.add(look_at(carton), Extent { start: 0.0, end: 400.0 })
+  expect tally.verdict() fails :ambiguous
+}
+
+test "a repeat with one doubtful digit isn't another number, however many come after it" {
+  var worn = look_at(misprint, 30)
+  worn.symbols[8][Int(ean13.SymbolSet.right)][3] = 31
+  var looks = List.filled(20, look_at(carton))
+  looks[each(0..20)] = worn
+  expect verdict_on(looks, 500.0) == carton
+}
