@@ -40,6 +40,11 @@ spec fn Misfits.of_first(self, digits: Digits, slots: Int) -> Int {
 // No reading that has other digits has a misfit below `rival`.
 pub data Ranking { digits: Digits, misfit: Misfit, rival: Misfit }
 
+// A reading that fits worse than this isn't believable, however poor its rivals are.
+const most_misfit = 900
+
+pub fn Ranking.is_believable(self) -> Bool { @misfit <= most_misfit }
+
 // Ranks all 10^13 readings, whether or not they pass the check digit.
 pub fn rank(misfits: Misfits) -> Ranking {
   claim result.misfit == misfits.of(result.digits)

@@ -8,8 +8,28 @@ pub data Extent { start: F64, end: F64 }
 
 fn Extent.overlaps(self, other: Extent) -> Bool { @start < other.end and other.start < @end }
 
-// The best look so far at one place in the sweep.
-data Sighting { ranking: Ranking, extent: Extent }
+// One look at one place in the sweep.
+pub data Sighting { ranking: Ranking, extent: Extent }
+
+// The rule for a second label, which the code doesn't share. The look is believable, and either
+// it's clearly another number, or it fits well and is nothing like this one.
+pub spec fn Sighting.shows_other_than(self, digits: Digits) -> Bool {
+  Ranking { digits: shown, misfit, rival } = @ranking
+  unlike = range_list(0, 13).count(at => shown[at] != digits[at])
+  (misfit <= 900 and rival >= misfit + 50 and shown != digits) or (misfit <= 600 and unlike >= 5)
+}
+
+// Whether another look at some of the same samples fits better. The earlier one wins a tie.
+pub spec fn is_outdone(looks: [Sighting], at: Int) -> Bool {
+  require 0 <= at < looks.size
+
+  look = looks[at]
+  any other_at, other in looks {
+    other.extent.start < look.extent.end
+      and look.extent.start < other.extent.end
+      and other.ranking.misfit < look.ranking.misfit + if other_at < at { 1 } else { 0 }
+  }
+}
 
 // A label is seen through slightly different filters when it isn't alone, so this asks for only
 // half of the lead that would get it read.
@@ -21,6 +41,8 @@ fn Sighting.is_label(self) -> Bool { @is_clear() or @ranking.misfit <= 600 }
 // Whether this is a label with some other number. Wear may leave a few digits of a well-fitting
 // label in doubt, but not five.
 fn Sighting.contradicts(self, digits: Digits) -> Bool {
+  claim if @ranking.misfit <= 900 { result == @shows_other_than(digits) }
+
   var unlike = 0
   for at, digit in digits {
     if @ranking.digits[at] != digit { unlike += 1 }
@@ -45,28 +67,62 @@ fn CrowdedOut.contradicts(self, digits: Digits) -> Bool {
 pub type Sightings {
   places: [Sighting?; most_places] = [none; most_places],
   crowded_out: CrowdedOut = :nothing,
+  // This is only there for the claims, and takes no memory.
+  pub readonly history: ProofOnly<List<Sighting>> = proof_only([]),
+}
+  // What's kept is a believable look that was really taken.
+  claim every place in @places {
+    if place is some(seen) {
+      seen.ranking.misfit <= 900 and any look in @history { identical(look, seen) }
+    }
+  }
+  claim every digits: Digits {
+    if @crowded_out.contradicts(digits) {
+      any look in @history { look.ranking.misfit <= 900 and look.ranking.digits != digits }
+    }
+  }
+  // A look is only dropped for a better one, or if it can't be a label.
+  claim every at, look in @history { is_outdone(@history, at) or @remembers(look) }
+
+spec fn Sightings.remembers(self, look: Sighting) -> Bool {
+  look.ranking.misfit > 900
+    or not look.is_label()
+    or @crowded_out is :several
+    or @crowded_out == :only(look.ranking.digits)
+    or any place in @places { place is some(seen) and identical(seen, look) }
 }
 
 pub fn Sightings.new() -> Sightings { Sightings {} }
 
 pub fn Sightings.add(edit self, ranking: Ranking, extent: Extent) {
-  for edit place in @places {
-    if place is some(seen) {
-      if not seen.extent.overlaps(extent) { continue }
+  claim identical(@history, old @history + [Sighting { ranking, extent }])
+
+  look = Sighting { ranking, extent }
+  at = @place_for(extent)
+  @history = proof_only(@history + [look])
+  if not ranking.is_believable() { return }
+
+  if @places[at] is some(seen) {
+    if seen.extent.overlaps(extent) {
       if seen.ranking.misfit <= ranking.misfit { return }
+    } else if seen.is_label() {
+      number = seen.ranking.digits
+      @crowded_out = if @crowded_out.contradicts(number) { :several } else { :only(number) }
     }
-
-    place = Sighting { ranking, extent }
-    return
   }
 
-  spare = @spare_place()
-  if @places[spare] is some(seen) and seen.is_label() {
-    number = seen.ranking.digits
-    @crowded_out = if @crowded_out.contradicts(number) { :several } else { :only(number) }
+  @places[at] = look
+}
+
+fn Sightings.place_for(self, extent: Extent) -> Int {
+  claim 0 <= result < most_places
+
+  for at, place in @places {
+    seen = place else return at
+    if seen.extent.overlaps(extent) { return at }
   }
 
-  @places[spare] = Sighting { ranking, extent }
+  @spare_place()
 }
 
 // No better look can correct a number that's been crowded out, so this prefers a place that has no
@@ -84,6 +140,16 @@ fn Sightings.spare_place(self) -> Int {
 }
 
 pub fn Sightings.has_other_label(self, digits: Digits) -> Bool {
+  // A label that's been seen is never forgotten, unless a better look at it says otherwise.
+  claim every at, look in @history {
+    if look.shows_other_than(digits) and not is_outdone(@history, at) { result }
+  }
+
+  // Nor is one made up.
+  claim if result {
+    any look in @history { look.ranking.misfit <= 900 and look.ranking.digits != digits }
+  }
+
   @crowded_out.contradicts(digits)
     or @places.any(place => place is some(seen) and seen.contradicts(digits))
 }

@@ -3,10 +3,7 @@
 import ./ean13 { Digits, has_right_check_digit, passes_check_digit }
 import ./ranking { Misfits, Ranking, merge, rank }
 import ./refusal { Refusal }
-import ./sightings { Extent, Sightings }
-
-// A reading that fits worse than this isn't believable, however poor its rivals are.
-const most_misfit = 900
+import ./sightings { Extent, Sighting, Sightings, is_outdone }
 
 // A close call between readings that fit worse than this is no sign that either is right.
 const most_ambiguous_misfit = 600
@@ -24,26 +21,39 @@ pub type Tally {
   claim if @best is some(best) {
     every look in @looks { is_outranked(look, best) }
   }
+  claim @sightings.history.size == @looks.size
+  claim every at, look in @looks { @sightings.history[at].ranking == rank(look) }
 
 spec fn is_outranked(look: Misfits, best: Ranking) -> Bool {
   look.of(best.digits) >= min(best.misfit, best.rival)
     and every other: Digits { other == best.digits or look.of(other) >= best.rival }
 }
 
+// The best look at some place is of a label with another number.
+pub spec fn Tally.crosses_other_than(self, digits: Digits) -> Bool {
+  any at, look in @sightings.history {
+    look.shows_other_than(digits) and not is_outdone(@sightings.history, at)
+  }
+}
+
 pub fn Tally.new() -> Tally { Tally {} }
 
 pub fn Tally.add(edit self, look: Misfits, extent: Extent) {
   claim @looks == old @looks + [look]
+  claim identical(
+    @sightings.history,
+    old @sightings.history + [Sighting { ranking: rank(look), extent }],
+  )
 
   ranking = rank(look)
-  if ranking.misfit <= most_misfit { @sightings.add(ranking, extent) }
+  @sightings.add(ranking, extent)
   @looks = proof_only(@looks + [look])
   @best = if @best is some(best) { merge(best, ranking) } else { ranking }
 }
 
 // The worse the best reading fits, the further ahead it has to be.
 fn is_convincing(ranking: Ranking) -> Bool {
-  ranking.misfit <= most_misfit and ranking.rival - ranking.misfit >= 100 + ranking.misfit / 16
+  ranking.is_believable() and ranking.rival - ranking.misfit >= 100 + ranking.misfit / 16
 }
 
 pub fn Tally.verdict(self) -> Digits fails Refusal {
@@ -53,6 +63,7 @@ pub fn Tally.verdict(self) -> Digits fails Refusal {
       and not @sightings.has_other_label(best.digits)
       and has_right_check_digit(best.digits))
   claim if succeeds { has_right_check_digit(result) }
+  claim if succeeds { not @crosses_other_than(result) }
 
   // No other number came close in any look, whether or not it passes the check digit.
   claim if succeeds {
