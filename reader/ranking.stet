@@ -45,15 +45,25 @@ const most_misfit = 900
 
 pub fn Ranking.is_believable(self) -> Bool { @misfit <= most_misfit }
 
+// Some other reading really is about as close as the ranking says. Otherwise a ranking could call
+// everything a tie.
+pub spec fn Misfits.has_rival(self, ranking: Ranking) -> Bool {
+  any other: Digits {
+    other != ranking.digits and @of(other) <= ranking.rival + 100
+  }
+}
+
 // Ranks all 10^13 readings, whether or not they pass the check digit.
 pub fn rank(misfits: Misfits) -> Ranking {
   claim result.misfit == misfits.of(result.digits)
   claim result.misfit <= result.rival
   claim every other: Digits { other == result.digits or misfits.of(other) >= result.rival }
+  claim misfits.has_rival(result)
 
   var ranking = rank_with_first_digit(misfits, 0)
   for first_digit in 1..10 {
     invariant ranking.misfit == misfits.of(ranking.digits) and ranking.misfit <= ranking.rival
+    invariant misfits.has_rival(ranking)
     invariant every other: Digits {
       other[0] >= first_digit or other == ranking.digits or misfits.of(other) >= ranking.rival
     }
@@ -70,19 +80,30 @@ fn rank_with_first_digit(misfits: Misfits, first_digit: Digit) -> Ranking {
   claim result.digits[0] == first_digit
   claim result.misfit == misfits.of(result.digits)
   claim result.misfit <= result.rival
+  claim misfits.has_rival(result)
   claim every other: Digits {
     other[0] != first_digit or other == result.digits or misfits.of(other) >= result.rival
   }
 
   var digits: Digits = [first_digit; 13], lead: SymbolMisfit = worst_symbol_misfit
+  spec var closest: Slot = 0, runner_up: Digit = 0
   for slot in 0..symbol_count {
     // Each digit that's been chosen beats the others for its slot by at least `lead`.
     invariant every done in 0..slot {
       leads_by(misfits.choices(first_digit, done), digits[done + 1], lead)
     }
 
+    invariant slot == 0
+      or (closest < slot
+        and runner_up != digits[closest + 1]
+        and misfits.choices(first_digit, closest)[runner_up]
+          <= misfits.choices(first_digit, closest)[digits[closest + 1]] + lead)
+    invariant slot > 0 or lead == worst_symbol_misfit
+
     choice = choose(misfits.choices(first_digit, slot))
     digits[slot + 1] = choice.digit
+    spec closest = if choice.lead <= lead { slot } else { closest }
+    spec runner_up = if choice.lead <= lead { choice.runner_up } else { runner_up }
     lead = min(lead, choice.lead)
   }
 
@@ -99,10 +120,11 @@ fn rank_with_first_digit(misfits: Misfits, first_digit: Digit) -> Ranking {
     leads_add_up(misfits, digits, other, lead, symbol_count)
   }
 
+  proof one_change_adds_up(misfits, digits, closest, runner_up, symbol_count)
   Ranking { digits, misfit, rival: misfit + lead }
 }
 
-data Choice { digit: Digit, lead: SymbolMisfit }
+data Choice { digit: Digit, lead: SymbolMisfit, runner_up: ProofOnly<Digit> }
 
 spec fn leads_by(choices: [SymbolMisfit; 10], digit: Digit, lead: Int) -> Bool {
   every other in 0..10 { other == digit or choices[other] >= choices[digit] + lead }
@@ -110,14 +132,35 @@ spec fn leads_by(choices: [SymbolMisfit; 10], digit: Digit, lead: Int) -> Bool {
 
 fn choose(choices: [SymbolMisfit; 10]) -> Choice {
   claim leads_by(choices, result.digit, result.lead)
+  claim result.runner_up != result.digit
+    and choices[result.runner_up] == choices[result.digit] + result.lead
 
   var best: Digit = 0, second: SymbolMisfit = worst_symbol_misfit
+  spec var runner_up: Digit = 1
   for digit in 1..10 {
+    invariant best < digit
+      and if digit == 1 {
+        second == worst_symbol_misfit
+      } else {
+        runner_up < digit
+          and runner_up != best
+          and choices[runner_up] == second
+          and choices[best] <= second
+      }
+
+    spec runner_up = if choices[digit] < choices[best] {
+      best
+    } else if choices[digit] <= second {
+      u8(digit)
+    } else {
+      runner_up
+    }
+
     second = min(second, max(choices[digit], choices[best]))
     if choices[digit] < choices[best] { best = u8(digit) }
   }
 
-  Choice { digit: best, lead: second - choices[best] }
+  Choice { digit: best, lead: second - choices[best], runner_up: proof_only(runner_up) }
 }
 
 proof fn leads_add_up(
@@ -141,6 +184,30 @@ proof fn leads_add_up(
   if slots > 0 { leads_add_up(misfits, best, other, lead, slots - 1) }
 }
 
+spec fn with_digit(digits: Digits, slot: Slot, digit: Digit) -> Digits {
+  var changed = digits
+  changed[slot + 1] = digit
+  changed
+}
+
+proof fn one_change_adds_up(
+  misfits: Misfits,
+  digits: Digits,
+  slot: Slot,
+  digit: Digit,
+  slots: Int,
+) {
+  require 0 <= slots <= symbol_count
+
+  spec choices = misfits.choices(digits[0], slot)
+
+  claim misfits.of_first(with_digit(digits, slot, digit), slots)
+    == misfits.of_first(digits, slots)
+      + if slot < slots { choices[digit] - choices[digits[slot + 1]] } else { 0 }
+
+  if slots > 0 { one_change_adds_up(misfits, digits, slot, digit, slots - 1) }
+}
+
 // Another first digit changes the sets of at least two symbols, so two scuffs that each left a
 // close call could add up to a clear lead. Such a rival counts as this much closer than it is.
 const first_digit_allowance = 100
@@ -150,6 +217,10 @@ pub fn merge(a: Ranking, b: Ranking) -> Ranking {
   claim [a, b].any(each => each.digits == result.digits and each.misfit == result.misfit)
   claim result.misfit == min(a.misfit, b.misfit)
   claim result.rival <= min(a.rival, b.rival)
+  claim result.rival >= min(
+    min(a.rival, b.rival),
+    if a.digits == b.digits { a.rival } else { max(a.misfit, b.misfit) - 100 },
+  )
   claim a.digits == result.digits or result.rival <= a.misfit
   claim b.digits == result.digits or result.rival <= b.misfit
 

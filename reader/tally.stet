@@ -21,6 +21,9 @@ pub type Tally {
   claim if @best is some(best) {
     every look in @looks { is_outranked(look, best) }
   }
+  claim if @best is some(best) {
+    best.misfit <= best.rival and any look in @looks { look.has_rival(best) }
+  }
   claim @sightings.history.size == @looks.size
   claim every at, look in @looks { @sightings.history[at].ranking == rank(look) }
 
@@ -29,10 +32,58 @@ spec fn is_outranked(look: Misfits, best: Ranking) -> Bool {
     and every other: Digits { other == best.digits or look.of(other) >= best.rival }
 }
 
+// In some look these digits are believable, and no other number comes close to that in any look,
+// whether or not it passes the check digit. The worse the fit, the further ahead they are.
+pub spec fn Tally.is_led_by(self, digits: Digits) -> Bool {
+  any winning in @looks {
+    misfit = winning.of(digits)
+    misfit <= 900 and every look in @looks {
+      every other: Digits {
+        other == digits or look.of(other) >= misfit + 100 + misfit / 16
+      }
+    }
+  }
+}
+
+// These digits fit well and nothing fits better, but another number isn't far behind.
+pub spec fn Tally.is_close_call(self, digits: Digits) -> Bool {
+  any winning in @looks {
+    misfit = winning.of(digits)
+    misfit <= 600
+      and every look in @looks {
+        every other: Digits { look.of(other) >= misfit }
+      }
+      and any look in @looks {
+        any other: Digits {
+          other != digits and look.of(other) < misfit + 200 + misfit / 16
+        }
+      }
+  }
+}
+
+// Some believable look fits another number best.
+pub spec fn Tally.has_seen_other_than(self, digits: Digits) -> Bool {
+  any look in @looks { rank(look).misfit <= 900 and rank(look).digits != digits }
+}
+
 // The best look at some place is of a label with another number.
 pub spec fn Tally.crosses_other_than(self, digits: Digits) -> Bool {
   any at, look in @sightings.history {
     look.shows_other_than(digits) and not is_outdone(@sightings.history, at)
+  }
+}
+
+pub spec fn Tally.is_sure_of(self, digits: Digits) -> Bool {
+  @is_led_by(digits) and not @crosses_other_than(digits)
+}
+
+pub spec fn Tally.is_misprint(self) -> Bool {
+  any digits: Digits { @is_sure_of(digits) and not has_right_check_digit(digits) }
+}
+
+pub spec fn Tally.is_ambiguous(self) -> Bool {
+  any digits: Digits {
+    @is_close_call(digits) or (@is_led_by(digits) and @has_seen_other_than(digits))
   }
 }
 
@@ -51,30 +102,36 @@ pub fn Tally.add(edit self, look: Misfits, extent: Extent) {
   @best = if @best is some(best) { merge(best, ranking) } else { ranking }
 }
 
+spec fn stands_out(best: Ranking) -> Bool {
+  best.misfit <= 900 and best.rival >= best.misfit + 100 + best.misfit / 16
+}
+
 // The worse the best reading fits, the further ahead it has to be.
 fn is_convincing(ranking: Ranking) -> Bool {
+  claim result == stands_out(ranking)
+
   ranking.is_believable() and ranking.rival - ranking.misfit >= 100 + ranking.misfit / 16
 }
 
 pub fn Tally.verdict(self) -> Digits fails Refusal {
-  claim succeeds
-    == (@best is some(best)
-      and is_convincing(best)
-      and not @sightings.has_other_label(best.digits)
-      and has_right_check_digit(best.digits))
-  claim if succeeds { has_right_check_digit(result) }
-  claim if succeeds { not @crosses_other_than(result) }
-
-  // No other number came close in any look, whether or not it passes the check digit.
-  claim if succeeds {
-    any winning in @looks {
-      winning.of(result) <= 900 and every look in @looks {
-        every other: Digits {
-          other == result or look.of(other) >= winning.of(result) + 100
-        }
-      }
+  claim if @best is some(best) {
+    if not stands_out(best) {
+      if best.misfit <= 600 { fails :ambiguous } else { fails :unreadable }
+    } else if @sightings.has_other_label(best.digits) {
+      fails :ambiguous
+    } else if has_right_check_digit(best.digits) {
+      succeeds and result == best.digits
+    } else {
+      fails :bad_check_digit
     }
+  } else {
+    fails :unreadable
   }
+
+  // Those outcomes again, by the looks themselves and not by what was kept of them.
+  claim if succeeds { @is_sure_of(result) and has_right_check_digit(result) }
+  claim if fails :bad_check_digit { @is_misprint() }
+  claim if fails :ambiguous { @is_ambiguous() }
 
   best = @best else fail Refusal.unreadable
   if not is_convincing(best) {
