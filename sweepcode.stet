@@ -22,12 +22,39 @@ export fn read(samples: [u16]) -> Barcode fails Refusal {
   claim terminates
   claim never allocates
   claim if succeeds { ean13.has_right_check_digit(result.digits) }
+  claim if samples.size < 95 { fails :incomplete_sweep }
+
+  // A number is only given if no other came close, and no other label was seen.
+  claim if succeeds { tally_of(samples).is_sure_of(result.digits) }
+  claim if fails :bad_check_digit { tally_of(samples).is_misprint() }
+  claim if fails :ambiguous { tally_of(samples).is_ambiguous() }
+
+  // Nothing overrules the verdict, apart from giving a better reason than `unreadable`.
+  claim if tally_of(samples).verdict() returns digits { succeeds and result.digits == digits }
+  claim if tally_of(samples).verdict() fails :bad_check_digit { fails :bad_check_digit }
+  claim if tally_of(samples).verdict() fails :ambiguous { fails :ambiguous }
 
   if samples.is_empty() { fail Refusal.incomplete_sweep }
 
   sweep = Sweep(samples)
   digits = tally_looks(sweep).verdict() catch :unreadable { fail diagnose(sweep) }
   Barcode { digits }
+}
+
+spec fn tally_of(samples: [u16]) -> Tally {
+  if samples.is_empty() { Tally() } else { tally_looks(Sweep(samples)) }
+}
+
+// It has each look that's been scored during this call.
+spec fn has_every_look(tally: Tally) -> Bool {
+  every match_strip returned matched {
+    if matched is some(look) { tally.looks.has(look) }
+  }
+}
+
+// It has those, and still has the ones that it had before.
+spec fn has_gathered(tally: Tally, before: Tally) -> Bool {
+  has_every_look(tally) and every look in before.looks { tally.looks.has(look) }
 }
 
 // The shares of a sweep's range that may be noise: 0.25, 0.1, 0.04 and so on. A large one ignores
@@ -41,12 +68,19 @@ const least_noise = 0.04
 // The hand's speed and the noise aren't known, so this tries every filter that might suit them.
 // Fine filters are slow, so they're only tried if some bars are faint enough to need them.
 fn tally_looks(sweep: Sweep) -> Tally {
+  // No look is left out, so a rival can't hide in one.
+  claim has_every_look(result)
+
   faintest = least_patch(sweep, levels => levels.contrast())?.levels.contrast() else F64.infinity()
   var tally = Tally(), smoothing = 1
   while smoothing <= sweep.size() / ean13.label_modules {
+    invariant has_every_look(tally)
+
     (darkest, brightest) = sweep.extremes(smoothing)
     range = brightest - darkest
     for share in noise_shares {
+      invariant has_every_look(tally)
+
       if share * range < least_noise * min(range, faintest) { break }
       look_through(edit tally, sweep, Filter { smoothing, noise: share * range })
     }
@@ -59,10 +93,12 @@ fn tally_looks(sweep: Sweep) -> Tally {
 
 fn look_through(edit tally: Tally, sweep: Sweep, filter: Filter) {
   require filter.smoothing <= sweep.size()
+  claim has_gathered(tally, old tally)
 
   var from: Size = 0
   loop {
     decreases sweep.size() - from
+    invariant has_gathered(tally, old tally)
 
     batch = find_edges(sweep, filter, from)
 
@@ -81,13 +117,19 @@ const most_moved_landmarks = 2
 
 // The same landmarks could come from a lurch, a smooth stroke or scuffs, so the samples decide.
 fn look_along_variants(edit tally: Tally, sweep: Sweep, found: Stroke) {
+  claim has_gathered(tally, old tally)
+
   for suddenness in Suddenness.all {
+    invariant has_gathered(tally, old tally)
+
     if found.with_lurch(suddenness) is some(lurching) { look_along(edit tally, sweep, lurching) }
   }
 
   var stroke = found
   look_along(edit tally, sweep, stroke)
   for _ in 0..most_moved_landmarks {
+    invariant has_gathered(tally, old tally)
+
     stroke = stroke.steadied() else return
     look_along(edit tally, sweep, stroke)
   }
@@ -95,6 +137,8 @@ fn look_along_variants(edit tally: Tally, sweep: Sweep, found: Stroke) {
 
 // The label may be either way round.
 fn look_along(edit tally: Tally, sweep: Sweep, stroke: Stroke) {
+  claim has_gathered(tally, old tally)
+
   extent = Extent { start: stroke.time_at(0.0), end: stroke.time_at(F64(ean13.label_modules)) }
   jerk = stroke.worst_jerk().size
   var strip = measure(sweep, stroke)

@@ -9,6 +9,8 @@ import ./sweep { Sweep }
 const label_edges = 60
 
 pub fn diagnose(sweep: Sweep) -> Refusal {
+  claim result is :weak_contrast | :incomplete_sweep | :unreadable
+
   if sweep.size() < label_modules { return :incomplete_sweep }
 
   // A brighter patch may reach past the margin, and have a lamp for its paper.

@@ -12,7 +12,7 @@ pub type Tally {
   best: Ranking? = none,
   sightings: Sightings = Sightings(),
   // This is only there for the claims, and takes no memory.
-  looks: ProofOnly<List<Misfits>> = proof_only([]),
+  pub readonly looks: ProofOnly<List<Misfits>> = proof_only([]),
 }
   claim (@best is none) == @looks.is_empty()
   claim if @best is some(best) {
