@@ -3,6 +3,8 @@
 // There's no fixed level between black and white, since glare moves it and blur keeps thin bars
 // from reaching it. An edge lies between each peak of brightness and the valley next to it.
 
+part direction/edges
+
 import ./levels { Levels }
 import ./sweep { Sweep }
 

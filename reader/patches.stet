@@ -3,6 +3,8 @@
 // The sweep's own extremes may belong to a lamp, a shadow or another label. A patch is known by its
 // shape alone, so it's found however faint it is beside those.
 
+part direction/patches
+
 import ./levels { Levels }
 import ./sweep { Sweep }
 

@@ -4,6 +4,8 @@
 // they could treat a sweep and its mirror image differently. The samples are private so that all
 // other code gets the same view of both.
 
+part direction/sweep
+
 pub type Sweep { samples: [u16], is_flipped: Bool } where samples.size > 0
 
 // Takes whichever order is darker at the first sample where the two differ.
@@ -27,10 +29,20 @@ fn mirrored_count(samples: [u16]) -> Size {
   samples.size
 }
 
+// The samples as other code sees them.
+pub spec fn Sweep.ordered(self) -> [u16] {
+  opaque
+
+  claim result.size == @size()
+
+  if @is_flipped { @samples.reversed() } else { @samples }
+}
+
 pub fn Sweep.size(self) -> Size { @samples.size }
 
 pub fn Sweep.sample(self, at: Int) -> u16 {
   require 0 <= at < @size()
+  claim result == @ordered()[at]
 
   @samples[if @is_flipped { @samples.size - 1 - at } else { at }]
 }
