@@ -2,6 +2,8 @@
 
 must not panic
 
+part reader/direction/read
+
 import ./reader/diagnosis { diagnose }
 import ./reader/ean13
 import ./reader/edges { Filter, find_edges }
@@ -71,7 +73,7 @@ fn tally_looks(sweep: Sweep) -> Tally {
   // No look is left out, so a rival can't hide in one.
   claim has_every_look(result)
 
-  faintest = least_patch(sweep, levels => levels.contrast())?.levels.contrast() else F64.infinity()
+  faintest = least_patch(sweep, :contrast)?.levels.contrast() else F64.infinity()
   var tally = Tally(), smoothing = 1
   while smoothing <= sweep.size() / ean13.label_modules {
     invariant has_every_look(tally)

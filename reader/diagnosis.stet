@@ -1,5 +1,7 @@
 // Guesses why a sweep has no believable reading. A wrong guess only gives worse advice.
 
+part direction/diagnosis
+
 import ./ean13 { label_modules }
 import ./edges { Filter, find_edges }
 import ./patches { Patch, least_patch }
@@ -14,7 +16,7 @@ pub fn diagnose(sweep: Sweep) -> Refusal {
   if sweep.size() < label_modules { return :incomplete_sweep }
 
   // A brighter patch may reach past the margin, and have a lamp for its paper.
-  bars = least_patch(sweep, levels => levels.white)
+  bars = least_patch(sweep, :paper)
   if is_faint(sweep, bars) { return :weak_contrast }
   if is_partial(sweep, bars) { :incomplete_sweep } else { :unreadable }
 }

@@ -3,6 +3,8 @@
 // It compares shades and not the widths between edges. So a bar that's too blurred to have edges
 // still counts, and a gray smudge counts partly for each of the readings that it lies between.
 
+part direction/matching
+
 import ./ean13 { Digits, SymbolSet, label_modules, symbol_count, symbol_modules }
 import ./levels { Levels }
 import ./ranking { Misfits, SymbolMisfit, rank, worst_symbol_misfit }

@@ -18,14 +18,24 @@ type Brightness = [F64; patch_size]
 
 pub data Patch { levels: Levels, smoothing: Size } where smoothing >= 1
 
+// What patches are compared by.
+pub type PatchKey = contrast | paper
+
+fn PatchKey.of(self, levels: Levels) -> F64 {
+  match self {
+    :contrast => levels.contrast()
+    :paper => levels.white
+  }
+}
+
 // The patch of bars for which `key` is least, if there are any.
-pub fn least_patch(sweep: Sweep, key: fn(Levels) -> F64) -> Patch? {
+pub fn least_patch(sweep: Sweep, key: PatchKey) -> Patch? {
   var least: Patch? = none, smoothing = 1
   while smoothing <= sweep.size() / patch_size {
     length = patch_size * smoothing
     for first in 0..=sweep.size() - length by length / 2 {
       levels = bar_levels(sweep, first, smoothing) else continue
-      if least is some(kept) and key(kept.levels) <= key(levels) { continue }
+      if least is some(kept) and key.of(kept.levels) <= key.of(levels) { continue }
       least = Patch { levels, smoothing }
     }
 

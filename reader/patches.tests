@@ -7,9 +7,7 @@ fn bars(paper: u16, ink: u16, pace: Size) -> List<u16> {
   modules[..].flat_map(is_bar => List.filled(pace, if is_bar { ink } else { paper }))
 }
 
-fn faintest_in(samples: List<u16>) -> Levels? {
-  least_patch(Sweep(samples), levels => levels.contrast())?.levels
-}
+fn faintest_in(samples: List<u16>) -> Levels? { least_patch(Sweep(samples), :contrast)?.levels }
 
 test "faint bars are found beside bold ones, at any speed" {
   samples = bars(65535, 0, 4) + bars(1010, 1000, each(1, 2, 5, 40))

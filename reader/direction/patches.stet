@@ -2,7 +2,7 @@ part of patches
 
 import ../sweep { smoothed_agrees }
 
-pub proof fn patches_agree(a: Sweep, b: Sweep, key: fn(Levels) -> F64) {
+pub proof fn patches_agree(a: Sweep, b: Sweep, key: PatchKey) {
   require a.is_like(b)
 
   claim identical(least_patch(a, key), least_patch(b, key))
@@ -16,7 +16,7 @@ pub proof fn patches_agree(a: Sweep, b: Sweep, key: fn(Levels) -> F64) {
 }
 
 // After `n` widths of smoothing.
-proof fn patches_agree_after(a: Sweep, b: Sweep, key: fn(Levels) -> F64, n: Int) {
+proof fn patches_agree_after(a: Sweep, b: Sweep, key: PatchKey, n: Int) {
   require a.is_like(b) and n >= 0 and least_patch.given(a, key).loop(1).reaches(n)
 
   claim least_patch.given(b, key).loop(1).reaches(n)
@@ -36,7 +36,7 @@ proof fn patches_agree_after(a: Sweep, b: Sweep, key: fn(Levels) -> F64, n: Int)
 }
 
 // After `m` patches at the next width.
-proof fn patches_agree_within(a: Sweep, b: Sweep, key: fn(Levels) -> F64, n: Int, m: Int) {
+proof fn patches_agree_within(a: Sweep, b: Sweep, key: PatchKey, n: Int, m: Int) {
   require a.is_like(b) and n >= 0 and m >= 0 and least_patch.given(a, key).loop(2).reaches(n, m)
   require least_patch.given(a, key).loop(1).after(n).smoothing >= 1
   require least_patch.given(a, key).loop(1).after(n).smoothing
