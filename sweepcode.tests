@@ -271,3 +271,45 @@ test "a worn label makes a sweep ambiguous, however many good ones it crosses" {
   expect read(swept(row)).digits == carton
   expect read(swept(each(worn + row, row + worn, row + worn + row))) fails :ambiguous
 }
+
+test "a UPC-A label reads as 13 digits that start with 0" {
+  // This is 036000291452, drawn by hand from UPC-A's own table.
+  left = "0001101" + "0111101" + "0101111" + "0001101" + "0001101" + "0001101"
+  right = "1101100" + "1110100" + "1100110" + "1011100" + "1001110" + "1101100"
+  picture = "000000000101{left}01010{right}101000000000"
+  samples = swept(picture.bytes.map(module => F64(module - '0')))
+  expect read(samples).digits == digits_of("0036000291452")
+}
+
+test "light bars on a dark ground aren't read" (printing: Printing, beyond: Surroundings) {
+  Light { paper, ink } = printing.light
+  inverted = sharp(printing.number(), ink, paper, printing.margin, printing.pace)
+  expect read(inverted) fails _
+  expect read(samples_of(beyond) + inverted + samples_of(beyond)) fails _
+}
+
+test "a stroke that nearly stops in the bars is refused" {
+  // It takes 20 times as long over one module.
+  samples = swept(label(carton))
+  at = 4 * (10 + each(10..85))
+  crawl = samples[at..at + 4].flat_map(level => List.filled(20, level))
+  expect read(samples[..at] + crawl + samples[at + 4..]) fails _
+}
+
+test "a stroke that turns back in the bars, and then goes on, is refused" {
+  samples = swept(label(carton))
+  turn = 4 * (10 + each(15..85))
+  resume = turn - 4 * each(2, 5, 10)
+  expect read(samples[..turn] + samples[resume..turn].reversed() + samples[resume..]) fails _
+}
+
+test "a stroke that turns back in the bars, and leaves as it came, is refused" {
+  // After half of the label, that's as many bars as a whole one, with a guard at each end.
+  outward = copy swept(label(each(carton, other_carton)))[..2 * each(40..190)]
+  expect read(outward + outward.reversed()) fails _
+}
+
+test "blank paper is incomplete below 95 samples, and weak contrast from there on" {
+  expect read(List.filled(each(0, 1, 94), u16(1000))) fails :incomplete_sweep
+  expect read(List.filled(95, u16(1000))) fails :weak_contrast
+}
