@@ -74,7 +74,7 @@ It needs a 64-bit processor with floating point, and about 140 KB of code on x86
 ## What's only tested
 That the number is the one on the label, that a decent label reads at all, whatever is beyond its margins, that a second label is noticed, and which reason is given. The scripts in test/ run the C callers: hosts/c/garbage.c feeds it nonsense on a small stack, and hosts/c/trials.c sweeps simulated labels and counts misreads and refusals. No real wand's sweeps have been tried.
 
-These are from 20,000 sweeps of each kind, unless its row says otherwise. A decent sweep has 3 to 30 samples per module, up to a threefold change of speed, and mild blur, glare and noise. Each other kind makes that worse, as trials.c describes.
+These are from 20,000 sweeps of each kind, unless its row says otherwise. A decent sweep has 3 to 30 samples per module, up to a threefold change of speed, and mild blur, glare and noise. Each other kind makes that worse, as scenes.c describes.
 
 | Kind | Read | Misread | Refused |
 |-|-:|-:|-:|
@@ -98,5 +98,5 @@ These are from 20,000 sweeps of each kind, unless its row says otherwise. A dece
 
 Misreads are rare but possible. Some valid numbers differ in just two modules, so two scuffs can make one label look more like another. Repeating that run takes about twenty minutes, and its one misread makes it exit with 1:
 
-    cc -O2 -iquote dist/c hosts/c/trials.c hosts/c/wand.c dist/c/sweepcode_rt.c dist/c/libsweepcode.a -lm -pthread -o dist/trials
-    dist/trials 20000 2
+    hosts/c/compile.sh trials dist/c
+    dist/c/trials 20000 2

@@ -4,6 +4,5 @@ set -eu
 
 lib=dist/for-garbage
 stet release --lib c --freestanding sweepcode.stet -o "$lib"
-cc -O2 -Wall -Wextra -Werror -iquote "$lib" hosts/c/garbage.c hosts/c/wand.c \
-  "$lib/sweepcode_rt.c" "$lib/libsweepcode.a" -lm -pthread -o "$lib/garbage"
+hosts/c/compile.sh garbage "$lib"
 "$lib/garbage"
