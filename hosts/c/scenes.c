@@ -108,6 +108,26 @@ static void not_ean13(Scene *scene) {
   }
 }
 
+static void nearly_stopping(Scene *scene) {
+  scene->conditions.falter = pick(scene, 0.9, 1);
+  scene->conditions.falter_length = pick(scene, 5, 20);
+}
+
+// The wand goes back by up to 12 modules, so it stays within the bars.
+static void turning_back(Scene *scene) {
+  scene->conditions.falter = pick(scene, 1.2, 2.5);
+  scene->conditions.falter_length = pick(scene, 2, 13);
+}
+
+static size_t sweep_inverted(Scene *scene, uint16_t samples[wand_max_samples]) {
+  size_t count = sweep_alone(scene, samples);
+  relight(samples, count, -1, 4095);
+  return count;
+}
+
+// The bars are light, on a dark ground.
+static void inverted(Scene *scene) { scene->sweep = sweep_inverted; }
+
 // The margins are 3 to 12 modules wide, and half the time there's ambient light on top.
 static size_t sweep_in_any_light(Scene *scene, uint16_t samples[wand_max_samples]) {
   scene->conditions.margin = 3 * pow(4, pick(scene, 0, 1));
@@ -178,6 +198,9 @@ static const struct {
     {"surrounded", surrounded},
     {"same twice", same_twice},
     {"two labels", two_labels},
+    {"near stop", nearly_stopping},
+    {"turning back", turning_back},
+    {"inverted", inverted},
 };
 
 void make_sweep(const char *kind, uint64_t seed, Sweep *sweep) {

@@ -1,5 +1,6 @@
 // Sweeps many random labels under each set of conditions, and counts misreads and refusals
 // separately. Any misread fails the run, and so do too many refusals.
+#include <inttypes.h>
 #include <pthread.h>
 #include <stdio.h>
 #include <stdlib.h>
@@ -39,12 +40,15 @@ static const Trial trials[] = {
     {"surrounded", 99.7, 100, any_reason},
     {"same twice", 99.7, 100, any_reason},
     {"two labels", 0, 0, sweepcode_Refusal_ambiguous},
+    {"near stop", 0, 1, any_reason},
+    {"turning back", 0, 1, any_reason},
+    {"inverted", 0, 0, any_reason},
 };
 
 enum { trial_count = sizeof trials / sizeof *trials };
 
-// The last few kinds have sweeps that take about four times as long, so they get a quarter as many.
-enum { long_trial_count = 3 };
+// To save time, the last few kinds get a quarter as many sweeps.
+enum { short_trial_count = 6 };
 
 // Each trial has a thread of its own, which also shows that calls share no state.
 typedef struct {
@@ -60,7 +64,8 @@ static void *sweep_all(void *argument) {
   Run *run = argument;
   Sweep *sweep = &run->sweep;
   for (int i = 0; i < run->sweeps; i++) {
-    make_sweep(run->trial->kind, next_seed(&run->seeds), sweep);
+    uint64_t seed = next_seed(&run->seeds);
+    make_sweep(run->trial->kind, seed, sweep);
     sweepcode_BarcodeOrRefusal result =
         sweepcode_read((sweepcode_U16Slice){sweep->samples, sweep->count});
     if (result.kind == sweepcode_BarcodeOrRefusal_failed) {
@@ -70,6 +75,7 @@ static void *sweep_all(void *argument) {
       run->right++;
     } else {
       run->misread++;
+      printf("misread: %" PRIu64 " %zu %s\n", seed, sweep->count, run->trial->kind);
     }
   }
   return NULL;
@@ -98,7 +104,7 @@ int main(int argc, char **argv) {
 
   static Run runs[trial_count];
   for (int i = 0; i < trial_count; i++) {
-    int share = i < trial_count - long_trial_count ? sweeps : (sweeps + 3) / 4;
+    int share = i < trial_count - short_trial_count ? sweeps : (sweeps + 3) / 4;
     runs[i] = (Run){.trial = &trials[i], .sweeps = share, .seeds = {next_seed(&seeds)}};
     if (pthread_create(&runs[i].thread, NULL, sweep_all, &runs[i])) abort();
   }

@@ -117,11 +117,17 @@ size_t sweep_label(Dice *dice, const Label *label, const Conditions *conditions,
   if (conditions->stops_short > 0) end = label_modules * (1 - conditions->stops_short);
 
   size_t count = 0;
+  double due = start;  // Where the wand would be if it hadn't faltered.
   for (double gone = start, step; gone < end && count < wand_max_samples; gone += step) {
     double changed = (1 + tanh(2 * (gone - change_at) / conditions->change_length)) / 2;
     double speed = pow(conditions->speed_change, changed) / fmax(conditions->speed_change, 1);
     speed *= 1 + conditions->wobble * sin(2 * pi * gone / wobble_length + wobble_phase);
     step = speed / conditions->samples_per_module;
+    due += step;
+    if (conditions->falter > 0) {
+      double distance = 2 * (due - change_at) / conditions->falter_length;
+      step *= 1 - conditions->falter * exp(-distance * distance);
+    }
 
     double x = conditions->is_backward ? label_modules - gone - step : gone;
     double light = 1 - conditions->contrast * ink_between(paper, x, x + step);

@@ -21,6 +21,9 @@ typedef struct {
   double speed_change;        // The last speed over the first: 3 triples it, and 0.5 halves it.
   double change_length;       // Most of that change comes within this many modules, mid-stroke.
   double wobble;              // The hand's tremor, as a fraction of its speed.
+  double falter;              // The share of its speed that the hand briefly loses, mid-stroke. At
+                              // 1 it stops, and above that it turns back before it goes on.
+  double falter_length;       // That lasts about as long as this many modules would take.
   bool is_backward;           // The stroke goes from right to left.
   double stops_short;         // The fraction of the label that the stroke never reaches.
   double margin;              // The blank paper that it covers at each end, or 0 for 7 to 12.
