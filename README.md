@@ -99,4 +99,4 @@ These are from 20,000 sweeps of each kind, unless its row says otherwise. A dece
 Misreads are rare but possible. Some valid numbers differ in just two modules, so two scuffs can make one label look more like another. Repeating that run takes about twenty minutes, and its one misread makes it exit with 1:
 
     hosts/c/compile.sh trials dist/c
-    dist/c/trials 20000 2
+    dist/c/trials all 20000 2

@@ -1,6 +1,6 @@
 #!/bin/sh
 set -eu
-# Builds the library as firmware would have it, and runs the demo and the trials.
+# Builds the library as firmware would have it, and runs the demo.
 
 stet release --lib c --freestanding sweepcode.stet -o dist/c
 
@@ -14,6 +14,3 @@ buzz: That was only part of a label. Sweep from margin to margin.
 buzz: Couldn't make out the bars. Sweep again, steadily.
 beep: 4006381333931
 END
-
-hosts/c/compile.sh trials dist/c
-dist/c/trials

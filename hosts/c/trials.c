@@ -94,11 +94,18 @@ static bool report(const Run *run) {
   return passed;
 }
 
+// A run can have just the kinds that should be read, or those that should be refused.
+static bool is_chosen(const Trial *trial, const char *choice) {
+  return !strcmp(choice, "all") || !strcmp(choice, trial->least_read > 0 ? "reads" : "refusals");
+}
+
 int main(int argc, char **argv) {
-  int sweeps = argc > 1 ? atoi(argv[1]) : 1000;
-  Dice seeds = {argc > 2 ? strtoull(argv[2], NULL, 10) : 1};
-  if (sweeps < 1 || argc > 3) {
-    fprintf(stderr, "usage: trials [SWEEPS [SEED]]\n");
+  const char *choice = argc > 1 ? argv[1] : "all";
+  bool is_choice = !strcmp(choice, "all") || !strcmp(choice, "reads") || !strcmp(choice, "refusals");
+  int sweeps = argc > 2 ? atoi(argv[2]) : 1000;
+  Dice seeds = {argc > 3 ? strtoull(argv[3], NULL, 10) : 1};
+  if (!is_choice || sweeps < 1 || argc > 4) {
+    fprintf(stderr, "usage: trials [all|reads|refusals [SWEEPS [SEED]]]\n");
     return 2;
   }
 
@@ -106,12 +113,14 @@ int main(int argc, char **argv) {
   for (int i = 0; i < trial_count; i++) {
     int share = i < trial_count - short_trial_count ? sweeps : (sweeps + 3) / 4;
     runs[i] = (Run){.trial = &trials[i], .sweeps = share, .seeds = {next_seed(&seeds)}};
+    if (!is_chosen(&trials[i], choice)) continue;
     if (pthread_create(&runs[i].thread, NULL, sweep_all, &runs[i])) abort();
   }
 
   bool passed = true;
   puts("                read misread refused |       weak incomplete unreadable  ambiguous  bad check");
   for (int i = 0; i < trial_count; i++) {
+    if (!is_chosen(&trials[i], choice)) continue;
     if (pthread_join(runs[i].thread, NULL)) abort();
     passed &= report(&runs[i]);
   }
