@@ -76,13 +76,9 @@ fn tally_looks(sweep: Sweep) -> Tally {
   faintest = least_patch(sweep, :contrast)?.levels.contrast() else F64.infinity()
   var tally = Tally(), smoothing = 1
   while smoothing <= sweep.size() / ean13.label_modules {
-    invariant has_every_look(tally)
-
     (darkest, brightest) = sweep.extremes(smoothing)
     range = brightest - darkest
     for share in noise_shares {
-      invariant has_every_look(tally)
-
       if share * range < least_noise * min(range, faintest) { break }
       look_through(edit tally, sweep, Filter { smoothing, noise: share * range })
     }
@@ -100,7 +96,6 @@ fn look_through(edit tally: Tally, sweep: Sweep, filter: Filter) {
   var from: Size = 0
   loop {
     decreases sweep.size() - from
-    invariant has_gathered(tally, old tally)
 
     batch = find_edges(sweep, filter, from)
 
@@ -130,8 +125,6 @@ fn look_along_variants(edit tally: Tally, sweep: Sweep, found: Stroke) {
   var stroke = found
   look_along(edit tally, sweep, stroke)
   for _ in 0..most_moved_landmarks {
-    invariant has_gathered(tally, old tally)
-
     stroke = stroke.steadied() else return
     look_along(edit tally, sweep, stroke)
   }

@@ -63,7 +63,6 @@ pub fn rank(misfits: Misfits) -> Ranking {
   var ranking = rank_with_first_digit(misfits, 0)
   for first_digit in 1..10 {
     invariant ranking.misfit == misfits.of(ranking.digits) and ranking.misfit <= ranking.rival
-    invariant misfits.has_rival(ranking)
     invariant every other: Digits {
       other[0] >= first_digit or other == ranking.digits or misfits.of(other) >= ranking.rival
     }
@@ -86,6 +85,8 @@ fn rank_with_first_digit(misfits: Misfits, first_digit: Digit) -> Ranking {
   }
 
   var digits: Digits = [first_digit; 13], lead: SymbolMisfit = worst_symbol_misfit
+
+  // The slot where the choice was closest so far, and the digit that lost there.
   spec var closest: Slot = 0, runner_up: Digit = 0
   for slot in 0..symbol_count {
     // Each digit that's been chosen beats the others for its slot by at least `lead`.
@@ -98,7 +99,6 @@ fn rank_with_first_digit(misfits: Misfits, first_digit: Digit) -> Ranking {
         and runner_up != digits[closest + 1]
         and misfits.choices(first_digit, closest)[runner_up]
           <= misfits.choices(first_digit, closest)[digits[closest + 1]] + lead)
-    invariant slot > 0 or lead == worst_symbol_misfit
 
     choice = choose(misfits.choices(first_digit, slot))
     digits[slot + 1] = choice.digit

@@ -73,6 +73,7 @@ pub spec fn Tally.crosses_other_than(self, digits: Digits) -> Bool {
   }
 }
 
+// The next three say what it takes to give a number, a bad check digit or an ambiguous sweep.
 pub spec fn Tally.is_sure_of(self, digits: Digits) -> Bool {
   @is_led_by(digits) and not @crosses_other_than(digits)
 }

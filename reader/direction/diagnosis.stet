@@ -13,7 +13,6 @@ pub proof fn diagnoses_agree(a: Sweep, b: Sweep) {
     patches_agree(a, b, :paper)
     bars = least_patch(a, :paper)
     faintness_agrees(a, b, bars)
-    partiality_agrees(a, b, bars)
   }
 }
 
@@ -24,16 +23,4 @@ proof fn faintness_agrees(a: Sweep, b: Sweep, bars: Patch?) {
 
   extremes_agree(a, b, 2)
   edges_agree(a, b, Filter { smoothing: 2, noise: 0.25 * a.extremes(2).1 }, 0)
-}
-
-proof fn partiality_agrees(a: Sweep, b: Sweep, bars: Patch?) {
-  require a.is_like(b)
-
-  claim is_partial(a, bars) == is_partial(b, bars)
-
-  extremes_agree(a, b, max(a.size() / 250, 1))
-  prove identical(scale_of(a, bars), scale_of(b, bars))
-  (smoothing, contrast) = scale_of(a, bars)
-  edges_agree(a, b, Filter { smoothing, noise: 0.17 * contrast }, 0)
-  edges_agree(a, b, Filter { smoothing, noise: 0.35 * contrast }, 0)
 }

@@ -26,16 +26,9 @@ proof fn turns_agree(a: Sweep, b: Sweep, filter: Filter, from: Size) {
 
   claim identical(find_turns(a, filter, from), find_turns(b, filter, from))
 
-  smoothed_agrees(a, b, filter.smoothing)
   passes = find_turns.given(a, filter, from).passes()
   turns_agree_after(a, b, filter, from, passes)
-  at = from + (passes + 1) * filter.stride()
-  prove if at <= a.size() - filter.smoothing {
-    identical(a.smoothed(at, filter.smoothing), b.smoothed(at, filter.smoothing))
-  }
-
   turns_agree_after(b, a, filter, from, find_turns.given(b, filter, from).passes())
-  prove find_turns.given(b, filter, from).passes() == passes
   unfold find_turns
 }
 
@@ -56,7 +49,6 @@ proof fn turns_agree_after(a: Sweep, b: Sweep, filter: Filter, from: Size, n: In
   smoothed_agrees(a, b, filter.smoothing)
   if n > 0 { turns_agree_after(a, b, filter, from, n - 1) }
   at = from + n * filter.stride()
-  prove at <= a.size() - filter.smoothing
   prove identical(a.smoothed(at, filter.smoothing), b.smoothed(at, filter.smoothing))
 }
 

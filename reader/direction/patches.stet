@@ -10,9 +10,6 @@ pub proof fn patches_agree(a: Sweep, b: Sweep, key: PatchKey) {
   passes = least_patch.given(a, key).loop(1).passes()
   patches_agree_after(a, b, key, passes)
   patches_agree_after(b, a, key, least_patch.given(b, key).loop(1).passes())
-  prove least_patch.given(b, key).loop(1).passes() == passes
-  prove identical(least_patch(a, key), least_patch.given(a, key).loop(1).after(passes).least)
-  prove identical(least_patch(b, key), least_patch.given(b, key).loop(1).after(passes).least)
 }
 
 // After `n` widths of smoothing.

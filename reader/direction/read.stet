@@ -15,6 +15,7 @@ pub proof fn either_direction_reads_the_same(forward: [u16], backward: [u16]) {
   claim if read(forward) fails refusal { read(backward) fails other and other == refusal }
 
   if forward.size > 0 {
+    // The two give the same view of the samples, and nothing after that can tell them apart.
     mirror_is_alike(forward, backward)
     tallies_agree(Sweep(forward), Sweep(backward))
     diagnoses_agree(Sweep(forward), Sweep(backward))
@@ -26,10 +27,8 @@ proof fn tallies_agree(a: Sweep, b: Sweep) {
 
   claim identical(tally_looks(a), tally_looks(b))
 
-  patches_agree(a, b, :contrast)
   tallies_agree_after(a, b, tally_looks.given(a).loop(1).passes())
   tallies_agree_after(b, a, tally_looks.given(b).loop(1).passes())
-  prove tally_looks.given(a).loop(1).passes() == tally_looks.given(b).loop(1).passes()
 }
 
 // After `n` widths of smoothing.
@@ -83,7 +82,6 @@ proof fn tallies_agree_within(a: Sweep, b: Sweep, n: Int, m: Int) {
     tallies_agree_within(a, b, n, m - 1)
     (darkest, brightest) = a.extremes(smoothing)
     filter = Filter { smoothing, noise: noise_shares[m - 1] * (brightest - darkest) }
-    prove smoothing <= a.size()
     filters_agree(tally_looks.given(a).loop(2).after(n, m - 1).tally, a, b, filter)
   }
 }
@@ -105,7 +103,6 @@ proof fn filters_agree(tally: Tally, a: Sweep, b: Sweep, filter: Filter) {
   passes = look_through.given(tally, a, filter).passes()
   batches_agree(tally, a, b, filter, passes)
   batches_agree(tally, b, a, filter, look_through.given(tally, b, filter).passes())
-  prove look_through.given(tally, b, filter).passes() == passes
   batch_agrees(
     look_through.given(tally, a, filter).after(passes).tally,
     a,

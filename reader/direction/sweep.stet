@@ -1,7 +1,8 @@
 // Proves that a Sweep gives nothing away about which way the wand went.
 //
-// This folder has a lemma for each function that takes a Sweep. Each says that two sweeps which are
-// alike get the same answer, by following the function's loops through both.
+// This folder's lemmas say that two sweeps which are alike get the same answer from each function
+// that takes a Sweep. Where the prover needs help, they follow the function's loop through both
+// runs. Using such a lemma both ways round shows that the two loops make as many passes.
 
 part of sweep
 
@@ -11,12 +12,6 @@ pub proof fn mirror_is_alike(forward: [u16], backward: [u16]) {
   require forward.size > 0 and backward == forward.reversed()
 
   claim Sweep(forward).is_like(Sweep(backward))
-
-  prove every at in 0..forward.size {
-    Sweep(forward).ordered()[at] == Sweep(backward).ordered()[at]
-  } by {
-    direction_is_hidden(forward, backward, at)
-  }
 }
 
 pub proof fn smoothed_agrees(a: Sweep, b: Sweep, width: Int) {
@@ -24,13 +19,6 @@ pub proof fn smoothed_agrees(a: Sweep, b: Sweep, width: Int) {
 
   claim every first in 0..a.size() - width + 1 {
     identical(a.smoothed(first, width), b.smoothed(first, width))
-  } by {
-    prove every n in 0..width + 1 {
-      identical(
-        Sweep.smoothed.given(a, first, width).after(n).total,
-        Sweep.smoothed.given(b, first, width).after(n).total,
-      )
-    }
   }
 }
 
@@ -38,15 +26,6 @@ pub proof fn mean_agrees(a: Sweep, b: Sweep, from: F64, to: F64) {
   require a.is_like(b)
 
   claim identical(a.mean_between(from, to), b.mean_between(from, to))
-
-  first = from.floor().to_int_clamped(0, a.size() - 1)
-  last = to.floor().to_int_clamped(0, a.size() - 1)
-  prove every n in 0..last - first {
-    identical(
-      Sweep.mean_between.given(a, from, to).after(n).total,
-      Sweep.mean_between.given(b, from, to).after(n).total,
-    )
-  }
 }
 
 pub proof fn extremes_agree(a: Sweep, b: Sweep, width: Int) {
