@@ -313,3 +313,13 @@ test "blank paper is incomplete below 95 samples, and weak contrast from there o
   expect read(List.filled(each(0, 1, 94), u16(1000))) fails :incomplete_sweep
   expect read(List.filled(95, u16(1000))) fails :weak_contrast
 }
+
+test "a turn back can give exactly the samples of another label with print beyond it" {
+  // So no reader can refuse every such stroke, and also ignore what's beyond a margin.
+  samples = sharp(digits_of("5919484604176"), 1000, 200, margin: 4, pace: 2)
+  turn = 2 * (4 + 55)
+  turned = samples[..turn] + samples[turn - 7..turn].reversed() + samples[turn - 7..]
+  other = digits_of("5919484660417")
+  expect ean13.passes_check_digit(other)
+  expect turned[..samples.size] == sharp(other, 1000, 200, margin: 4, pace: 2)
+}
