@@ -64,16 +64,43 @@ It needs a 64-bit processor with floating point, and about 140 KB of code on x86
 | sightings.stet | Keeps the best look at each place, to notice a second label |
 | tally.stet | Combines all those looks, and only then tests the check digit |
 | diagnosis.stet | Guesses what went wrong, if no reading is believable |
+| direction/ | Has the proof that the direction makes no difference |
 
 ## What's proved
-- A read always ends, never panics and never allocates, whatever the samples. How long it takes is only tested.
-- A number that's returned passes its check digit, and no number that differs from it in just one digit does.
-- Given the scores, a number is accepted only if it beats every other 13-digit number, in every look, by a set lead. That includes numbers that fail the check digit. Whether the scores are a fair measure of the samples is only tested.
-- A sweep and its mirror image give the rest of the reader the same samples in the same order. That the two then end the same way is tested.
+These hold of `read`, whatever the samples. A *look* is one attempt to score the symbols at one place in the sweep. A score is a misfit, so lower is better, and one of up to 900 is believable.
+
+- A read always ends, never panics and never allocates.
+- A sweep and its mirror image give the same number, or the same reason.
+- A number that's returned has the check digit that the standard asks for, and no number that differs from it in just one digit does.
+- A number is given only if it's believable, and beats every other 13-digit number by at least 100, in every look that was scored. That includes numbers that fail the check digit.
+- No number is given if the best look at any place shows another label, however many places there are. That's a look that's clearly another number, or that fits well and differs in five digits or more. A look stops counting if a better one overlaps it.
+- A bad check digit is reported only if a number with a wrong one was that far ahead, with no other label.
+- A sweep is called ambiguous only if a second number really was within about 240 of the best, or was itself the best in some believable look.
+- The best reading is returned if it's believable, far enough ahead and has the right check digit, and no believable look fits another number best.
+- A sweep of fewer than 95 samples is incomplete.
+
+The proofs about numbers start from the scores. Whether the right looks are taken, whether their scores are a fair measure of the samples, and whether they're placed where the label is, are only tested. So are the symbols' bar patterns.
 
 ## What's only tested
-That the number is the one on the label, that a decent label reads at all, whatever is beyond its margins, that a second label is noticed, and which reason is given. The scripts in test/ run the C callers: hosts/c/garbage.c feeds it nonsense on a small stack, and hosts/c/trials.c sweeps simulated labels and counts misreads and refusals. No real wand's sweeps have been tried.
+- That the number is the one on the label, and that a decent label reads at all, at any ordinary speed and whatever is beyond its margins.
+- That a second label gets a look of its own.
+- Which of the first three reasons is given, and the five sentences of advice.
+- That UPC-A reads, that light bars on a dark ground don't, and that a stroke which falters is nearly always refused.
+- How long a read takes, and how much stack it needs.
 
+No real wand's sweeps have been tried. `stet test --scripts` runs the C callers on simulated ones:
+
+| In test/ | What it checks |
+|-|-|
+| hosts.sh | The demo's output |
+| garbage.sh | Nonsense is refused promptly, on a small stack |
+| reads.sh, refusals.sh | Misreads, refusals and reasons, in 250 to 1,000 sweeps of each kind |
+| near-misses.sh | No new misread, in the 1,289 sweeps of the long run that come closest to one |
+| timing.sh | A decent sweep takes at most 20 ms on average. With valgrind on x86-64, five kinds also take no more than about a tenth more instructions than today |
+
+The near misses notice a threshold that's been loosened. Only the long run can notice a new way to misread.
+
+### The long run
 These are from 20,000 sweeps of each kind, unless its row says otherwise. A decent sweep has 3 to 30 samples per module, up to a threefold change of speed, and mild blur, glare and noise. Each other kind makes that worse, as scenes.c describes.
 
 | Kind | Read | Misread | Refused |
@@ -95,8 +122,10 @@ These are from 20,000 sweeps of each kind, unless its row says otherwise. A dece
 | Decent, with brighter and darker things beyond its margins (5,000) | 4,996 | 0 | 4 |
 | The same number twice, in different light (5,000) | 5,000 | 0 | 0 |
 | Two different labels, in different light (5,000) | 0 | 0 | 5,000 |
+| Nearly stopping in the bars (5,000) | 1 | 1 | 4,998 |
+| Turning back in the bars (5,000) | 2 | 1 | 4,997 |
+| Light bars on a dark ground (5,000) | 0 | 0 | 5,000 |
 
-Misreads are rare but possible. Some valid numbers differ in just two modules, so two scuffs can make one label look more like another. Repeating that run takes about twenty minutes, and its one misread makes it exit with 1:
+Misreads are rare but possible. Some valid numbers differ in just two modules, so two scuffs can make one label look more like another. A stroke that falters can stretch or repeat symbols, and NOTES.md has a question about that.
 
-    hosts/c/compile.sh trials dist/c
-    dist/c/trials all 20000 2
+slow/long-run.sh repeats that run in about twenty minutes. It fails on any misread but those three, which hosts/c/known_misreads.h names.
