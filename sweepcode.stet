@@ -134,6 +134,8 @@ fn look_along_variants(edit tally: Tally, sweep: Sweep, found: Stroke) {
 fn look_along(edit tally: Tally, sweep: Sweep, stroke: Stroke) {
   claim has_gathered(tally, old tally)
 
+  if stroke.has_stretched_guard() { return }
+
   extent = Extent { start: stroke.time_at(0.0), end: stroke.time_at(F64(ean13.label_modules)) }
   jerk = stroke.worst_jerk().size
   var strip = measure(sweep, stroke)

@@ -323,3 +323,17 @@ test "a turn back can give exactly the samples of another label with print beyon
   expect ean13.passes_check_digit(other)
   expect turned[..samples.size] == sharp(other, 1000, 200, margin: 4, pace: 2)
 }
+
+test "light bars on a narrow dark patch don't pass for another label" {
+  // One module along, these are the symbols of 0555555555555. Only the margins give it away.
+  ground = u16(each(200, 750))
+  inverted = sharp([0; 13], ground, 1000, margin: each(3..8), pace: each(1..5))
+  beyond = List.filled(each(0, 1), u16(0)) + List.filled(each(4, 40), u16(1000))
+  expect read(beyond + inverted + beyond) fails _
+}
+
+test "light bars don't pass for another label by taking their dark ground for a guard" {
+  before = samples_of([(0, 2), (1000, 27)])
+  after = samples_of([(0, 7), (1000, 31)])
+  expect read(before + sharp([0; 13], 172, 1000, margin: 4, pace: 1) + after) fails _
+}

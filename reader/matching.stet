@@ -54,7 +54,7 @@ const misfit_of_one_module_jerk = 600.0
 // and that gives better measures of the lighting and the blur for the next one.
 //
 // `jerk` is the size of the stroke's worst jerk. Returns none if the strip is too unlike a label to
-// measure.
+// measure, or lacks a margin.
 pub fn match_strip(brightness: Strip, jerk: F64 = 0.0) -> Misfits? {
   var shades = try rough_shades(brightness), bleed = typical_bleed
   var misfits = compare(shades, bleed)
@@ -67,8 +67,20 @@ pub fn match_strip(brightness: Strip, jerk: F64 = 0.0) -> Misfits? {
     misfits = compare(shades, bleed)
   }
 
+  if has_dark_margin(shades) { return none }
   misfits.common = capped(F64(misfits.common) + misfit_of_one_module_jerk * squared(jerk))
   misfits
+}
+
+// In modules, of the three beside a guard. It allows for one speck.
+const most_margin_ink = 1.25
+
+// A dark margin would only count as one bad scuff. But it's all that tells some labels with light
+// bars from other labels with dark ones.
+fn has_dark_margin(shades: Strip) -> Bool {
+  before = shades[1..margin].sum()
+  after = shades[margin + label_modules..strip_size - 1].sum()
+  max(before, after) > most_margin_ink
 }
 
 fn strip_bars(digits: Digits) -> Bars {

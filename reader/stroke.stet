@@ -66,6 +66,18 @@ pub fn Stroke.steadied(self) -> Stroke? {
   Stroke { ..self, times }
 }
 
+// Whether an outer guard took over twice as long as the symbol beside it suggests. Then it has
+// taken in some dark ground, and the blank that's beyond that isn't this label's margin.
+pub fn Stroke.has_stretched_guard(self) -> Bool {
+  @true_pace(0) > 2.0 * @true_pace(1)
+    or @true_pace(span_count - 1) > 2.0 * @true_pace(span_count - 2)
+}
+
+// A span's pace, with any lurch.
+fn Stroke.true_pace(self, span: Span) -> F64 {
+  (@time_at(@places[span + 1]) - @time_at(@places[span])) / @length(span)
+}
+
 // The landmarks can't show how sudden a lurch was, so each of these is tried.
 pub table Suddenness | spans: Int | modules: F64 {
   sharp              | 1          | 3.0
