@@ -19,7 +19,7 @@
 ## Other rules
 - A faint label is read if it's clear enough. Weak contrast is only given as the reason when nothing could be read.
 - A label needs about three blank modules at each end. Other print, light and shadow beyond those are ignored, and so is a rest before or after the stroke.
-- A label whose margin is nearly half ink is refused, and so is a stroke that crosses an outer guard at under half the speed of the symbol beside it.
+- A label may be refused if two of those three modules are dark, or if the stroke crosses an outer guard at under half the speed of the symbol beside it. It still counts as a second label.
 - A stroke that nearly stops or turns back in the middle of the bars is refused, though see the question above. It may still read if the falter is slight, or if it goes back far enough to cross the whole label again.
 - A sweep that crosses the same number twice reads as that number, even in different light.
 - A second label that's too worn to read alone still makes a sweep ambiguous, if it's plainly another number. That holds however many labels the sweep crosses.

@@ -73,13 +73,14 @@ These hold of `read`, whatever the samples. A *look* is one attempt to score the
 - A sweep and its mirror image give the same number, or the same reason.
 - A number that's returned has the check digit that the standard asks for, and no number that differs from it in just one digit does.
 - A number is given only if it's believable, and beats every other 13-digit number by at least 100, in every look that was scored. That includes numbers that fail the check digit.
+- A number is given only if it's believable in a look that found a margin at each end. A look that didn't still counts against other numbers.
 - No number is given if the best look at any place shows another label, however many places there are. That's a look that's clearly another number, or that fits well and differs in five digits or more. A look stops counting if a better one overlaps it.
 - A bad check digit is reported only if a number with a wrong one was that far ahead, with no other label.
 - A sweep is called ambiguous only if a second number really was within about 240 of the best, or was itself the best in some believable look.
-- The best reading is returned if it's believable, far enough ahead and has the right check digit, and no believable look fits another number best.
+- The best reading is returned if it's believable, far enough ahead and has the right check digit, the best look that found both margins would give it too, and no believable look fits another number best.
 - A sweep of fewer than 95 samples is incomplete.
 
-The proofs about numbers start from the scores. Whether the right looks are taken, whether their scores are a fair measure of the samples, and whether they're placed where the label is, are only tested. So are the symbols' bar patterns.
+The proofs about numbers start from the scores. Whether the right looks are taken, whether their scores and margins are a fair measure of the samples, and whether they're placed where the label is, are only tested. So are the symbols' bar patterns.
 
 ## What's only tested
 - That the number is the one on the label, and that a decent label reads at all, at any ordinary speed and whatever is beyond its margins.

@@ -134,12 +134,11 @@ fn look_along_variants(edit tally: Tally, sweep: Sweep, found: Stroke) {
 fn look_along(edit tally: Tally, sweep: Sweep, stroke: Stroke) {
   claim has_gathered(tally, old tally)
 
-  if stroke.has_stretched_guard() { return }
-
   extent = Extent { start: stroke.time_at(0.0), end: stroke.time_at(F64(ean13.label_modules)) }
   jerk = stroke.worst_jerk().size
+  is_stretched = stroke.has_stretched_guard()
   var strip = measure(sweep, stroke)
-  if match_strip(strip, jerk) is some(look) { tally.add(look, extent) }
+  if match_strip(strip, jerk, is_stretched) is some(look) { tally.add(look, extent) }
   strip[..].reverse()
-  if match_strip(strip, jerk) is some(look) { tally.add(look, extent) }
+  if match_strip(strip, jerk, is_stretched) is some(look) { tally.add(look, extent) }
 }

@@ -337,3 +337,14 @@ test "light bars don't pass for another label by taking their dark ground for a 
   after = samples_of([(0, 7), (1000, 31)])
   expect read(before + sharp([0; 13], 172, 1000, margin: 4, pace: 1) + after) fails _
 }
+
+test "a label that's refused for a slow guard still counts as a second label" {
+  // The hand speeds up from 9 samples per module to 4, just after the first guard.
+  slow = sharp(other_carton, 1000, 200, pace: 9)
+  lurching = slow[..14 * 9] + sharp(other_carton, 1000, 200)[14 * 4..]
+  expect read(lurching) fails :unreadable
+
+  clean = sharp(carton, 1000, 200)
+  expect read(each(lurching + clean, clean + lurching)) fails :ambiguous
+  expect read(lurching + slow).digits == other_carton
+}

@@ -54,8 +54,12 @@ const misfit_of_one_module_jerk = 600.0
 // and that gives better measures of the lighting and the blur for the next one.
 //
 // `jerk` is the size of the stroke's worst jerk. Returns none if the strip is too unlike a label to
-// measure, or lacks a margin.
-pub fn match_strip(brightness: Strip, jerk: F64 = 0.0) -> Misfits? {
+// measure.
+pub fn match_strip(
+  brightness: Strip,
+  jerk: F64 = 0.0,
+  has_stretched_guard: Bool = false,
+) -> Misfits? {
   var shades = try rough_shades(brightness), bleed = typical_bleed
   var misfits = compare(shades, bleed)
   for _ in 0..2 {
@@ -67,7 +71,7 @@ pub fn match_strip(brightness: Strip, jerk: F64 = 0.0) -> Misfits? {
     misfits = compare(shades, bleed)
   }
 
-  if has_dark_margin(shades) { return none }
+  misfits.has_margins = not has_stretched_guard and not has_dark_margin(shades)
   misfits.common = capped(F64(misfits.common) + misfit_of_one_module_jerk * squared(jerk))
   misfits
 }

@@ -36,3 +36,12 @@ test "a symbol that's halfway between two digits leaves almost no lead" {
 }
 
 test "blank paper has no reading" { expect match_strip([2000.0; strip_size]) is none }
+
+test "a margin may have one dark module, but not two" {
+  (inner, outer) = each((2, 1), (strip_size - 3, strip_size - 2))
+  var brightness = strip_of(carton)
+  brightness[inner] = 500.0
+  expect match_strip(brightness)?.has_margins == true
+  brightness[outer] = 500.0
+  expect match_strip(brightness)?.has_margins == false
+}

@@ -22,6 +22,8 @@ pub data Misfits {
   common: SymbolMisfit,
   // The indexes are the slot, the symbol set and the digit.
   symbols: [[[SymbolMisfit; 10]; 3]; symbol_count],
+  // A look without them may still show a rival or a second label, but can't give a number.
+  has_margins: Bool = true,
 }
 
 fn Misfits.choices(self, first_digit: Digit, slot: Slot) -> [SymbolMisfit; 10] {

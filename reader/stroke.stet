@@ -66,8 +66,8 @@ pub fn Stroke.steadied(self) -> Stroke? {
   Stroke { ..self, times }
 }
 
-// Whether an outer guard took over twice as long as the symbol beside it suggests. Then it has
-// taken in some dark ground, and the blank that's beyond that isn't this label's margin.
+// Whether an outer guard took over twice as long as the symbol beside it suggests. Then it may
+// have taken in some dark ground, so the blank that's beyond it needn't be this label's margin.
 pub fn Stroke.has_stretched_guard(self) -> Bool {
   @true_pace(0) > 2.0 * @true_pace(1)
     or @true_pace(span_count - 1) > 2.0 * @true_pace(span_count - 2)

@@ -10,6 +10,8 @@ const most_ambiguous_misfit = 600
 
 pub type Tally {
   best: Ranking? = none,
+  // That of the one look that fits best, of those that have both margins.
+  best_with_margins: Ranking? = none,
   sightings: Sightings = Sightings(),
   // This is only there for the claims, and takes no memory.
   pub readonly looks: ProofOnly<List<Misfits>> = proof_only([]),
@@ -23,6 +25,14 @@ pub type Tally {
   }
   claim if @best is some(best) {
     best.misfit <= best.rival and any look in @looks { look.has_rival(best) }
+  }
+  claim if @best_with_margins is some(best) {
+    any look in @looks { look.has_margins and rank(look) == best }
+  }
+  claim every look in @looks {
+    if look.has_margins {
+      @best_with_margins is some(best) and best.misfit <= rank(look).misfit
+    }
   }
   claim @sightings.history.size == @looks.size
   claim every at, look in @looks { @sightings.history[at].ranking == rank(look) }
@@ -73,9 +83,14 @@ pub spec fn Tally.crosses_other_than(self, digits: Digits) -> Bool {
   }
 }
 
+// These digits are believable in a look that has a margin at each end.
+pub spec fn Tally.has_seen_margins_of(self, digits: Digits) -> Bool {
+  any look in @looks { look.has_margins and look.of(digits) <= 900 }
+}
+
 // The next three say what it takes to give a number, a bad check digit or an ambiguous sweep.
 pub spec fn Tally.is_sure_of(self, digits: Digits) -> Bool {
-  @is_led_by(digits) and not @crosses_other_than(digits)
+  @is_led_by(digits) and @has_seen_margins_of(digits) and not @crosses_other_than(digits)
 }
 
 pub spec fn Tally.is_misprint(self) -> Bool {
@@ -101,6 +116,8 @@ pub fn Tally.add(edit self, look: Misfits, extent: Extent) {
   @sightings.add(ranking, extent)
   @looks = proof_only(@looks + [look])
   @best = if @best is some(best) { merge(best, ranking) } else { ranking }
+  is_beaten = @best_with_margins is some(best) and best.misfit <= ranking.misfit
+  if look.has_margins and not is_beaten { @best_with_margins = ranking }
 }
 
 spec fn stands_out(best: Ranking) -> Bool {
@@ -120,6 +137,10 @@ pub fn Tally.verdict(self) -> Digits fails Refusal {
       if best.misfit <= 600 { fails :ambiguous } else { fails :unreadable }
     } else if @sightings.has_other_label(best.digits) {
       fails :ambiguous
+    } else if not (@best_with_margins is some(whole)
+        and whole.digits == best.digits
+        and stands_out(whole)) {
+      fails :unreadable
     } else if has_right_check_digit(best.digits) {
       succeeds and result == best.digits
     } else {
@@ -141,6 +162,11 @@ pub fn Tally.verdict(self) -> Digits fails Refusal {
 
   // The cleaner of two good labels needn't be the one that the picker meant.
   if @sightings.has_other_label(best.digits) { fail Refusal.ambiguous }
+
+  // Without its margins, a label with light bars could pass for another with dark ones.
+  whole = @best_with_margins else fail Refusal.unreadable
+  if whole.digits != best.digits or not is_convincing(whole) { fail Refusal.unreadable }
+
   if not passes_check_digit(best.digits) { fail Refusal.bad_check_digit }
   best.digits
 }

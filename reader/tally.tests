@@ -158,3 +158,19 @@ test "a repeat with one doubtful digit isn't another number, however many come a
   looks[each(0..20)] = worn
   expect verdict_on(looks, 500.0) == carton
 }
+
+fn without_margins(look: Misfits) -> Misfits { Misfits { ..look, has_margins: false } }
+
+test "a number needs a look that has its margins, though that needn't be the best look" {
+  best = without_margins(look_at(carton))
+  expect verdict_on([best]) fails :unreadable
+  expect verdict_on([best, look_at(carton, 70)]) fails :unreadable
+  expect verdict_on([best, look_at(other_carton, 40)]) fails :unreadable
+  expect verdict_on([best, look_at(carton, 40), look_at(carton, 70)]) == carton
+}
+
+test "a look without margins still counts as a rival, and as a second label" {
+  expect verdict_on([look_at(carton), without_margins(look_at(misprint, 5))]) fails :ambiguous
+  second = without_margins(look_at(other_carton, 40))
+  expect verdict_on([look_at(carton), second], 500.0) fails :ambiguous
+}
