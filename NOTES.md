@@ -24,5 +24,5 @@
 - A sweep that crosses the same number twice reads as that number, even in different light.
 - A second label that's too worn to read alone still makes a sweep ambiguous, if it's plainly another number. That holds however many labels the sweep crosses.
 - In a sweep across more than eight labels, a poor look at one of them can make it ambiguous, even if they're all the same.
-- A UPC-A label reads as 13 digits that start with 0. Light bars on a dark ground aren't read.
+- A UPC-A label reads as 13 digits that start with 0. Light bars on a dark ground aren't read, if that ground shows at both ends. Without it, they can be exactly another label's bars.
 - A sweep of fewer than 95 samples, or of none, is an incomplete sweep.

@@ -327,7 +327,7 @@ test "a turn back can give exactly the samples of another label with print beyon
 test "light bars on a narrow dark patch don't pass for another label" {
   // One module along, these are the symbols of 0555555555555. Only the margins give it away.
   ground = u16(each(200, 750))
-  inverted = sharp([0; 13], ground, 1000, margin: each(3..8), pace: each(1..5))
+  inverted = sharp([0; 13], ground, 1000, margin: each(1..8), pace: each(1..5))
   beyond = List.filled(each(0, 1), u16(0)) + List.filled(each(4, 40), u16(1000))
   expect read(beyond + inverted + beyond) fails _
 }
@@ -347,4 +347,10 @@ test "a label that's refused for a slow guard still counts as a second label" {
   clean = sharp(carton, 1000, 200)
   expect read(each(lurching + clean, clean + lurching)) fails :ambiguous
   expect read(lurching + slow).digits == other_carton
+}
+
+test "light bars with no ground at one end can give exactly the samples of another label" {
+  inverted = [u16(200)] + sharp([0; 13], 200, 1000, margin: 0, pace: 1)
+  expect inverted
+    == sharp(digits_of("0555555555555"), 1000, 200, margin: 0, pace: 1).reversed() + [u16(1000)]
 }
