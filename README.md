@@ -113,13 +113,13 @@ These are from 20,000 sweeps of each kind, unless its row says otherwise. A dece
 | Lurching to another speed | 19,649 | 0 | 351 |
 | Blurred | 14,146 | 0 | 5,854 |
 | Noisy | 16,719 | 0 | 3,281 |
-| Glaring | 15,478 | 0 | 4,522 |
+| Glaring | 15,473 | 0 | 4,527 |
 | Badly inked | 19,875 | 0 | 125 |
 | Scuffed, one to six times | 15,465 | 1 | 4,534 |
 | Gouged, with one whole module wrong | 1,402 | 0 | 18,598 |
 | Awful in every way | 3,236 | 0 | 16,764 |
 | One symbol halfway between two digits | 3 | 0 | 19,997 |
-| Unfocused, cut short, faded or not EAN-13 (80,000) | 116 | 0 | 79,884 |
+| Unfocused, cut short, faded or not EAN-13 (80,000) | 111 | 0 | 79,889 |
 | Decent, with brighter and darker things beyond its margins (5,000) | 4,996 | 0 | 4 |
 | The same number twice, in different light (5,000) | 5,000 | 0 | 0 |
 | Two different labels, in different light (5,000) | 0 | 0 | 5,000 |
