@@ -354,3 +354,14 @@ test "light bars with no ground at one end can give exactly the samples of anoth
   expect inverted
     == sharp(digits_of("0555555555555"), 1000, 200, margin: 0, pace: 1).reversed() + [u16(1000)]
 }
+
+test "a worn label makes a sweep ambiguous, though it's only the next number in a series" {
+  // Its last two digits are sharp, and aren't the carton's. Only its eighth is in doubt.
+  var worn = label(digits_of("4006381333948"))
+  for module, other in label(digits_of("4006381733948")) {
+    worn[module] = (worn[module] + other) / 2.0
+  }
+
+  expect read(swept(worn)) fails :ambiguous
+  expect read(swept(each(worn + label(carton), label(carton) + worn))) fails :ambiguous
+}
