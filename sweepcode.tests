@@ -365,3 +365,28 @@ test "a worn label makes a sweep ambiguous, though it's only the next number in 
   expect read(swept(worn)) fails :ambiguous
   expect read(swept(each(worn + label(carton), label(carton) + worn))) fails :ambiguous
 }
+
+type Position = Int where 0 <= it < 12
+
+// One digit of a number, changed to any other.
+data Change { at: Position, step: u8 } where 1 <= step <= 9
+
+fn changed(digits: Digits, at: Int, step: u8) -> Digits {
+  var other = digits
+  other[at] = (other[at] + step) % 10
+  other
+}
+
+test "a label with a doubtful symbol is still a second label, however close its number" (
+  digits: Digits,
+  difference: Change,
+  doubt: Change,
+) {
+  neighbor = with_check_digit(changed(digits, difference.at, difference.step))
+  var worn = label(neighbor)
+  for module, other in label(changed(neighbor, 1 + doubt.at, doubt.step)) {
+    worn[module] = (worn[module] + other) / 2.0
+  }
+
+  expect read(swept(worn + label(with_check_digit(digits)))) fails :ambiguous
+}

@@ -76,10 +76,18 @@ pub spec fn Tally.has_seen_other_than(self, digits: Digits) -> Bool {
   any look in @looks { rank(look).misfit <= 900 and rank(look).digits != digits }
 }
 
+// The look fits some number well, and these digits much worse, however few of them differ.
+spec fn rules_out(look: Misfits, digits: Digits) -> Bool {
+  any other: Digits {
+    look.of(other) <= 600 and look.of(digits) >= look.of(other) + 100
+  }
+}
+
 // The best look at some place is of a label with another number.
 pub spec fn Tally.crosses_other_than(self, digits: Digits) -> Bool {
   any at, look in @sightings.history {
-    look.shows_other_than(digits) and not is_outdone(@sightings.history, at)
+    (look.shows_other_than(digits) or rules_out(@looks[at], digits))
+      and not is_outdone(@sightings.history, at)
   }
 }
 
