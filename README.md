@@ -74,7 +74,7 @@ These hold of `read`, whatever the samples. A *look* is one attempt to score the
 - A number that's returned has the check digit that the standard asks for, and no number that differs from it in just one digit does.
 - A number is given only if it's believable, and beats every other 13-digit number by at least 100, in every look that was scored. That includes numbers that fail the check digit.
 - A number is given only if it's believable in a look that found a margin at each end. A look that didn't still counts against other numbers.
-- No number is given if the best look at any place shows another label, however many places there are. That's a look that's clearly another number, or that fits well and differs in five digits or more. A look stops counting if a better one overlaps it.
+- No number is given if the best look at any place shows another label, however many places there are. That's a look that's clearly another number, or that fits well and either differs in five digits or fits this number at least 100 worse. A look stops counting if a better one overlaps it.
 - A bad check digit is reported only if a number with a wrong one was that far ahead, with no other label.
 - A sweep is called ambiguous only if a second number really was within about 240 of the best, or was itself the best in some believable look.
 - The best reading is returned if it's believable, far enough ahead and has the right check digit, the best look that found both margins would give it too, and no believable look fits another number best.

@@ -249,7 +249,7 @@ fn misfit_for(squared_error: F64, bleed: Bleed) -> SymbolMisfit {
 
 // Garbage can give a misfit that's huge or isn't a number, and either is as bad as can be.
 fn capped(misfit: F64) -> SymbolMisfit {
-  misfit.round().to_int(0, worst_symbol_misfit) else worst_symbol_misfit
+  i16(misfit.round().to_int(0, worst_symbol_misfit) else worst_symbol_misfit)
 }
 
 fn squared(x: F64) -> F64 { x * x }

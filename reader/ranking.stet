@@ -9,7 +9,8 @@ import ./ean13 { Digit, Digits, Slot, SymbolSet, standard_set, symbol_count, sym
 // match. A symbol that's 100 worse than another has about 2.7 times its squared error.
 pub const worst_symbol_misfit = 1000
 
-pub type SymbolMisfit = Int where 0 <= it <= worst_symbol_misfit
+// A look has 361 of these, and eight looks are kept on the stack, so they're small.
+pub type SymbolMisfit = i16 where 0 <= it <= worst_symbol_misfit
 
 // No reading comes near this, so it stands for a rival that hasn't been found.
 const beyond_any_misfit = 20 * worst_symbol_misfit
@@ -37,6 +38,19 @@ spec fn Misfits.of_first(self, digits: Digits, slots: Int) -> Int {
   if slots <= 0 or slots > symbol_count { return @common }
   @of_first(digits, slots - 1)
     + @symbols[slots - 1][Int(standard_set(digits[0], slots - 1))][digits[slots]]
+}
+
+pub fn Misfits.total(self, digits: Digits) -> Misfit {
+  claim result == @of(digits)
+
+  var misfit: Int = @common
+  for slot in 0..symbol_count {
+    invariant misfit == @of_first(digits, slot)
+
+    misfit += @choices(digits[0], slot)[digits[slot + 1]]
+  }
+
+  misfit
 }
 
 // No reading that has other digits has a misfit below `rival`.
@@ -109,13 +123,7 @@ fn rank_with_first_digit(misfits: Misfits, first_digit: Digit) -> Ranking {
     lead = min(lead, choice.lead)
   }
 
-  var misfit: Int = misfits.common
-  for slot in 0..symbol_count {
-    invariant misfit == misfits.of_first(digits, slot)
-
-    misfit += misfits.choices(first_digit, slot)[digits[slot + 1]]
-  }
-
+  misfit = misfits.total(digits)
   prove every other: Digits {
     other[0] != first_digit or other == digits or misfits.of(other) >= misfit + lead
   } by {

@@ -1,7 +1,7 @@
 // Tells one label from another by where it was seen, to notice a sweep that crosses two of them.
 
 import ./ean13 { Digits }
-import ./ranking { Ranking }
+import ./ranking { Misfits, Ranking }
 
 // The times at which a label's bars start and end.
 pub data Extent { start: F64, end: F64 }
@@ -9,14 +9,17 @@ pub data Extent { start: F64, end: F64 }
 fn Extent.overlaps(self, other: Extent) -> Bool { @start < other.end and other.start < @end }
 
 // One look at one place in the sweep.
-pub data Sighting { ranking: Ranking, extent: Extent }
+pub data Sighting { misfits: Misfits, ranking: Ranking, extent: Extent }
 
 // The rule for a second label, which the code doesn't share. The look is believable, and either
-// it's clearly another number, or it fits well and is nothing like this one.
+// it's clearly another number, or it fits well and is unlike this one: in five digits, or by a
+// misfit of 100.
 pub spec fn Sighting.shows_other_than(self, digits: Digits) -> Bool {
   Ranking { digits: shown, misfit, rival } = @ranking
   unlike = range_list(0, 13).count(at => shown[at] != digits[at])
-  (misfit <= 900 and rival >= misfit + 50 and shown != digits) or (misfit <= 600 and unlike >= 5)
+  (misfit <= 900 and rival >= misfit + 50 and shown != digits)
+    or (misfit <= 600 and unlike >= 5)
+    or (misfit <= 600 and @misfits.of(digits) >= misfit + 100 and shown != digits)
 }
 
 // Whether another look at some of the same samples fits better. The earlier one wins a tie.
@@ -39,7 +42,8 @@ fn Sighting.is_clear(self) -> Bool { @ranking.rival - @ranking.misfit >= 50 }
 fn Sighting.is_label(self) -> Bool { @is_clear() or @ranking.misfit <= 600 }
 
 // Whether this is a label with some other number. Wear may leave a few digits of a well-fitting
-// label in doubt, but not five.
+// label in doubt, but not five, and its doubt about one digit doesn't excuse a plain difference in
+// another.
 fn Sighting.contradicts(self, digits: Digits) -> Bool {
   claim if @ranking.misfit <= 900 { result == @shows_other_than(digits) }
 
@@ -48,7 +52,8 @@ fn Sighting.contradicts(self, digits: Digits) -> Bool {
     if @ranking.digits[at] != digit { unlike += 1 }
   }
 
-  @is_label() and unlike >= if @is_clear() { 1 } else { 5 }
+  is_plain = @is_clear() or @misfits.total(digits) - @ranking.misfit >= 100
+  @is_label() and unlike >= if is_plain { 1 } else { 5 }
 }
 
 const most_places = 8
@@ -94,10 +99,10 @@ spec fn Sightings.remembers(self, look: Sighting) -> Bool {
 
 pub fn Sightings.new() -> Sightings { Sightings {} }
 
-pub fn Sightings.add(edit self, ranking: Ranking, extent: Extent) {
-  claim identical(@history, old @history + [Sighting { ranking, extent }])
+pub fn Sightings.add(edit self, look: Sighting) {
+  claim identical(@history, old @history + [look])
 
-  look = Sighting { ranking, extent }
+  Sighting { ranking, extent, .. } = look
   at = @place_for(extent)
   @history = proof_only(@history + [look])
   if not ranking.is_believable() { return }

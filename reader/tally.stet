@@ -36,6 +36,7 @@ pub type Tally {
   }
   claim @sightings.history.size == @looks.size
   claim every at, look in @looks { @sightings.history[at].ranking == rank(look) }
+  claim every at, look in @looks { @sightings.history[at].misfits == look }
 
 spec fn is_outranked(look: Misfits, best: Ranking) -> Bool {
   look.of(best.digits) >= min(best.misfit, best.rival)
@@ -117,11 +118,11 @@ pub fn Tally.add(edit self, look: Misfits, extent: Extent) {
   claim @looks == old @looks + [look]
   claim identical(
     @sightings.history,
-    old @sightings.history + [Sighting { ranking: rank(look), extent }],
+    old @sightings.history + [Sighting { misfits: look, ranking: rank(look), extent }],
   )
 
   ranking = rank(look)
-  @sightings.add(ranking, extent)
+  @sightings.add(Sighting { misfits: look, ranking, extent })
   @looks = proof_only(@looks + [look])
   @best = if @best is some(best) { merge(best, ranking) } else { ranking }
   is_beaten = @best_with_margins is some(best) and best.misfit <= ranking.misfit

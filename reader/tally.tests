@@ -84,7 +84,7 @@ test "a poor look at a repeat of the label isn't another number" {
 }
 
 type Spot = Int where 0 <= it < 3
-type Wear = Int where 0 <= it < 70
+type Wear = i16 where 0 <= it < 70
 
 // A look at one of three spots in a sweep. A doubtful one has a close rival.
 data Glimpse { spot: Spot, is_other: Bool, wear: Wear, is_doubtful: Bool }
