@@ -390,3 +390,12 @@ test "a label with a doubtful symbol is still a second label, however close its 
 
   expect read(swept(worn + label(with_check_digit(digits)))) fails :ambiguous
 }
+
+test "a label reads if the stroke starts from rest in its margin" {
+  // The hand starts five modules from the bars, and gathers speed smoothly all the way.
+  number = digits_of(each("8982625766399", "4876347120710"))
+  steady = swept(label(number)[5..], 40.0, 40.0)
+  count = 1320
+  samples = List.filled_by(count, at => steady[steady.size * at.pow(3) / count.pow(3)])
+  expect read(samples).digits == number
+}
