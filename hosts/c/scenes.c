@@ -119,6 +119,13 @@ static void turning_back(Scene *scene) {
   scene->conditions.falter_length = pick(scene, 2, 13);
 }
 
+// The wand is put down in one margin, and stops in the other.
+static void from_rest(Scene *scene) {
+  scene->conditions.is_from_rest = true;
+  scene->conditions.speed_change = 1;
+  scene->conditions.margin = pick(scene, 4, 12);
+}
+
 static size_t sweep_inverted(Scene *scene, uint16_t samples[wand_max_samples]) {
   size_t count = sweep_alone(scene, samples);
   relight(samples, count, -1, 4095);
@@ -201,6 +208,7 @@ static const struct {
     {"near stop", nearly_stopping},
     {"turning back", turning_back},
     {"inverted", inverted},
+    {"from rest", from_rest},
 };
 
 void make_sweep(const char *kind, uint64_t seed, Sweep *sweep) {

@@ -18,38 +18,39 @@ typedef struct {
   double least_read, most_read;
   // At least nine refusals in ten have to give this reason, unless it's `any_reason`.
   int reason;
+  // To save time, some kinds get a quarter as many sweeps.
+  enum { full, quarter } share;
 } Trial;
 
+// A trial's seeds depend on its position, so add new ones at the end.
 static const Trial trials[] = {
-    {"decent", 99.9, 100, any_reason},
-    {"fast", 98, 100, any_reason},
-    {"slow", 99.9, 100, any_reason},
-    {"jerky", 95, 100, any_reason},
-    {"lurching", 95, 100, any_reason},
-    {"blurred", 66, 100, any_reason},
-    {"noisy", 80, 100, any_reason},
-    {"glaring", 75, 100, any_reason},
-    {"badly inked", 98, 100, any_reason},
-    {"scuffed", 72, 100, any_reason},
-    {"gouged", 3, 100, any_reason},
-    {"awful", 13, 100, any_reason},
-    {"two-faced", 0, 0.1, sweepcode_Refusal_ambiguous},
-    {"unfocused", 0, 10, sweepcode_Refusal_unreadable},
-    {"cut short", 0, 0, sweepcode_Refusal_incomplete_sweep},
-    {"faded", 0, 10, sweepcode_Refusal_weak_contrast},
-    {"not EAN-13", 0, 0, any_reason},
-    {"surrounded", 99.7, 100, any_reason},
-    {"same twice", 99.7, 100, any_reason},
-    {"two labels", 0, 0, sweepcode_Refusal_ambiguous},
-    {"near stop", 0, 1, any_reason},
-    {"turning back", 0, 1, any_reason},
-    {"inverted", 0, 0, any_reason},
+    {"decent", 99.9, 100, any_reason, full},
+    {"fast", 98, 100, any_reason, full},
+    {"slow", 99.9, 100, any_reason, full},
+    {"jerky", 95, 100, any_reason, full},
+    {"lurching", 95, 100, any_reason, full},
+    {"blurred", 66, 100, any_reason, full},
+    {"noisy", 80, 100, any_reason, full},
+    {"glaring", 75, 100, any_reason, full},
+    {"badly inked", 98, 100, any_reason, full},
+    {"scuffed", 72, 100, any_reason, full},
+    {"gouged", 3, 100, any_reason, full},
+    {"awful", 13, 100, any_reason, full},
+    {"two-faced", 0, 0.1, sweepcode_Refusal_ambiguous, full},
+    {"unfocused", 0, 10, sweepcode_Refusal_unreadable, full},
+    {"cut short", 0, 0, sweepcode_Refusal_incomplete_sweep, full},
+    {"faded", 0, 10, sweepcode_Refusal_weak_contrast, full},
+    {"not EAN-13", 0, 0, any_reason, full},
+    {"surrounded", 99.7, 100, any_reason, quarter},
+    {"same twice", 99.7, 100, any_reason, quarter},
+    {"two labels", 0, 0, sweepcode_Refusal_ambiguous, quarter},
+    {"near stop", 0, 1, any_reason, quarter},
+    {"turning back", 0, 1, any_reason, quarter},
+    {"inverted", 0, 0, any_reason, quarter},
+    {"from rest", 96, 100, any_reason, full},
 };
 
 enum { trial_count = sizeof trials / sizeof *trials };
-
-// To save time, the last few kinds get a quarter as many sweeps.
-enum { short_trial_count = 6 };
 
 // Each trial has a thread of its own, which also shows that calls share no state.
 typedef struct {
@@ -115,7 +116,7 @@ int main(int argc, char **argv) {
 
   static Run runs[trial_count];
   for (int i = 0; i < trial_count; i++) {
-    int share = i < trial_count - short_trial_count ? sweeps : (sweeps + 3) / 4;
+    int share = trials[i].share == full ? sweeps : (sweeps + 3) / 4;
     runs[i] = (Run){.trial = &trials[i], .sweeps = share, .seeds = {next_seed(&seeds)}};
     if (!is_chosen(&trials[i], choice)) continue;
     if (pthread_create(&runs[i].thread, NULL, sweep_all, &runs[i])) abort();

@@ -122,6 +122,10 @@ size_t sweep_label(Dice *dice, const Label *label, const Conditions *conditions,
     double changed = (1 + tanh(2 * (gone - change_at) / conditions->change_length)) / 2;
     double speed = pow(conditions->speed_change, changed) / fmax(conditions->speed_change, 1);
     speed *= 1 + conditions->wobble * sin(2 * pi * gone / wobble_length + wobble_phase);
+    if (conditions->is_from_rest) {
+      double done = (gone - start) / (end - start);
+      speed *= fmax(pow(4 * done * (1 - done), 2.0 / 3), 0.02);
+    }
     step = speed / conditions->samples_per_module;
     due += step;
     if (conditions->falter > 0) {

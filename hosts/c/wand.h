@@ -24,6 +24,7 @@ typedef struct {
   double falter;              // The share of its speed that the hand briefly loses, mid-stroke. At
                               // 1 it stops, and above that it turns back before it goes on.
   double falter_length;       // That lasts about as long as this many modules would take.
+  bool is_from_rest;          // The stroke starts from rest and ends at rest, as a reach does.
   bool is_backward;           // The stroke goes from right to left.
   double stops_short;         // The fraction of the label that the stroke never reaches.
   double margin;              // The blank paper that it covers at each end, or 0 for 7 to 12.
