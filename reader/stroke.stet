@@ -46,7 +46,7 @@ pub data Jerk { landmark: Span, size: F64, steady_time: F64 }
 pub fn Stroke.worst_jerk(self) -> Jerk {
   var worst = Jerk { landmark: 0, size: 0.0, steady_time: @times[0] }
   for landmark in 1..span_count {
-    steady_time = @time_by_neighbors(landmark)
+    steady_time = @steady_time(landmark)
     size = (@times[landmark] - steady_time).abs() / @pace_where_spans_meet(landmark - 1, landmark)
     if size > worst.size and @times[landmark - 1] < steady_time < @times[landmark + 1] {
       worst = Jerk { landmark, size, steady_time }
@@ -113,22 +113,35 @@ pub fn Stroke.with_lurch(self, suddenness: Suddenness) -> Stroke? {
   Stroke { times, places: @places, lurch }
 }
 
-// Where a cubic through the four nearest other landmarks puts this one, by Lagrange's formula.
-fn Stroke.time_by_neighbors(self, landmark: Span) -> F64 {
+// When the other landmarks say that the wand passed this one. If the hand starts or stops in a
+// margin, its time is too steep a curve of its place there, and the landmark that's one symbol in
+// would look the most out of line. So for those two, the place is taken as a curve of the time.
+fn Stroke.steady_time(self, landmark: Span) -> F64 {
+  require landmark >= 1
+
+  if landmark != 2 and landmark != span_count - 2 { return by_neighbors(landmark, @places, @times) }
+
+  ahead = by_neighbors(landmark, @times, @places) - @places[landmark]
+  @times[landmark] - ahead * @pace_where_spans_meet(landmark - 1, landmark)
+}
+
+// The y that a cubic through the four nearest other landmarks has at this one's x, by Lagrange's
+// formula.
+fn by_neighbors(landmark: Span, xs: [F64; span_count + 1], ys: [F64; span_count + 1]) -> F64 {
   first = (landmark - 2).clamp(0, span_count - 4)
-  var time = 0.0
+  var y = 0.0
   for near in first..=first + 4 {
     if near == landmark { continue }
     var weight = 1.0
     for other in first..=first + 4 {
       if other == landmark or other == near { continue }
-      weight *= (@places[landmark] - @places[other]) / (@places[near] - @places[other])
+      weight *= (xs[landmark] - xs[other]) / (xs[near] - xs[other])
     }
 
-    time += weight * @times[near]
+    y += weight * ys[near]
   }
 
-  time
+  y
 }
 
 // When the wand was `place` modules into the label. Between landmarks this is a cubic curve, so
