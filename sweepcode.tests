@@ -399,3 +399,30 @@ test "a label reads if the stroke starts from rest in its margin" {
   samples = List.filled_by(count, at => steady[steady.size * at.pow(3) / count.pow(3)])
   expect read(samples).digits == number
 }
+
+type Module = Int where 0 <= it < 95
+type Percent = Int where 0 <= it <= 100
+
+// A patch of glare that peaks over one module, at up to the paper's own brightness.
+data Glare { middle: Module, strength: Percent }
+
+fn glaring(digits: Digits, margin: Size, glare: Glare) -> List<u16> {
+  var samples = sharp(digits, 1000, 200, margin)
+  for at, edit sample in samples {
+    distance = F64(at / 4 - margin - glare.middle) / 16.0
+    light = 10.0 * F64(glare.strength) * (-0.5 * distance * distance).exp()
+    sample += u16(light.to_int_clamped(0, 1000))
+  }
+
+  samples
+}
+
+test "a label under glare reads with something brighter beyond its margin" {
+  // The glare makes the paper further along as bright as that is.
+  samples = glaring(carton, 10, Glare { middle: 35, strength: 100 })
+  expect read(samples).digits == carton
+
+  tape = List.filled(40, u16(2000))
+  expect read(tape + samples).digits == carton
+  expect read(sharp(other_carton, 2000, 400) + samples) fails :ambiguous
+}
