@@ -426,3 +426,18 @@ test "a label under glare reads with something brighter beyond its margin" {
   expect read(tape + samples).digits == carton
   expect read(sharp(other_carton, 2000, 400) + samples) fails :ambiguous
 }
+
+type Brightness = u16 where it <= 3000
+
+test "a label under glare reads whatever the light beyond its margins" (
+  digits: Digits,
+  glare: Glare,
+  margin: Margin,
+  before: Brightness,
+  after: Brightness,
+) {
+  number = with_check_digit(digits)
+  samples = glaring(number, margin, glare)
+  expect read(samples).digits == number
+  expect read(List.filled(40, before) + samples + List.filled(40, after)).digits == number
+}
