@@ -46,8 +46,8 @@ pub fn find_edges(sweep: Sweep, filter: Filter, from: Size) -> Edges {
   turns = find_turns(sweep, filter, from)
   var times = [F64(from); batch_turns + 1]
   for turn in 1..turns.count {
-    times[turn] =
-      crossing(sweep, filter, turns.items[turn - 1], turns.items[turn], edge_level(turns, turn))
+    level = edge_level(turns, turn, levels_around(sweep, filter, turns, turn))
+    times[turn] = crossing(sweep, filter, turns.items[turn - 1], turns.items[turn], level)
   }
 
   is_full = turns.count == batch_turns
@@ -100,10 +100,10 @@ fn find_turns(sweep: Sweep, filter: Filter, from: Size) -> Turns {
 // The brightness at which to put the edge that comes before a turn. Under blur, halfway between
 // its own peak and valley makes thin bars too wide, and halfway between the nearby white and black
 // makes them too thin, so this is a blend.
-fn edge_level(turns: Turns, turn: Int) -> F64 {
+fn edge_level(turns: Turns, turn: Int, around: Levels) -> F64 {
   require 1 <= turn < turns.count
 
-  Levels { black, white } = levels_around(turns, turn)
+  Levels { black, white } = around
   before = min(turns.items[turn - 1].level, white)
   after = min(turns.items[turn].level, white)
   halfway = (before + after) / 2.0
@@ -113,28 +113,36 @@ fn edge_level(turns: Turns, turn: Int) -> F64 {
   halfway + max(-leeway, min(0.6 * ((black + white) / 2.0 - halfway), leeway))
 }
 
-// Blur dims the thin spaces, but a label has one that's nearly as bright as its paper within this
-// many turns. With more, glare further along would hide a strip of tape beyond the margin.
-const turns_to_paper = 28
-
 // The ink and the paper around the edge that comes before a turn. A margin runs into whatever is
 // brighter beyond it with no valley between, so its peak may be a lamp's. Then the paper is judged
-// by the bars on the edge's other side.
-fn levels_around(turns: Turns, turn: Int) -> Levels {
+// by the margin itself, and by the bars on this side of it.
+fn levels_around(sweep: Sweep, filter: Filter, turns: Turns, turn: Int) -> Levels {
   require 1 <= turn < turns.count
 
   var levels = turns.levels(turn - 5, turn + 5)
-  for side in [-1, 1] {
-    near = turns.levels(turn, turn + side * 8)
-    far = turn + side * turns_to_paper
-    if near.is_too_bright(levels.white)
-        and 0 <= far <= turns.count
-        and turns.levels(turn, far).is_too_bright(levels.white) {
-      levels.white = near.white
-    }
+  for peak in max(turn - 4, 0) / 2 * 2..min(turn + 5, turns.count) by 2 {
+    side = if peak < turn { 1 } else { -1 }
+    at = margin_beside(turns, peak, side) else continue
+    if not (0 <= at <= sweep.size() - filter.smoothing) { continue }
+
+    var inside = turns.levels(peak + max(side, 0), turn + 5 * side)
+    inside.add(sweep.smoothed(at, filter.smoothing))
+    if inside.is_too_bright(levels.white) { levels.white = inside.white }
   }
 
   levels
+}
+
+// Supposes that the two bars on one side of a peak are a guard, and so are two modules apart. If
+// the peak is further out than that, this gives the sample that's one module outside the guard.
+fn margin_beside(turns: Turns, peak: Int, side: Int) -> Int? {
+  require 0 <= peak < turns.count and -1 <= side <= 1
+
+  if not (0 <= peak + 3 * side < turns.count) { return none }
+
+  bar = turns.items[peak + side].at
+  pitch = turns.items[peak + 3 * side].at - bar
+  if (turns.items[peak].at - bar).abs() <= pitch.abs() { none } else { bar - pitch * 3 / 4 }
 }
 
 // The levels of the turns that lie between two edges, which may be in either order.

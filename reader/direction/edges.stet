@@ -16,7 +16,9 @@ pub proof fn edges_agree(a: Sweep, b: Sweep, filter: Filter, from: Size) {
     )
   } by {
     if n > 0 {
-      crossings_agree(a, b, filter, turns.items[n - 1], turns.items[n], edge_level(turns, n))
+      levels_agree(a, b, filter, turns, n)
+      level = edge_level(turns, n, levels_around(a, filter, turns, n))
+      crossings_agree(a, b, filter, turns.items[n - 1], turns.items[n], level)
     }
   }
 }
@@ -50,6 +52,20 @@ proof fn turns_agree_after(a: Sweep, b: Sweep, filter: Filter, from: Size, n: In
   if n > 0 { turns_agree_after(a, b, filter, from, n - 1) }
   at = from + n * filter.stride()
   prove identical(a.smoothed(at, filter.smoothing), b.smoothed(at, filter.smoothing))
+}
+
+proof fn levels_agree(a: Sweep, b: Sweep, filter: Filter, turns: Turns, turn: Int) {
+  require a.is_like(b) and 1 <= turn < turns.count
+
+  claim identical(levels_around(a, filter, turns, turn), levels_around(b, filter, turns, turn))
+
+  smoothed_agrees(a, b, filter.smoothing)
+  prove every n in 0..levels_around.given(a, filter, turns, turn).passes() + 1 {
+    identical(
+      levels_around.given(a, filter, turns, turn).after(n).levels,
+      levels_around.given(b, filter, turns, turn).after(n).levels,
+    )
+  }
 }
 
 proof fn crossings_agree(a: Sweep, b: Sweep, filter: Filter, from: Turn, to: Turn, level: F64) {
