@@ -96,7 +96,7 @@ No real wand's sweeps have been tried. `stet test --scripts` runs the C callers 
 | hosts.sh | The demo's output |
 | garbage.sh | Nonsense is refused promptly, on a small stack |
 | reads.sh, refusals.sh | Misreads, refusals and reasons, in 250 to 1,000 sweeps of each kind |
-| near-misses.sh | No new misread, in the 1,289 sweeps of the long run that come closest to one |
+| near-misses.sh | No new misread, in the 1,214 sweeps of the long run that come closest to one |
 | timing.sh | A decent sweep takes at most 20 ms on average. With valgrind on x86-64, five kinds also take no more than about a tenth more instructions than today |
 
 The near misses notice a threshold that's been loosened. Only the long run can notice a new way to misread.
@@ -106,21 +106,22 @@ These are from 20,000 sweeps of each kind, unless its row says otherwise. A dece
 
 | Kind | Read | Misread | Refused |
 |-|-:|-:|-:|
-| Decent | 19,990 | 0 | 10 |
-| Fast, down to 1.3 samples per module | 19,876 | 0 | 124 |
+| Decent | 19,989 | 0 | 11 |
+| Fast, down to 1.3 samples per module | 19,870 | 0 | 130 |
 | Slow, up to 100 samples per module | 19,996 | 0 | 4 |
-| Jerky | 19,594 | 0 | 406 |
-| Lurching to another speed | 19,649 | 0 | 351 |
-| Blurred | 14,146 | 0 | 5,854 |
-| Noisy | 16,719 | 0 | 3,281 |
-| Glaring | 15,473 | 0 | 4,527 |
-| Badly inked | 19,875 | 0 | 125 |
-| Scuffed, one to six times | 15,465 | 1 | 4,534 |
-| Gouged, with one whole module wrong | 1,402 | 0 | 18,598 |
-| Awful in every way | 3,236 | 0 | 16,764 |
+| Jerky | 19,589 | 0 | 411 |
+| Lurching to another speed | 19,643 | 0 | 357 |
+| From rest to rest, 4 to 12 modules from the bars | 19,551 | 0 | 449 |
+| Blurred | 14,951 | 0 | 5,049 |
+| Noisy | 16,694 | 0 | 3,306 |
+| Glaring | 15,450 | 0 | 4,550 |
+| Badly inked | 19,867 | 0 | 133 |
+| Scuffed, one to six times | 15,476 | 1 | 4,523 |
+| Gouged, with one whole module wrong | 1,396 | 0 | 18,604 |
+| Awful in every way | 3,337 | 0 | 16,663 |
 | One symbol halfway between two digits | 3 | 0 | 19,997 |
-| Unfocused, cut short, faded or not EAN-13 (80,000) | 111 | 0 | 79,889 |
-| Decent, with brighter and darker things beyond its margins (5,000) | 4,996 | 0 | 4 |
+| Unfocused, cut short, faded or not EAN-13 (80,000) | 103 | 0 | 79,897 |
+| Decent, with brighter and darker things beyond its margins (5,000) | 4,999 | 0 | 1 |
 | The same number twice, in different light (5,000) | 5,000 | 0 | 0 |
 | Two different labels, in different light (5,000) | 0 | 0 | 5,000 |
 | Nearly stopping in the bars (5,000) | 1 | 1 | 4,998 |
