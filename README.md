@@ -42,12 +42,12 @@ The samples are evenly spaced in time, and higher is brighter, on any scale. Inc
 
 `sweepcode_Refusal_advice` gives a sentence for the picker. The first three reasons are a best guess.
 
-It needs a 64-bit processor with floating point, and about 140 KB of code on x86-64. Its own frames take about 22 KB of stack, and the header's `sweepcode_stet_stack` asks for 92 KB to be safe. On a desktop processor, a typical sweep takes about 4 ms, and one with a long stretch of something else about 20 ms. The slowest garbage that was tried takes about 50 ms for each 1,000 samples, so the size of your buffer bounds the wait.
+It needs a 64-bit processor with floating point, and about 140 KB of code on x86-64. Its own frames take about 21 KB of stack, and the header's `sweepcode_stet_stack` asks for 92 KB to be safe. On a desktop processor, a typical sweep takes about 4 ms, and one with a long stretch of something else about 20 ms. The slowest garbage that was tried takes about 80 ms for each 1,000 samples, and a noisy rest can take nearly as long, so the size of your buffer bounds the wait.
 
 ## Limits in uneven light
 - Glare on the bars themselves may be refused, and so may a bright spot within the three blank modules.
-- Tape that's only a little brighter than the paper is the hardest thing to ignore. With it three or four modules from both ends, 1 or 2 decent sweeps in 1,000 are refused.
-- A label that only just reads alone can go unnoticed beside a good one, whose number is then given. In simulated pairs, that happened for up to 1 in 200 of the blurred, noisy, glaring or scuffed labels that read alone, and about 1 in 20 of the gouged ones. It didn't happen with two decent labels.
+- Something brighter beyond the margins can tip a sweep that only just reads. That refuses about 1 in 20 of the blurred or noisy sweeps that read alone, 1 or 2 in 100 of the glaring ones, and hardly any decent one.
+- A poor label can go unnoticed beside a good one, whose number is then given. In simulated pairs, that happened for about 1 in 10 of the blurred, noisy, glaring or gouged labels. Of those that read alone, it was about 1 in 100 of the blurred or noisy ones, 1 in 10 of the gouged ones, and 1 in 1,000 of the glaring or scuffed ones. It didn't happen with two decent labels.
 - Part of a label that runs straight into something noisy is often called unreadable, and not incomplete.
 
 ## How it works
@@ -72,7 +72,7 @@ These hold of `read`, whatever the samples. A *look* is one attempt to score the
 - A read always ends, never panics and never allocates.
 - A sweep and its mirror image give the same number, or the same reason.
 - A number that's returned has the check digit that the standard asks for, and no number that differs from it in just one digit does.
-- A number is given only if it's believable, and beats every other 13-digit number by at least 100, in every look that was scored. That includes numbers that fail the check digit.
+- A number is given only if its best score is believable, and is at least 100 better than any other 13-digit number's in any look. That includes numbers that fail the check digit.
 - A number is given only if it's believable in a look that found a margin at each end. A look that didn't still counts against other numbers.
 - No number is given if the best look at any place shows another label, however many places there are. That's a look that's clearly another number, or that fits well and either differs in five digits or fits this number at least 100 worse. A look stops counting if a better one overlaps it.
 - A bad check digit is reported only if a number with a wrong one was that far ahead, with no other label.
