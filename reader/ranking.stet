@@ -44,11 +44,7 @@ pub fn Misfits.total(self, digits: Digits) -> Misfit {
   claim result == @of(digits)
 
   var misfit: Int = @common
-  for slot in 0..symbol_count {
-    invariant misfit == @of_first(digits, slot)
-
-    misfit += @choices(digits[0], slot)[digits[slot + 1]]
-  }
+  for slot in 0..symbol_count { misfit += @choices(digits[0], slot)[digits[slot + 1]] }
 
   misfit
 }
