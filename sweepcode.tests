@@ -441,3 +441,9 @@ test "a label under glare reads whatever the light beyond its margins" (
   expect read(samples).digits == number
   expect read(List.filled(40, before) + samples + List.filled(40, after)).digits == number
 }
+
+test "a label reads with a dark line and then a lamp, just beyond a narrow margin" {
+  (paper, light) = each((1, 2), (1000, 2000), (1000, 65535))
+  samples = sharp([0; 13], u16(paper), 0, margin: 3, pace: 1) + [0, u16(light)]
+  expect read(samples).digits == [0; 13]
+}
