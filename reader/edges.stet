@@ -113,13 +113,35 @@ fn edge_level(turns: Turns, turn: Int, around: Levels) -> F64 {
   halfway + max(-leeway, min(0.6 * ((black + white) / 2.0 - halfway), leeway))
 }
 
-// The ink and the paper around the edge that comes before a turn. A margin runs into whatever is
-// brighter beyond it with no valley between, so its peak may be a lamp's. Then the paper is judged
-// by the margin itself, and by the bars on this side of it.
-fn levels_around(sweep: Sweep, filter: Filter, turns: Turns, turn: Int) -> Levels {
+// Blur dims the thin spaces, but a label has one that's nearly as bright as its paper within this
+// many turns.
+const turns_to_paper = 28
+
+// The ink and the paper around the edge that comes before a turn, leaving out a lamp that's
+// brighter than all the bars on one side.
+fn levels_by_bars(turns: Turns, turn: Int) -> Levels {
   require 1 <= turn < turns.count
 
   var levels = turns.levels(turn - 5, turn + 5)
+  for side in [-1, 1] {
+    near = turns.levels(turn, turn + side * 8)
+    far = turn + side * turns_to_paper
+    if near.is_too_bright(levels.white)
+        and 0 <= far <= turns.count
+        and turns.levels(turn, far).is_too_bright(levels.white) {
+      levels.white = near.white
+    }
+  }
+
+  levels
+}
+
+// Glare can make those bars as bright as the lamp. A margin runs into the lamp with no valley
+// between, so then the paper is judged by the margin itself, and by the bars on this side of it.
+fn levels_around(sweep: Sweep, filter: Filter, turns: Turns, turn: Int) -> Levels {
+  require 1 <= turn < turns.count
+
+  var levels = levels_by_bars(turns, turn)
   for peak in max(turn - 4, 0) / 2 * 2..min(turn + 5, turns.count) by 2 {
     side = if peak < turn { 1 } else { -1 }
     at = margin_beside(turns, peak, side) else continue
