@@ -106,22 +106,22 @@ These are from 20,000 sweeps of each kind, unless its row says otherwise. A dece
 
 | Kind | Read | Misread | Refused |
 |-|-:|-:|-:|
-| Decent | 19,989 | 0 | 11 |
-| Fast, down to 1.3 samples per module | 19,870 | 0 | 130 |
-| Slow, up to 100 samples per module | 19,996 | 0 | 4 |
-| Jerky | 19,589 | 0 | 411 |
-| Lurching to another speed | 19,643 | 0 | 357 |
-| From rest to rest, 4 to 12 modules from the bars | 19,551 | 0 | 449 |
-| Blurred | 14,951 | 0 | 5,049 |
-| Noisy | 16,694 | 0 | 3,306 |
-| Glaring | 15,450 | 0 | 4,550 |
-| Badly inked | 19,867 | 0 | 133 |
-| Scuffed, one to six times | 15,476 | 1 | 4,523 |
-| Gouged, with one whole module wrong | 1,396 | 0 | 18,604 |
-| Awful in every way | 3,337 | 0 | 16,663 |
+| Decent | 19,990 | 0 | 10 |
+| Fast, down to 1.3 samples per module | 19,856 | 0 | 144 |
+| Slow, up to 100 samples per module | 19,995 | 0 | 5 |
+| Jerky | 19,586 | 0 | 414 |
+| Lurching to another speed | 19,642 | 0 | 358 |
+| From rest to rest, 4 to 12 modules from the bars | 19,545 | 0 | 455 |
+| Blurred | 14,862 | 0 | 5,138 |
+| Noisy | 16,686 | 0 | 3,314 |
+| Glaring | 15,432 | 0 | 4,568 |
+| Badly inked | 19,857 | 0 | 143 |
+| Scuffed, one to six times | 15,473 | 1 | 4,526 |
+| Gouged, with one whole module wrong | 1,397 | 0 | 18,603 |
+| Awful in every way | 3,269 | 0 | 16,731 |
 | One symbol halfway between two digits | 3 | 0 | 19,997 |
-| Unfocused, cut short, faded or not EAN-13 (80,000) | 103 | 0 | 79,897 |
-| Decent, with brighter and darker things beyond its margins (5,000) | 4,999 | 0 | 1 |
+| Unfocused, cut short, faded or not EAN-13 (80,000) | 106 | 0 | 79,894 |
+| Decent, with brighter and darker things beyond its margins (5,000) | 4,996 | 0 | 4 |
 | The same number twice, in different light (5,000) | 5,000 | 0 | 0 |
 | Two different labels, in different light (5,000) | 0 | 0 | 5,000 |
 | Nearly stopping in the bars (5,000) | 1 | 1 | 4,998 |
