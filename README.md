@@ -44,10 +44,18 @@ The samples are evenly spaced in time, and higher is brighter, on any scale. Inc
 
 It needs a 64-bit processor with floating point, and about 140 KB of code on x86-64. Its own frames take about 21 KB of stack, and the header's `sweepcode_stet_stack` asks for 92 KB to be safe. On a desktop processor, a typical sweep takes about 4 ms, and one with a long stretch of something else about 20 ms. The slowest garbage that was tried takes about 80 ms for each 1,000 samples, and a noisy rest can take nearly as long, so the size of your buffer bounds the wait.
 
-## Limits in uneven light
+## Limits
+These are accepted, since each remedy would refuse more good sweeps or double the time.
+- **A stroke that falters or skips can misread.** About 1 in 5,000 that nearly stop or turn back give a wrong number, and about 1 in 2,000 that turn back abruptly. So does about 1 in 2,500 that skips a few modules, as over a crease.
+- **A stroke from rest is refused more often.** That's about 2 in 100 decent sweeps, if the hand starts and stops 4 to 12 modules from the bars.
+- **A poor label can go unnoticed beside a good one,** whose number is then given. In simulated pairs, that happened for about 1 in 10 of the blurred, noisy, glaring or gouged labels. Of those that read alone, it was about 1 in 100 of the blurred or noisy ones, 1 in 10 of the gouged ones, and 1 in 1,000 of the glaring or scuffed ones. It didn't happen with two decent labels.
+- **A label whose end is covered by other print can misread,** about 1 time in 3,000.
+
+It isn't meant for labels with light bars. They're refused if their dark ground shows at both ends, and a few can misread if it doesn't.
+
+### In uneven light
 - Glare on the bars themselves may be refused, and so may a bright spot within the three blank modules.
 - Something brighter beyond the margins can tip a sweep that only just reads. That refuses about 1 in 20 of the blurred or noisy sweeps that read alone, 1 or 2 in 100 of the glaring ones, and hardly any decent one.
-- A poor label can go unnoticed beside a good one, whose number is then given. In simulated pairs, that happened for about 1 in 10 of the blurred, noisy, glaring or gouged labels. Of those that read alone, it was about 1 in 100 of the blurred or noisy ones, 1 in 10 of the gouged ones, and 1 in 1,000 of the glaring or scuffed ones. It didn't happen with two decent labels.
 - Part of a label that runs straight into something noisy is often called unreadable, and not incomplete.
 
 ## How it works
@@ -128,6 +136,6 @@ These are from 20,000 sweeps of each kind, unless its row says otherwise. A dece
 | Turning back in the bars (5,000) | 2 | 1 | 4,997 |
 | Light bars on a dark ground (5,000) | 0 | 0 | 5,000 |
 
-Misreads are rare but possible. Some valid numbers differ in just two modules, so two scuffs can make one label look more like another. A stroke that falters can stretch or repeat symbols, and NOTES.md has a question about that.
+Misreads are rare but possible. Some valid numbers differ in just two modules, so two scuffs can make one label look more like another. A stroke that falters can stretch or repeat symbols.
 
 slow/long-run.sh repeats that run in about twenty minutes. It fails on any misread but those three, which hosts/c/known_misreads.h names.

@@ -12,7 +12,7 @@ static inline bool is_known_misread(uint64_t seed) {
   // the ink off just those, so the label does look more like the second.
   case 6015575952169891840:
   // Near stop, and turning back. The falter passes for a jerk of the hand, and stretches two
-  // symbols into other digits that happen to pass the check. NOTES.md has a question about these.
+  // symbols into other digits that happen to pass the check. README.md lists this as a limit.
   case 1857024525635444736:
   case 8480445884294815744:
     return true;
