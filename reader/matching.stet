@@ -5,7 +5,7 @@
 
 part direction/matching
 
-import ./ean13 { Digits, SymbolSet, label_modules, symbol_count, symbol_modules }
+import ./ean13 { Digit, Digits, SymbolSet, label_modules, symbol_count, symbol_modules }
 import ./levels { Levels }
 import ./ranking { Misfits, SymbolMisfit, rank, worst_symbol_misfit }
 import ./stroke { Stroke }
@@ -112,6 +112,13 @@ fn Bleed.expected_shades(self, bars: Bars) -> Strip {
   expected
 }
 
+fn Bleed.symbol_shades(self, set: SymbolSet, digit: Digit) -> [F64; symbol_modules] {
+  bars = ean13.symbol_bars(set, digit)
+  var expected = [0.0; symbol_modules]
+  for module in 0..symbol_modules { expected[module] = @expected_shade(bars, 1 + module) }
+  expected
+}
+
 fn unlike_neighbors(bars: [Bool], at: Int) -> F64 {
   require 0 <= at < bars.size
 
@@ -205,17 +212,15 @@ fn compare(shades: Strip, bleed: Bleed) -> Misfits {
     symbols: [[[worst_symbol_misfit; 10]; 3]; symbol_count],
   }
 
-  for slot in 0..symbol_count {
-    start = margin + ean13.first_module(slot)
-    for set in SymbolSet.all {
-      if (set == :right) != (slot >= 6) { continue }
-      for digit in 0..10 {
-        bars = ean13.symbol_bars(set, u8(digit))
+  // A symbol should look the same in every slot, so its shades are only worked out once.
+  for set in SymbolSet.all {
+    for digit in 0..10 {
+      expected = bleed.symbol_shades(set, u8(digit))
+      for slot in 0..symbol_count {
+        if (set == :right) != (slot >= 6) { continue }
+        start = margin + ean13.first_module(slot)
         var error = 0.0
-        for module in 0..symbol_modules {
-          error += squared(shades[start + module] - bleed.expected_shade(bars, 1 + module))
-        }
-
+        for module, shade in expected { error += squared(shades[start + module] - shade) }
         misfits.symbols[slot][Int(set)][digit] = misfit_for(error, bleed)
       }
     }

@@ -27,7 +27,7 @@ check() {
 }
 
 check decent 30
-check slow 86
+check slow 81
 check glaring 29
-check faded 210
+check faded 198
 check surrounded 87
