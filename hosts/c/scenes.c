@@ -52,6 +52,9 @@ static void glaring(Scene *scene) { scene->conditions.glare = pick(scene, 0.3, 1
 static void scuffed(Scene *scene) { scene->conditions.scuffs = (int)pick(scene, 1, 7); }
 static void badly_inked(Scene *scene) { scene->conditions.ink_spread = pick(scene, -0.5, 0.5); }
 
+static void pen_line(Scene *scene) { scene->conditions.pen_line = pick(scene, 1, 3); }
+static void torn(Scene *scene) { scene->conditions.tear = pick(scene, 1, 3); }
+
 static void jerky(Scene *scene) {
   scene->conditions.speed_change = pow(8, pick(scene, -1, 1));
   scene->conditions.wobble = pick(scene, 0.1, 0.3);
@@ -209,6 +212,8 @@ static const struct {
     {"turning back", turning_back},
     {"inverted", inverted},
     {"from rest", from_rest},
+    {"pen line", pen_line},
+    {"torn", torn},
 };
 
 void make_sweep(const char *kind, uint64_t seed, Sweep *sweep) {

@@ -48,6 +48,8 @@ static const Trial trials[] = {
     {"turning back", 0, 1, any_reason, quarter},
     {"inverted", 0, 0, any_reason, quarter},
     {"from rest", 96, 100, any_reason, full},
+    {"pen line", 27, 100, any_reason, full},
+    {"torn", 27, 100, any_reason, full},
 };
 
 enum { trial_count = sizeof trials / sizeof *trials };

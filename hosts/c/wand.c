@@ -59,6 +59,12 @@ static double ink_at(const Label *label, double x) {
   return x < 0 || x >= label_modules ? 0 : label->ink[(int)x];
 }
 
+// It runs across the bars at a slant, so each sweep meets it somewhere new.
+static void draw_streak(Dice *dice, double width, double ink, double paper[paper_cells]) {
+  int first = (int)((margin + dice_between(dice, 0, label_modules - width)) * cells_per_module);
+  for (int cell = 0; cell < width * cells_per_module; cell++) paper[first + cell] = ink;
+}
+
 static void draw_paper(Dice *dice, const Label *label, const Conditions *conditions,
                        double paper[paper_cells]) {
   double reach = conditions->ink_spread / 2;
@@ -76,6 +82,9 @@ static void draw_paper(Dice *dice, const Label *label, const Conditions *conditi
       paper[cell] += opacity * (shade - paper[cell]);
     }
   }
+
+  if (conditions->pen_line > 0) draw_streak(dice, conditions->pen_line, 1, paper);
+  if (conditions->tear > 0) draw_streak(dice, conditions->tear, 0, paper);
 }
 
 static void blur_paper(const double sharp[paper_cells], double blur, double blurred[paper_cells]) {

@@ -31,6 +31,8 @@ typedef struct {
   double blur;                // The standard deviation of the sensor's spot, in modules.
   double ink_spread;          // How much wider each bar is printed than it should be.
   int scuffs;                 // Scratches and smudges, each 0.2 to 1 module wide.
+  double pen_line;            // The width of a line of ink that the wand crosses, anywhere.
+  double tear;                // The width of a tear, which shows bare paper.
   double contrast;            // The fraction of the paper's brightness that a bar takes away.
   double glare;               // A bright patch's peak, as a fraction of the paper's brightness.
   double noise;               // Its standard deviation, as a fraction of the contrast.
