@@ -17,6 +17,10 @@ pub type Slot = Int where 0 <= it < symbol_count
 // The standard calls these L, G and R.
 pub type SymbolSet = left | left_mirrored | right
 
+// One digit of one set. It's ten times the set's position, plus the digit.
+pub type Symbol = Int where 0 <= it < symbol_kinds
+pub const symbol_kinds = 30
+
 // Has a bit for each module, where the highest is the leftmost and 1 is a bar.
 fn symbol(set: SymbolSet, digit: Digit) -> u8 {
   match set {
@@ -66,6 +70,11 @@ pub fn symbol_set(first_digit: Digit, slot: Slot) -> SymbolSet {
 
   if slot >= 6 { return :right }
   if ((mirrored_slots[first_digit] >> (5 - slot)) & 1) == 1 { :left_mirrored } else { :left }
+}
+
+// The symbol that a number has in a slot.
+pub fn symbol_in(digits: Digits, slot: Slot) -> Symbol {
+  10 * Int(symbol_set(digits[0], slot)) + digits[slot + 1]
 }
 
 pub fn first_module(slot: Slot) -> Int {

@@ -3,7 +3,9 @@
 // The check digit plays no part in the ranking. If it broke ties, it would pass one guess in ten,
 // and have nothing left to catch the wrong ones with.
 
-import ./ean13 { Digit, Digits, Slot, SymbolSet, standard_set, symbol_count, symbol_set }
+import ./ean13 {
+  Digit, Digits, Slot, Symbol, SymbolSet, standard_set, symbol_count, symbol_in, symbol_set,
+}
 
 // A misfit says how far the samples are from what a reading should look like, and 0 is a perfect
 // match. A symbol that's 100 worse than another has about 2.7 times its squared error.
@@ -13,7 +15,7 @@ pub const worst_symbol_misfit = 1000
 pub type SymbolMisfit = i16 where 0 <= it <= worst_symbol_misfit
 
 // No reading comes near this, so it stands for a rival that hasn't been found.
-const beyond_any_misfit = 20 * worst_symbol_misfit
+pub const beyond_any_misfit = 20 * worst_symbol_misfit
 
 pub type Misfit = Int where 0 <= it <= beyond_any_misfit
 
@@ -29,6 +31,10 @@ pub data Misfits {
 
 fn Misfits.choices(self, first_digit: Digit, slot: Slot) -> [SymbolMisfit; 10] {
   @symbols[slot][Int(symbol_set(first_digit, slot))]
+}
+
+pub fn Misfits.of_symbol(self, slot: Slot, symbol: Symbol) -> SymbolMisfit {
+  @symbols[slot][symbol / 10][symbol % 10]
 }
 
 // A reading's misfit is the common one plus that of each of its symbols.
@@ -54,6 +60,9 @@ pub data Ranking { digits: Digits, misfit: Misfit, rival: Misfit }
 
 // A reading that fits worse than this isn't believable, however poor its rivals are.
 const most_misfit = 900
+
+// The worse the best reading fits, the further ahead it has to be.
+pub fn least_lead(misfit: Misfit) -> Int { 100 + misfit / 16 }
 
 pub fn Ranking.is_believable(self) -> Bool { @misfit <= most_misfit }
 
@@ -128,6 +137,19 @@ fn rank_with_first_digit(misfits: Misfits, first_digit: Digit) -> Ranking {
 
   proof one_change_adds_up(misfits, digits, closest, runner_up, symbol_count)
   Ranking { digits, misfit, rival: misfit + lead }
+}
+
+// For each slot, the least misfit that any reading has outside it.
+pub fn Misfits.least_outside(self) -> [Misfit; symbol_count] {
+  var least: [Misfit; symbol_count] = [beyond_any_misfit; symbol_count]
+  for first_digit in 0..10 {
+    Ranking { digits, misfit, .. } = rank_with_first_digit(self, u8(first_digit))
+    for slot in 0..symbol_count {
+      least[slot] = min(least[slot], misfit - @of_symbol(slot, symbol_in(digits, slot)))
+    }
+  }
+
+  least
 }
 
 data Choice { digit: Digit, lead: SymbolMisfit, runner_up: ProofOnly<Digit> }

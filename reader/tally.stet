@@ -1,7 +1,7 @@
 // Weighs all the looks that were taken at a sweep, and decides whether to trust the best reading.
 
 import ./ean13 { Digits, has_right_check_digit, passes_check_digit }
-import ./ranking { Misfits, Ranking, merge, rank }
+import ./ranking { Misfits, Ranking, least_lead, merge, rank }
 import ./refusal { Refusal }
 import ./sightings { Extent, Sighting, Sightings, is_outdone }
 
@@ -133,11 +133,10 @@ spec fn stands_out(best: Ranking) -> Bool {
   best.misfit <= 900 and best.rival >= best.misfit + 100 + best.misfit / 16
 }
 
-// The worse the best reading fits, the further ahead it has to be.
 fn is_convincing(ranking: Ranking) -> Bool {
   claim result == stands_out(ranking)
 
-  ranking.is_believable() and ranking.rival - ranking.misfit >= 100 + ranking.misfit / 16
+  ranking.is_believable() and ranking.rival - ranking.misfit >= least_lead(ranking.misfit)
 }
 
 pub fn Tally.verdict(self) -> Digits fails Refusal {

@@ -1,19 +1,9 @@
 import ./ean13
-import ./helpers { digits_of }
+import ./helpers { digits_of, look_at }
 
 const carton = digits_of("4006381333931")
 const other_carton = digits_of("9780306406157")
 const misprint = digits_of("4006381338931")
-
-// A look in which the guards and the digits' own symbols have this misfit each, and the rest 500.
-fn look_at(digits: Digits, misfit: ranking.SymbolMisfit = 0) -> Misfits {
-  var look = Misfits { common: misfit, symbols: [[[500; 10]; 3]; 12] }
-  for slot in 0..12 {
-    look.symbols[slot][Int(ean13.symbol_set(digits[0], slot))][digits[slot + 1]] = misfit
-  }
-
-  look
-}
 
 // Each look is `spacing` samples after the one before, and is 400 long.
 fn verdict_on(looks: [Misfits], spacing: F64 = 0.0) -> Digits {

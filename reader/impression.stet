@@ -1,0 +1,75 @@
+// Judges each symbol by itself, to keep what's clear in a sweep that can't be read as a whole.
+
+import ./ean13 { Slot, Symbol, symbol_count, symbol_kinds }
+import ./ranking { Misfit, Misfits, beyond_any_misfit, least_lead }
+
+// Which symbols each slot may hold. The samples plainly contradict the others.
+pub data Impression { allowed: [[Bool; symbol_kinds]; symbol_count] }
+
+// A symbol is clear if it's the only one that its slot may hold.
+pub fn Impression.clear_symbol(self, slot: Slot) -> Symbol? {
+  var found: Symbol? = none
+  for symbol in 0..symbol_kinds {
+    if not @allowed[slot][symbol] { continue }
+    if found is not none { return none }
+    found = symbol
+  }
+
+  found
+}
+
+// How many slots have no clear symbol.
+pub fn Impression.doubts(self) -> Int {
+  var doubts = 0
+  for slot in 0..symbol_count {
+    if @clear_symbol(slot) is none { doubts += 1 }
+  }
+
+  doubts
+}
+
+// Whether some slot has no symbol that both allow. It needn't be clear in either.
+pub fn Impression.disagrees_with(self, other: Impression) -> Bool {
+  for slot in 0..symbol_count {
+    if not @agrees_in(other, slot) { return true }
+  }
+
+  false
+}
+
+fn Impression.agrees_in(self, other: Impression, slot: Slot) -> Bool {
+  for symbol in 0..symbol_kinds {
+    if @allowed[slot][symbol] and other.allowed[slot][symbol] { return true }
+  }
+
+  false
+}
+
+// For each slot and symbol, the least misfit of any reading in any look, once that symbol is put in
+// that slot. It may be from the wrong set for the reading's first digit. So a symbol has to be told
+// from the others by its own bars, and two close calls can't add up to a lead.
+pub type SymbolScores {
+  least: [[i16; symbol_kinds]; symbol_count] = [[beyond_any_misfit; symbol_kinds]; symbol_count],
+}
+
+pub fn SymbolScores.new() -> SymbolScores { SymbolScores {} }
+
+pub fn SymbolScores.add(edit self, look: Misfits) {
+  for slot, outside in look.least_outside() {
+    for symbol in 0..symbol_kinds {
+      @least[slot][symbol] = min(@least[slot][symbol], i16(outside + look.of_symbol(slot, symbol)))
+    }
+  }
+}
+
+// Allows each symbol that's too close to a reading with this misfit for that reading to be given.
+pub fn SymbolScores.impression(self, misfit: Misfit) -> Impression {
+  var allowed = [[false; symbol_kinds]; symbol_count]
+  for slot in 0..symbol_count {
+    for symbol in 0..symbol_kinds {
+      allowed[slot][symbol] = @least[slot][symbol] - misfit < least_lead(misfit)
+    }
+  }
+
+  Impression { allowed }
+}
