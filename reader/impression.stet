@@ -28,6 +28,11 @@ pub fn Impression.doubts(self) -> Int {
   doubts
 }
 
+// With more doubts, too little of a label is clear for it to count.
+const most_doubts = 3
+
+pub fn Impression.is_mostly_clear(self) -> Bool { @doubts() <= most_doubts }
+
 // Whether some slot has no symbol that both allow. It needn't be clear in either.
 pub fn Impression.disagrees_with(self, other: Impression) -> Bool {
   for slot in 0..symbol_count {

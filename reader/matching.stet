@@ -50,6 +50,10 @@ fn hide_surroundings(edit brightness: Strip) {
 // A scuff is far likelier than a hand to put a landmark a whole module out of line.
 const misfit_of_one_module_jerk = 600.0
 
+// In modules. A larger jerk may be a falter, which can stretch symbols into clear but wrong ones.
+// The doubts beside those get a sweep refused, but another sweep could fill them in.
+const most_steady_jerk = 0.3
+
 // Matches the symbols to a strip, from left to right. A rough reading shows which modules are bars,
 // and that gives better measures of the lighting and the blur for the next one.
 //
@@ -72,6 +76,7 @@ pub fn match_strip(
   }
 
   misfits.has_margins = not has_stretched_guard and not has_dark_margin(shades)
+  misfits.is_steady = jerk <= most_steady_jerk
   misfits.common = capped(F64(misfits.common) + misfit_of_one_module_jerk * squared(jerk))
   misfits
 }

@@ -27,6 +27,8 @@ pub data Misfits {
   symbols: [[[SymbolMisfit; 10]; 3]; symbol_count],
   // A look without them may still show a rival or a second label, but can't give a number.
   has_margins: Bool = true,
+  // A look that isn't may give a number, but not a part of one.
+  is_steady: Bool = true,
 }
 
 fn Misfits.choices(self, first_digit: Digit, slot: Slot) -> [SymbolMisfit; 10] {
@@ -59,7 +61,7 @@ pub fn Misfits.total(self, digits: Digits) -> Misfit {
 pub data Ranking { digits: Digits, misfit: Misfit, rival: Misfit }
 
 // A reading that fits worse than this isn't believable, however poor its rivals are.
-const most_misfit = 900
+pub const most_misfit = 900
 
 // The worse the best reading fits, the further ahead it has to be.
 pub fn least_lead(misfit: Misfit) -> Int { 100 + misfit / 16 }

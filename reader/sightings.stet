@@ -1,6 +1,7 @@
 // Tells one label from another by where it was seen, to notice a sweep that crosses two of them.
 
 import ./ean13 { Digits }
+import ./impression { Impression, SymbolScores }
 import ./ranking { Misfits, Ranking }
 
 // The times at which a label's bars start and end.
@@ -54,6 +55,14 @@ fn Sighting.contradicts(self, digits: Digits) -> Bool {
 
   is_plain = @is_clear() or @misfits.total(digits) - @ranking.misfit >= 100
   @is_label() and unlike >= if is_plain { 1 } else { 5 }
+}
+
+// What this look alone says of each symbol, if it's of a label.
+fn Sighting.impression(self) -> Impression? {
+  var scores = SymbolScores()
+  scores.add(@misfits)
+  seen = scores.impression(@ranking.misfit)
+  if @is_label() or seen.is_mostly_clear() { seen } else { none }
 }
 
 const most_places = 8
@@ -157,4 +166,17 @@ pub fn Sightings.has_other_label(self, digits: Digits) -> Bool {
 
   @crowded_out.contradicts(digits)
     or @places.any(place => place is some(seen) and seen.contradicts(digits))
+}
+
+// Whether the labels at two places plainly differ in some symbol. This needs neither one's number,
+// so it tells two damaged labels from one that was crossed twice.
+pub fn Sightings.has_disagreement(self) -> Bool {
+  for at, place in @places {
+    seen = place?.impression() else continue
+    for earlier in @places[..at] {
+      if earlier?.impression() is some(other) and seen.disagrees_with(other) { return true }
+    }
+  }
+
+  false
 }

@@ -1,7 +1,8 @@
 // Weighs all the looks that were taken at a sweep, and decides whether to trust the best reading.
 
 import ./ean13 { Digits, has_right_check_digit, passes_check_digit }
-import ./ranking { Misfits, Ranking, least_lead, merge, rank }
+import ./impression { Impression, SymbolScores }
+import ./ranking { Misfit, Misfits, Ranking, least_lead, merge, most_misfit, rank }
 import ./refusal { Refusal }
 import ./sightings { Extent, Sighting, Sightings, is_outdone }
 
@@ -12,7 +13,10 @@ pub type Tally {
   best: Ranking? = none,
   // That of the one look that fits best, of those that have both margins.
   best_with_margins: Ranking? = none,
+  // The least misfit in any look that has both margins and a steady stroke.
+  least_steady_misfit: Misfit? = none,
   sightings: Sightings = Sightings(),
+  symbols: SymbolScores = SymbolScores(),
   // This is only there for the claims, and takes no memory.
   pub readonly looks: ProofOnly<List<Misfits>> = proof_only([]),
 }
@@ -127,6 +131,11 @@ pub fn Tally.add(edit self, look: Misfits, extent: Extent) {
   @best = if @best is some(best) { merge(best, ranking) } else { ranking }
   is_beaten = @best_with_margins is some(best) and best.misfit <= ranking.misfit
   if look.has_margins and not is_beaten { @best_with_margins = ranking }
+
+  @symbols.add(look)
+  if look.has_margins and look.is_steady {
+    @least_steady_misfit = min(@least_steady_misfit else ranking.misfit, ranking.misfit)
+  }
 }
 
 spec fn stands_out(best: Ranking) -> Bool {
@@ -177,4 +186,36 @@ pub fn Tally.verdict(self) -> Digits fails Refusal {
 
   if not passes_check_digit(best.digits) { fail Refusal.bad_check_digit }
   best.digits
+}
+
+// What a refused sweep is worth to an attempt.
+pub type Salvage = nothing | one_label(Impression) | two_labels
+
+// A damaged symbol fits about this much worse than a believable one, which isn't the others' fault.
+const misfit_of_a_doubt = 200
+
+pub fn Tally.salvage(self) -> Salvage {
+  best = @best else return :nothing
+  if @sightings.has_disagreement() { return :two_labels }
+
+  // If the best number is partly a guess, another crossing of the same label may rule it out.
+  if @sightings.has_other_label(best.digits) {
+    return if is_convincing(best) { :two_labels } else { :nothing }
+  }
+
+  misfit = @least_steady_misfit else return :nothing
+  seen = @symbols.impression(misfit)
+  doubts = seen.doubts()
+  if not seen.is_mostly_clear() or misfit > most_misfit + misfit_of_a_doubt * doubts {
+    return :nothing
+  }
+
+  // With no doubt left for another sweep to settle, it would overrule its own refusal.
+  if doubts == 0 and not @has_bad_check_digit() { return :nothing }
+  :one_label(seen)
+}
+
+fn Tally.has_bad_check_digit(self) -> Bool {
+  _ = @verdict() catch reason { return reason == :bad_check_digit }
+  false
 }

@@ -6,15 +6,17 @@ const other_carton = digits_of("9780306406157")
 const misprint = digits_of("4006381338931")
 
 // Each look is `spacing` samples after the one before, and is 400 long.
-fn verdict_on(looks: [Misfits], spacing: F64 = 0.0) -> Digits {
+fn tally_of(looks: [Misfits], spacing: F64 = 0.0) -> Tally {
   var tally = Tally()
   for at, look in looks {
     start = spacing * F64(at)
     tally.add(look, Extent { start, end: start + 400.0 })
   }
 
-  tally.verdict()
+  tally
 }
+
+fn verdict_on(looks: [Misfits], spacing: F64 = 0.0) -> Digits { tally_of(looks, spacing).verdict() }
 
 test "a clear reading is given, however many looks agree" {
   expect verdict_on([look_at(carton)]) == carton
@@ -163,4 +165,56 @@ test "a look without margins still counts as a rival, and as a second label" {
   expect verdict_on([look_at(carton), without_margins(look_at(misprint, 5))]) fails :ambiguous
   second = without_margins(look_at(other_carton, 40))
   expect verdict_on([look_at(carton), second], 500.0) fails :ambiguous
+}
+
+// Every symbol fits these slots equally badly.
+fn blotted(take look: Misfits, slots: [Int]) -> Misfits {
+  for slot in slots { look.symbols[slot] = [[220; 10]; 3] }
+  look
+}
+
+test "a label counts with nine clear symbols, but not with eight" {
+  look = look_at(carton, each(0, 60))
+  expect tally_of([blotted(look, [1, 3, 8])]).salvage() is :one_label(seen) and seen.doubts() == 3
+  expect tally_of([blotted(look, [1, 3, 8, 9])]).salvage() is :nothing
+}
+
+test "a label doesn't count without its margins, a steady stroke and a fair fit elsewhere" {
+  look = blotted(look_at(carton), [3])
+  poor = each(
+    without_margins(look),
+    Misfits { ..look, is_steady: false },
+    Misfits { ..look, common: 881 },
+  )
+
+  expect tally_of([poor]).salvage() is :nothing
+  expect tally_of([poor, Misfits { ..look, common: 10 }]).salvage() is :one_label(_)
+  expect tally_of([Misfits { ..look, common: 880 }]).salvage() is :one_label(_)
+  expect tally_of([]).salvage() is :nothing
+}
+
+test "a refused label with no doubtful symbol only counts if it's a misprint" {
+  expect tally_of([look_at(misprint)]).salvage() is :one_label(seen) and seen.doubts() == 0
+
+  // A rival with another first digit is closer than its symbols' leads suggest.
+  looks = [look_at(each(carton, misprint)), look_at(other_carton, 10)]
+  expect verdict_on(looks) fails :ambiguous
+  expect tally_of(looks).salvage() is :nothing
+}
+
+test "two labels are told apart, even if neither would read" {
+  first = blotted(look_at(carton), each([], [3], [1, 3, 8])[..])
+  second = blotted(look_at(digits_of("4006381333948")), each([], [8], [2, 4, 6])[..])
+  expect tally_of([first, second], 500.0).salvage() is :two_labels
+}
+
+test "a label that's crossed twice isn't two labels, wherever it's damaged" {
+  looks = [blotted(look_at(carton), [each(0..12)]), blotted(look_at(carton), [each(0..12)])]
+  expect tally_of(looks, 500.0).salvage() is not :two_labels
+}
+
+test "a second label that spoils a clear number is two labels, though none of its symbols is clear" {
+  var worn = look_at(misprint, 30)
+  worn.symbols[8][Int(ean13.SymbolSet.right)][3] = 80
+  expect tally_of([look_at(carton), worn], 500.0).salvage() is :two_labels
 }
