@@ -2,7 +2,7 @@
 
 must not panic
 
-part reader/direction/read
+part attempt, reader/direction/read
 
 import ./reader/diagnosis { diagnose }
 import ./reader/ean13

@@ -77,6 +77,26 @@ pub fn symbol_in(digits: Digits, slot: Slot) -> Symbol {
   10 * Int(symbol_set(digits[0], slot)) + digits[slot + 1]
 }
 
+// The number that has these symbols. There's none if no first digit gives their sets.
+pub fn spelled_by(symbols: [Symbol; symbol_count]) -> Digits? {
+  var digits: Digits = [0; 13]
+  for slot, symbol in symbols { digits[slot + 1] = u8(symbol % 10) }
+  for first_digit in 0..10 {
+    digits[0] = u8(first_digit)
+    if has_symbols(digits, symbols) { return digits }
+  }
+
+  none
+}
+
+fn has_symbols(digits: Digits, symbols: [Symbol; symbol_count]) -> Bool {
+  for slot in 0..symbol_count {
+    if symbol_in(digits, slot) != symbols[slot] { return false }
+  }
+
+  true
+}
+
 pub fn first_module(slot: Slot) -> Int {
   claim 3 <= result <= 85
 

@@ -26,3 +26,13 @@ test "real numbers pass the check digit" {
   expect passes_check_digit(digits_of(each("4006381333931", "9780306406157", "0036000291452")))
   expect not passes_check_digit(digits_of("4006381333932"))
 }
+
+test "a number's symbols spell it, unless one is from another set" (digits: Digits) {
+  var symbols: [Symbol; symbol_count] = [0; symbol_count]
+  for slot in 0..symbol_count { symbols[slot] = symbol_in(digits, slot) }
+  expect spelled_by(symbols) == digits
+
+  slot = each(0..6)
+  symbols[slot] = (symbols[slot] + 10) % 20
+  expect spelled_by(symbols) is none
+}

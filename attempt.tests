@@ -1,0 +1,117 @@
+import ./reader/ean13
+import ./reader/helpers { digits_of }
+
+const a = digits_of("4006381333931")
+const b = digits_of("4006381333948")
+const misprint = digits_of("4006381333932")
+
+// The brightness of each module, with 11 blank ones at each end.
+fn printed(digits: Digits) -> List<u16> {
+  margin = List.filled(11, u16(1000))
+  margin + ean13.label_bars(digits)[..].map(is_bar => if is_bar { u16(200) } else { 1000 }) + margin
+}
+
+// Where a digit's symbol starts in those, counting the 13 digits from 1.
+fn start_of(digit: Int) -> Int { 11 + ean13.first_module(digit - 2) }
+
+fn stroke_over(modules: [u16], pace: Size = 4) -> List<u16> {
+  modules.flat_map(level => List.filled(pace, level))
+}
+
+// A blot grays the middle five modules of a digit's symbol.
+fn blotted(digits: Digits, blots: [Int], pace: Size = 4) -> List<u16> {
+  var modules = printed(digits)
+  for digit in blots { modules[start_of(digit) + 1..start_of(digit) + 6].fill(600) }
+  stroke_over(modules, pace)
+}
+
+fn clean(digits: Digits) -> List<u16> { stroke_over(printed(digits)) }
+
+fn name_of(digits: Digits) -> Text {
+  if digits == a { "A" } else if digits == b { "B" } else { "{digits.map(digit => Int(digit))}" }
+}
+
+fn answers(take attempt: Attempt, sweeps: [List<u16>]) -> List<Text> {
+  var given = List<Text>()
+  for samples in sweeps {
+    given.push(name_of(attempt.read(samples).digits) catch refusal { refusal.name })
+  }
+
+  given
+}
+
+fn ordinary(sweeps: [List<u16>]) -> Text { answers(Attempt.ordinary(), sweeps).join(" ") }
+
+test "two sweeps with blots in different places are put together, and then forgotten" {
+  brighter = blotted(a, [10], pace: 9).map(level => 3 * level).reversed()
+  second = each(blotted(a, [10]), brighter)
+  expect ordinary([blotted(a, [5]), second, blotted(a, [5])]) == "ambiguous A ambiguous"
+}
+
+test "doubts never add up, even if they all lean one way" {
+  var leaning = printed(a)
+  leaning[start_of(8) + 4] = 640
+  leaning[start_of(8) + 5] = 560
+  samples = each(blotted(a, [13]), stroke_over(leaning))
+  expect answers(Attempt.ordinary(), List.filled(10, samples)) == List.filled(10, "ambiguous")
+}
+
+test "a sweep that doesn't count changes nothing" {
+  useless = [copy clean(a)[..234], List.filled(468, u16(1000)), [], blotted(b, [3, 6, 9, 11])]
+  expect ordinary([blotted(a, [5])] + useless[..] + [blotted(a, [10])])
+    == "ambiguous incomplete_sweep weak_contrast incomplete_sweep incomplete_sweep A"
+}
+
+test "a sweep across two different labels makes an attempt forget" {
+  both = each(clean(a), blotted(a, [7])) + each(clean(b), blotted(b, [3]))
+  expect ordinary([blotted(a, [5]), both, blotted(a, [10])]) == "ambiguous ambiguous ambiguous"
+}
+
+test "a sweep across one damaged label twice doesn't make an attempt forget" {
+  twice = blotted(a, [5, 8]) + blotted(a, [5, each(3, 8, 12)])
+  expect ordinary([blotted(a, [5]), twice, blotted(a, [10])]) == "ambiguous ambiguous A"
+}
+
+test "a sweep that disagrees with an earlier one replaces it" {
+  expect ordinary([blotted(a, [5]), blotted(b, [10]), blotted(b, [5])]) == "ambiguous ambiguous B"
+  expect ordinary([blotted(a, [5]), blotted(b, [10]), blotted(a, [10])])
+    == "ambiguous ambiguous ambiguous"
+}
+
+test "a sweep that reads alone gives its number, whatever came before" {
+  expect ordinary([blotted(a, [5]), clean(b), blotted(a, [10])]) == "ambiguous B ambiguous"
+}
+
+test "a disagreement forgets the sweeps before that one, and keeps those after it" {
+  // A and B differ only in their last two digits, so a sweep that hides those agrees with both.
+  expect ordinary([blotted(a, [12, 13]), blotted(a, [5, 12]), blotted(b, [5])])
+    == "ambiguous ambiguous ambiguous"
+  expect ordinary([blotted(a, [5, 12]), blotted(b, [12, 13]), blotted(b, [5])])
+    == "ambiguous ambiguous B"
+}
+
+test "a symbol that's in doubt can still contradict a clear one" {
+  // The eighth digit is halfway between 4 and 5, and neither is anything like A's 3.
+  var torn = printed(digits_of("4006381433931"))
+  for module, other in printed(digits_of("4006381533931")) {
+    torn[module] = (torn[module] + other) / 2
+  }
+
+  sweeps = [stroke_over(torn), blotted(a, [5])]
+  expect ordinary(each(copy sweeps[..], sweeps.reversed())) == "ambiguous ambiguous"
+}
+
+test "a pieced misprint has a bad check digit, and the check digit settles no disagreement" {
+  expect ordinary([blotted(misprint, [5]), blotted(misprint, [10])]) == "ambiguous bad_check_digit"
+  expect ordinary([blotted(misprint, [5]), blotted(a, [10])]) == "ambiguous ambiguous"
+  expect ordinary([blotted(a, [5]), blotted(misprint, [10])]) == "ambiguous ambiguous"
+}
+
+test "an attempt remembers four sweeps" {
+  first = blotted(a, [10, 12])
+  again = blotted(a, [5, 10])
+  last = blotted(a, [5])
+  expect ordinary([first, again, again, last]) == "ambiguous ambiguous ambiguous A"
+  expect answers(Attempt.ordinary(), [first, again, again, again, last])
+    == List.filled(5, "ambiguous")
+}
