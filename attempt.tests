@@ -115,3 +115,17 @@ test "an attempt remembers four sweeps" {
   expect answers(Attempt.ordinary(), [first, again, again, again, last])
     == List.filled(5, "ambiguous")
 }
+
+test "up to three blots are made up for by a sweep with one elsewhere" {
+  set_time_limit(120s)
+  first = each(2..14)
+  second = each(first..14)
+  blots = [first, second, each(second..14)]
+  elsewhere = [2, 5, 9, 13].first_where(digit => not blots.has(digit)) else panic("there are four")
+  given =
+    answers(Attempt.ordinary(), [blotted(a, blots, pace: 2), blotted(a, [elsewhere], pace: 2)])
+
+  // These also upset the levels of ink and paper around the sixth digit, which leaves eight clear.
+  is_spoiled = blots == [5, 7, 8] or blots == [5, 7, 13]
+  expect given[1] == if is_spoiled { "ambiguous" } else { "A" }
+}

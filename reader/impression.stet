@@ -1,7 +1,7 @@
 // Judges each symbol by itself, to keep what's clear in a sweep that can't be read as a whole.
 
 import ./ean13 { Slot, Symbol, symbol_count, symbol_kinds }
-import ./ranking { Misfit, Misfits, beyond_any_misfit, least_lead }
+import ./ranking { Misfit, Misfits, SymbolMisfit, beyond_any_misfit }
 
 // Which symbols each slot may hold. The samples plainly contradict the others.
 pub data Impression { allowed: [[Bool; symbol_kinds]; symbol_count] }
@@ -67,12 +67,18 @@ pub fn SymbolScores.add(edit self, look: Misfits) {
   }
 }
 
-// Allows each symbol that's too close to a reading with this misfit for that reading to be given.
-pub fn SymbolScores.impression(self, misfit: Misfit) -> Impression {
+// The misfit of a look's best reading, and the part of it that's common to all readings.
+pub data Fit { misfit: Misfit, common: SymbolMisfit }
+
+// The worse a look is, the further behind a symbol has to be. That's judged by the guards and the
+// stroke, which blur and noise spoil but damage to another symbol doesn't.
+fn Fit.rules_out(self, score: Int) -> Bool { score >= @misfit + 120 + @common / 4 }
+
+pub fn SymbolScores.impression(self, best: Fit) -> Impression {
   var allowed = [[false; symbol_kinds]; symbol_count]
   for slot in 0..symbol_count {
     for symbol in 0..symbol_kinds {
-      allowed[slot][symbol] = @least[slot][symbol] - misfit < least_lead(misfit)
+      allowed[slot][symbol] = not best.rules_out(@least[slot][symbol])
     }
   }
 

@@ -7,7 +7,7 @@ const carton = digits_of("4006381333931")
 fn impression_of(looks: [Misfits]) -> Impression {
   var scores = SymbolScores()
   for look in looks { scores.add(look) }
-  scores.impression(rank(looks[0]).misfit)
+  scores.impression(Fit { misfit: rank(looks[0]).misfit, common: looks[0].common })
 }
 
 // The carton's label, except that just these digits fit its ninth slot.
@@ -23,8 +23,8 @@ test "every symbol of a clean label is clear" (digits: Digits) {
   for slot in 0..12 { expect seen.clear_symbol(slot) == symbol_in(digits, slot) }
 }
 
-test "a symbol needs the lead that would get a number read" {
-  (wear, rival, doubts) = each((0, 99, 1), (0, 100, 0), (40, 171, 1), (40, 172, 0))
+test "a symbol needs a wider lead if the guards fit worse" {
+  (wear, rival, doubts) = each((0, 119, 1), (0, 120, 0), (60, 194, 1), (60, 195, 0))
   var look = look_at(carton, i16(wear))
   look.symbols[8][Int(SymbolSet.right)][8] = i16(rival)
   expect impression_of([look]).doubts() == doubts
@@ -32,9 +32,9 @@ test "a symbol needs the lead that would get a number read" {
 
 test "a symbol is in doubt if another look fits about as well with another" {
   misprint = digits_of("4006381338931")
-  expect impression_of([look_at(carton), look_at(misprint, 7)]).clear_symbol(8) is none
-  expect impression_of([look_at(carton), look_at(misprint, 7)]).doubts() == 1
-  expect impression_of([look_at(carton), look_at(misprint, 8)]).doubts() == 0
+  expect impression_of([look_at(carton), look_at(misprint, 9)]).clear_symbol(8) is none
+  expect impression_of([look_at(carton), look_at(misprint, 9)]).doubts() == 1
+  expect impression_of([look_at(carton), look_at(misprint, 10)]).doubts() == 0
 }
 
 test "the other symbols' sets don't settle a close call" {

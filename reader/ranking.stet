@@ -63,9 +63,6 @@ pub data Ranking { digits: Digits, misfit: Misfit, rival: Misfit }
 // A reading that fits worse than this isn't believable, however poor its rivals are.
 pub const most_misfit = 900
 
-// The worse the best reading fits, the further ahead it has to be.
-pub fn least_lead(misfit: Misfit) -> Int { 100 + misfit / 16 }
-
 pub fn Ranking.is_believable(self) -> Bool { @misfit <= most_misfit }
 
 // Some other reading really is about as close as the ranking says. Otherwise a ranking could call

@@ -1,7 +1,7 @@
 // Tells one label from another by where it was seen, to notice a sweep that crosses two of them.
 
 import ./ean13 { Digits }
-import ./impression { Impression, SymbolScores }
+import ./impression { Fit, Impression, SymbolScores }
 import ./ranking { Misfits, Ranking }
 
 // The times at which a label's bars start and end.
@@ -61,7 +61,7 @@ fn Sighting.contradicts(self, digits: Digits) -> Bool {
 fn Sighting.impression(self) -> Impression? {
   var scores = SymbolScores()
   scores.add(@misfits)
-  seen = scores.impression(@ranking.misfit)
+  seen = scores.impression(Fit { misfit: @ranking.misfit, common: @misfits.common })
   if @is_label() or seen.is_mostly_clear() { seen } else { none }
 }
 

@@ -1,8 +1,8 @@
 // Weighs all the looks that were taken at a sweep, and decides whether to trust the best reading.
 
 import ./ean13 { Digits, has_right_check_digit, passes_check_digit }
-import ./impression { Impression, SymbolScores }
-import ./ranking { Misfit, Misfits, Ranking, least_lead, merge, most_misfit, rank }
+import ./impression { Fit, Impression, SymbolScores }
+import ./ranking { Misfits, Ranking, merge, most_misfit, rank }
 import ./refusal { Refusal }
 import ./sightings { Extent, Sighting, Sightings, is_outdone }
 
@@ -13,8 +13,8 @@ pub type Tally {
   best: Ranking? = none,
   // That of the one look that fits best, of those that have both margins.
   best_with_margins: Ranking? = none,
-  // The least misfit in any look that has both margins and a steady stroke.
-  least_steady_misfit: Misfit? = none,
+  // That of the one look that fits best, of those that also have a steady stroke.
+  best_steady: Fit? = none,
   sightings: Sightings = Sightings(),
   symbols: SymbolScores = SymbolScores(),
   // This is only there for the claims, and takes no memory.
@@ -133,8 +133,9 @@ pub fn Tally.add(edit self, look: Misfits, extent: Extent) {
   if look.has_margins and not is_beaten { @best_with_margins = ranking }
 
   @symbols.add(look)
-  if look.has_margins and look.is_steady {
-    @least_steady_misfit = min(@least_steady_misfit else ranking.misfit, ranking.misfit)
+  is_bettered = @best_steady is some(fit) and fit.misfit <= ranking.misfit
+  if look.has_margins and look.is_steady and not is_bettered {
+    @best_steady = Fit { misfit: ranking.misfit, common: look.common }
   }
 }
 
@@ -142,10 +143,11 @@ spec fn stands_out(best: Ranking) -> Bool {
   best.misfit <= 900 and best.rival >= best.misfit + 100 + best.misfit / 16
 }
 
+// The worse the best reading fits, the further ahead it has to be.
 fn is_convincing(ranking: Ranking) -> Bool {
   claim result == stands_out(ranking)
 
-  ranking.is_believable() and ranking.rival - ranking.misfit >= least_lead(ranking.misfit)
+  ranking.is_believable() and ranking.rival - ranking.misfit >= 100 + ranking.misfit / 16
 }
 
 pub fn Tally.verdict(self) -> Digits fails Refusal {
@@ -203,10 +205,10 @@ pub fn Tally.salvage(self) -> Salvage {
     return if is_convincing(best) { :two_labels } else { :nothing }
   }
 
-  misfit = @least_steady_misfit else return :nothing
-  seen = @symbols.impression(misfit)
+  fit = @best_steady else return :nothing
+  seen = @symbols.impression(fit)
   doubts = seen.doubts()
-  if not seen.is_mostly_clear() or misfit > most_misfit + misfit_of_a_doubt * doubts {
+  if not seen.is_mostly_clear() or fit.misfit > most_misfit + misfit_of_a_doubt * doubts {
     return :nothing
   }
 

@@ -181,15 +181,16 @@ test "a label counts with nine clear symbols, but not with eight" {
 
 test "a label doesn't count without its margins, a steady stroke and a fair fit elsewhere" {
   look = blotted(look_at(carton), [3])
+  worn = blotted(look_at(carton, 70), [3])
   poor = each(
     without_margins(look),
     Misfits { ..look, is_steady: false },
-    Misfits { ..look, common: 881 },
+    Misfits { ..worn, common: 111 },
   )
 
   expect tally_of([poor]).salvage() is :nothing
   expect tally_of([poor, Misfits { ..look, common: 10 }]).salvage() is :one_label(_)
-  expect tally_of([Misfits { ..look, common: 880 }]).salvage() is :one_label(_)
+  expect tally_of([Misfits { ..worn, common: 110 }]).salvage() is :one_label(_)
   expect tally_of([]).salvage() is :nothing
 }
 
