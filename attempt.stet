@@ -8,10 +8,18 @@ import ./reader/tally { Salvage }
 
 // What's remembered of the sweeps at one carton. It owns no other memory, so there's nothing to
 // free.
-pub type Attempt { pieces: Pieces = Pieces() }
+pub type Attempt {
+  is_confirmed: Bool,
+  pieces: Pieces = Pieces(),
+  // The number that's waiting to be confirmed.
+  held: Digits? = none,
+}
 
 // Begins an attempt that gives a number as soon as it has one.
-export fn Attempt.ordinary() -> Attempt { Attempt {} }
+export fn Attempt.ordinary() -> Attempt { Attempt { is_confirmed: false } }
+
+// Begins an attempt that only gives a number when it has reached it twice running.
+export fn Attempt.confirmed() -> Attempt { Attempt { is_confirmed: true } }
 
 // Reads the next sweep of an attempt. If it's refused alone, its clear symbols may still complete
 // those of earlier sweeps. The samples are as for `read`, and aren't needed after the call.
@@ -38,6 +46,13 @@ fn examine(samples: [u16]) -> Finding {
 fn Attempt.answer(edit self, finding: Finding) -> Digits fails Refusal {
   digits = @reach(finding)
   @pieces = Pieces()
+  if @is_confirmed and @held != digits {
+    reason: Refusal = if @held is none { :needs_confirming } else { :ambiguous }
+    @held = digits
+    fail reason
+  }
+
+  @held = none
   digits
 }
 
@@ -47,6 +62,7 @@ fn Attempt.reach(edit self, finding: Finding) -> Digits fails Refusal {
     :refused(reason, :nothing) => fail reason
     :refused(reason, :two_labels) => {
       @pieces = Pieces()
+      @held = none
       fail reason
     }
     :refused(reason, :one_label(seen)) => {

@@ -41,6 +41,7 @@ fn answers(take attempt: Attempt, sweeps: [List<u16>]) -> List<Text> {
 }
 
 fn ordinary(sweeps: [List<u16>]) -> Text { answers(Attempt.ordinary(), sweeps).join(" ") }
+fn confirmed(sweeps: [List<u16>]) -> Text { answers(Attempt.confirmed(), sweeps).join(" ") }
 
 test "two sweeps with blots in different places are put together, and then forgotten" {
   brighter = blotted(a, [10], pace: 9).map(level => 3 * level).reversed()
@@ -128,4 +129,27 @@ test "up to three blots are made up for by a sweep with one elsewhere" {
   // These also upset the levels of ink and paper around the sixth digit, which leaves eight clear.
   is_spoiled = blots == [5, 7, 8] or blots == [5, 7, 13]
   expect given[1] == if is_spoiled { "ambiguous" } else { "A" }
+}
+
+test "a confirmed attempt gives a number the second time running, and then starts afresh" {
+  expect confirmed([clean(a), clean(a), clean(a)]) == "needs_confirming A needs_confirming"
+  expect confirmed([clean(a), clean(b), clean(b)]) == "needs_confirming ambiguous B"
+  expect confirmed([clean(a), clean(b), clean(a)]) == "needs_confirming ambiguous ambiguous"
+}
+
+test "a pieced number is confirmed only by other sweeps" {
+  expect confirmed([blotted(a, [5]), blotted(a, [10]), blotted(a, [5]), blotted(a, [10])])
+    == "ambiguous needs_confirming ambiguous A"
+}
+
+test "a held number outlasts any refusal but a sweep across two labels" {
+  (between, reason) = each(
+    (copy clean(a)[..234], "incomplete_sweep"),
+    (blotted(b, [5]), "ambiguous"),
+    (clean(misprint), "bad_check_digit"),
+  )
+
+  expect confirmed([clean(a), between, clean(a)]) == "needs_confirming {reason} A"
+  expect confirmed([clean(a), clean(a) + clean(b), clean(a)])
+    == "needs_confirming ambiguous needs_confirming"
 }

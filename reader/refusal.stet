@@ -6,10 +6,13 @@ pub type Refusal =
   | incomplete_sweep
   // There are bars, but they're too scuffed, blurred or fast to read, or they aren't EAN-13.
   | unreadable
-  // Two readings are about equally believable, or the sweep crossed two different labels.
+  // Two readings are about equally believable, or the sweep crossed two different labels. In a
+  // confirmed attempt, it may also be that the number isn't the one that was held.
   | ambiguous
   // One reading is clearly the best, but its check digit is wrong.
   | bad_check_digit
+  // A confirmed attempt has a number, and will give it if it reaches the same one again.
+  | needs_confirming
 
 // What to tell the picker, in English.
 export fn Refusal.advice(self) -> Str {
@@ -19,5 +22,6 @@ export fn Refusal.advice(self) -> Str {
     :unreadable => "Couldn't make out the bars. Sweep again, steadily."
     :ambiguous => "That could be more than one number. Sweep one label, on a cleaner line."
     :bad_check_digit => "The check digit is wrong. Sweep again, or check the label."
+    :needs_confirming => "That needs confirming. Sweep the same label again."
   }
 }

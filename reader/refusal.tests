@@ -4,4 +4,5 @@ test Refusal.advice {
   :unreadable       => "Couldn't make out the bars. Sweep again, steadily."
   :ambiguous        => "That could be more than one number. Sweep one label, on a cleaner line."
   :bad_check_digit  => "The check digit is wrong. Sweep again, or check the label."
+  :needs_confirming => "That needs confirming. Sweep the same label again."
 }
