@@ -153,3 +153,120 @@ test "a held number outlasts any refusal but a sweep across two labels" {
   expect confirmed([clean(a), clean(a) + clean(b), clean(a)])
     == "needs_confirming ambiguous needs_confirming"
 }
+
+// The model's labels are those three, and its sweeps have nothing wrong with them but blots.
+type Carton = first | second | misprinted
+type Spot = early | middle | twelfth | last
+type Blots = List<Spot> where it.size <= 2
+type Swipe = over(Carton, Blots) | part_way | across_both
+
+fn Carton.digits(self) -> Digits {
+  match self {
+    :first => a
+    :second => b
+    :misprinted => misprint
+  }
+}
+
+fn Spot.digit(self) -> Int { [3, 9, 12, 13][Int(self)] }
+
+fn Swipe.samples(self) -> List<u16> {
+  match self {
+    :over(box, blots) => blotted(box.digits(), blots.map(spot => spot.digit()), pace: 2)
+    :part_way => copy clean(a)[..234]
+    :across_both => clean(a) + clean(b)
+  }
+}
+
+// The ticket's rules, on the digits that can be seen. Its sweeps are in the order they were made.
+data Model { is_confirmed: Bool, sweeps: List<List<u8?>> = [], held: Digits? = none }
+
+fn Model.answer(edit self, swipe: Swipe) -> Text {
+  :over(box, blots) = swipe else {
+    if swipe is :part_way { return "incomplete_sweep" }
+    self = Model { is_confirmed: @is_confirmed }
+    return "ambiguous"
+  }
+
+  var number = box.digits(), seen: List<u8?> = List.filled_by(13, at => number[at])
+  for spot in blots { seen[spot.digit() - 1] = none }
+  if not blots.is_empty() or box is :misprinted {
+    if @sweeps.find_last_where(earlier => differ(earlier, seen)) is some(at) {
+      @sweeps.remove_range(0, at + 1)
+    }
+
+    @sweeps.push(seen)
+    if @sweeps.size > 4 { @sweeps.remove_range(0, 1) }
+    for at in 0..13 {
+      number[at] = @sweeps.filter_map(sweep => sweep[at]).first() else return "ambiguous"
+    }
+
+    if not ean13.passes_check_digit(number) { return "bad_check_digit" }
+  }
+
+  @sweeps.clear()
+  if not @is_confirmed { return name_of(number) }
+  earlier = @held.take()
+  if earlier == number { return name_of(number) }
+  @held = number
+  if earlier is none { "needs_confirming" } else { "ambiguous" }
+}
+
+fn differ(earlier: [u8?], later: [u8?]) -> Bool {
+  for at, digit in later {
+    if digit is not none and earlier[at] is not none and earlier[at] != digit { return true }
+  }
+
+  false
+}
+
+fn begun(is_confirmed: Bool) -> Attempt {
+  if is_confirmed { Attempt.confirmed() } else { Attempt.ordinary() }
+}
+
+type Swipes = List<Swipe> where it.size <= 16
+
+test "an attempt agrees with a plain model" (is_confirmed: Bool, swipes: Swipes) {
+  set_time_limit(120s)
+  var model = Model { is_confirmed }
+  for at, given in answers(begun(is_confirmed), swipes.map(swipe => swipe.samples())) {
+    expect given == model.answer(swipes[at])
+  }
+}
+
+// A run of up to four modules that's all one brightness, as under a pen line, a tear or a smudge.
+data Stain { first: u8, width: u8, level: u16 }
+type Stains = List<Stain> where it.size <= 3
+
+fn stained(digits: Digits, stains: Stains) -> List<u16> {
+  var modules = printed(digits)
+  for stain in stains {
+    first = Int(stain.first) % (modules.size - 4)
+    modules[first..=first + stain.width % 4].fill(200 + stain.level % 801)
+  }
+
+  stroke_over(modules, pace: 3)
+}
+
+test "one sweep, however often and whichever way round, gets the answer that it does alone" (
+  box: Carton,
+  stains: Stains,
+) {
+  samples = stained(box.digits(), stains)
+  alone = name_of(read(samples).digits) catch refusal { refusal.name }
+  expect answers(Attempt.ordinary(), [samples, samples.reversed(), samples])
+    == List.filled(3, alone)
+}
+
+data Retry { stains: Stains, is_turned: Bool }
+type Retries = List<Retry> where it.size <= 5
+
+test "turning sweeps round changes no answer" (is_confirmed: Bool, retries: Retries) {
+  set_time_limit(120s)
+  forward = retries.map(retry => stained(a, retry.stains))
+  mixed = List.filled_by(retries.size, at => {
+    if retries[at].is_turned { forward[at].reversed() } else { forward[at] }
+  })
+
+  expect answers(begun(is_confirmed), mixed) == answers(begun(is_confirmed), forward)
+}
