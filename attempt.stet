@@ -16,15 +16,80 @@ pub type Attempt {
 }
 
 // Begins an attempt that gives a number as soon as it has one.
-export fn Attempt.ordinary() -> Attempt { Attempt { is_confirmed: false } }
+export fn Attempt.ordinary() -> Attempt {
+  claim not result.is_confirmed and result.pieces.is_empty() and result.held is none
+
+  Attempt { is_confirmed: false }
+}
 
 // Begins an attempt that only gives a number when it has reached it twice running.
-export fn Attempt.confirmed() -> Attempt { Attempt { is_confirmed: true } }
+export fn Attempt.confirmed() -> Attempt {
+  claim result.is_confirmed and result.pieces.is_empty() and result.held is none
+
+  Attempt { is_confirmed: true }
+}
 
 // Reads the next sweep of an attempt. If it's refused alone, its clear symbols may still complete
 // those of earlier sweeps. The samples are as for `read`, and aren't needed after the call.
 export fn Attempt.read(edit self, samples: [u16]) -> Barcode fails Refusal {
+  claim terminates
+  claim never allocates
+
+  spec before = old self
+  spec finding = examine(samples)
+
+  claim if succeeds { ean13.has_right_check_digit(result.digits) }
+  claim if succeeds { before.yields(finding, result.digits) }
+  claim @is_confirmed == before.is_confirmed
+
+  // A number that's yielded is given, unless it needs confirming. Either way, its sweeps are
+  // forgotten, so none of them can help to confirm it.
+  claim every digits: Digits {
+    if before.yields(finding, digits) {
+      @pieces.is_empty()
+        and if not @is_confirmed or before.held == digits {
+          succeeds and result.digits == digits and @held is none
+        } else if before.held is none {
+          @held == digits and fails :needs_confirming
+        } else {
+          @held == digits and fails :ambiguous
+        }
+    }
+  }
+
+  // Nothing else changes the held number, but a sweep across two labels.
+  claim if finding is :refused(reason, :nothing) {
+    fails given and given == reason and self == before
+  }
+
+  claim if finding is :refused(reason, :two_labels) {
+    fails given and given == reason and @pieces.is_empty() and @held is none
+  }
+
+  claim if finding is :refused(reason, :one_label(seen)) {
+    if not any digits: Digits { before.yields(finding, digits) } {
+      is_misprint = any digits: Digits { @pieces.spells(digits) }
+      @pieces == before.pieces.with_sweep(seen)
+        and @held == before.held
+        and fails given
+        and given == if is_misprint { :bad_check_digit } else { reason }
+    }
+  }
+
   Barcode { digits: @answer(examine(samples)) }
+}
+
+// The sweep reads alone, or it counts, and the sweeps that are then remembered have each of these
+// symbols clear and contradict none.
+spec fn Attempt.yields(self, finding: Finding, digits: Digits) -> Bool {
+  match finding {
+    :number(alone) => digits == alone
+    :refused(_, :one_label(seen)) => {
+      pieces = @pieces.with_sweep(seen)
+      pieces.spells(digits) and pieces.allows(digits) and ean13.has_right_check_digit(digits)
+    }
+    :refused(_, _) => false
+  }
 }
 
 // What one sweep gives by itself.
@@ -32,6 +97,13 @@ type Finding = number(Digits) | refused(Refusal, Salvage)
 
 // Gives what `read` does, and what can be kept of a sweep that it refuses.
 fn examine(samples: [u16]) -> Finding {
+  claim if read(samples) returns barcode { result == :number(barcode.digits) }
+  claim if read(samples) fails reason { result is :refused(same, _) and same == reason }
+  claim if result is :refused(_, salvage) { salvage == tally_of(samples).salvage() }
+  claim if result is :refused(_, :one_label(seen)) {
+    tally_of(samples).gives(seen) and seen.doubts() <= 3
+  }
+
   if samples.is_empty() { return :refused(:incomplete_sweep, :nothing) }
 
   sweep = Sweep(samples)

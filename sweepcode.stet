@@ -25,6 +25,7 @@ export fn read(samples: [u16]) -> Barcode fails Refusal {
   claim never allocates
   claim if succeeds { ean13.has_right_check_digit(result.digits) }
   claim if samples.size < 95 { fails :incomplete_sweep }
+  claim never fails :needs_confirming
 
   // A number is only given if no other came close, and no other label was seen.
   claim if succeeds { tally_of(samples).is_sure_of(result.digits) }

@@ -74,11 +74,15 @@ pub fn symbol_set(first_digit: Digit, slot: Slot) -> SymbolSet {
 
 // The symbol that a number has in a slot.
 pub fn symbol_in(digits: Digits, slot: Slot) -> Symbol {
+  claim result == 10 * Int(standard_set(digits[0], slot)) + digits[slot + 1]
+
   10 * Int(symbol_set(digits[0], slot)) + digits[slot + 1]
 }
 
 // The number that has these symbols. There's none if no first digit gives their sets.
 pub fn spelled_by(symbols: [Symbol; symbol_count]) -> Digits? {
+  claim every number: Digits { (result == number) == has_symbols(number, symbols) }
+
   var digits: Digits = [0; 13]
   for slot, symbol in symbols { digits[slot + 1] = u8(symbol % 10) }
   for first_digit in 0..10 {
@@ -90,6 +94,8 @@ pub fn spelled_by(symbols: [Symbol; symbol_count]) -> Digits? {
 }
 
 fn has_symbols(digits: Digits, symbols: [Symbol; symbol_count]) -> Bool {
+  claim result == every slot in 0..symbol_count { symbol_in(digits, slot) == symbols[slot] }
+
   for slot in 0..symbol_count {
     if symbol_in(digits, slot) != symbols[slot] { return false }
   }

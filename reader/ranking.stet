@@ -48,6 +48,11 @@ spec fn Misfits.of_first(self, digits: Digits, slots: Int) -> Int {
     + @symbols[slots - 1][Int(standard_set(digits[0], slots - 1))][digits[slots]]
 }
 
+// The part of that which isn't one slot's.
+pub spec fn Misfits.outside(self, digits: Digits, slot: Slot) -> Int {
+  @of(digits) - @symbols[slot][Int(standard_set(digits[0], slot))][digits[slot + 1]]
+}
+
 pub fn Misfits.total(self, digits: Digits) -> Misfit {
   claim result == @of(digits)
 
@@ -140,15 +145,64 @@ fn rank_with_first_digit(misfits: Misfits, first_digit: Digit) -> Ranking {
 
 // For each slot, the least misfit that any reading has outside it.
 pub fn Misfits.least_outside(self) -> [Misfit; symbol_count] {
-  var least: [Misfit; symbol_count] = [beyond_any_misfit; symbol_count]
-  for first_digit in 0..10 {
-    Ranking { digits, misfit, .. } = rank_with_first_digit(self, u8(first_digit))
-    for slot in 0..symbol_count {
-      least[slot] = min(least[slot], misfit - @of_symbol(slot, symbol_in(digits, slot)))
+  claim every slot in 0..symbol_count {
+    every digits: Digits { result[slot] <= @outside(digits, slot) }
+  }
+
+  claim every slot in 0..symbol_count {
+    any digits: Digits { result[slot] == @outside(digits, slot) }
+  }
+
+  var least = @least_outside_with_first_digit(0)
+  for first_digit in 1..10 {
+    invariant every slot in 0..symbol_count {
+      every digits: Digits {
+        digits[0] >= first_digit or least[slot] <= @outside(digits, slot)
+      }
     }
+
+    invariant every slot in 0..symbol_count {
+      any digits: Digits { least[slot] == @outside(digits, slot) }
+    }
+
+    others = @least_outside_with_first_digit(u8(first_digit))
+    for slot in 0..symbol_count { least[slot] = min(least[slot], others[slot]) }
   }
 
   least
+}
+
+fn Misfits.least_outside_with_first_digit(self, first_digit: Digit) -> [Misfit; symbol_count] {
+  claim every slot in 0..symbol_count {
+    result[slot] == @outside(rank_with_first_digit(self, first_digit).digits, slot)
+  }
+
+  claim every slot in 0..symbol_count {
+    every other: Digits {
+      other[0] != first_digit or result[slot] <= @outside(other, slot)
+    }
+  } by {
+    best_is_best_outside(self, first_digit, slot)
+  }
+
+  Ranking { digits, misfit, .. } = rank_with_first_digit(self, first_digit)
+  var outside: [Misfit; symbol_count] = [0; symbol_count]
+  for slot in 0..symbol_count {
+    outside[slot] = misfit - @of_symbol(slot, symbol_in(digits, slot))
+  }
+
+  outside
+}
+
+// Otherwise the other reading would beat the best, once it took the best's digit in this slot.
+proof fn best_is_best_outside(misfits: Misfits, first_digit: Digit, slot: Slot) {
+  spec best = rank_with_first_digit(misfits, first_digit).digits
+
+  claim every other: Digits {
+    other[0] != first_digit or misfits.outside(best, slot) <= misfits.outside(other, slot)
+  } by {
+    one_change_adds_up(misfits, other, slot, best[slot + 1], symbol_count)
+  }
 }
 
 data Choice { digit: Digit, lead: SymbolMisfit, runner_up: ProofOnly<Digit> }

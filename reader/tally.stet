@@ -38,6 +38,20 @@ pub type Tally {
       @best_with_margins is some(best) and best.misfit <= rank(look).misfit
     }
   }
+  claim if @best_steady is some(fit) {
+    any look in @looks {
+      look.has_margins
+        and look.is_steady
+        and rank(look).misfit == fit.misfit
+        and look.common == fit.common
+    }
+  }
+  claim every look in @looks {
+    if look.has_margins and look.is_steady {
+      @best_steady is some(fit) and fit.misfit <= rank(look).misfit
+    }
+  }
+  claim @symbols.looks == @looks
   claim @sightings.history.size == @looks.size
   claim every at, look in @looks { @sightings.history[at].ranking == rank(look) }
   claim every at, look in @looks { @sightings.history[at].misfits == look }
@@ -196,7 +210,31 @@ pub type Salvage = nothing | one_label(Impression) | two_labels
 // A damaged symbol fits about this much worse than a believable one, which isn't the others' fault.
 const misfit_of_a_doubt = 200
 
+// The impression is measured from the best look that has both margins and a steady stroke.
+pub spec fn Tally.gives(self, seen: Impression) -> Bool {
+  any whole in @looks {
+    misfit = rank(whole).misfit
+    whole.has_margins
+      and whole.is_steady
+      and misfit <= 1500
+      and seen.is_of(@looks, misfit + 120 + whole.common / 4)
+      and every look in @looks {
+        not (look.has_margins and look.is_steady) or misfit <= rank(look).misfit
+      }
+  }
+}
+
 pub fn Tally.salvage(self) -> Salvage {
+  claim if result is :one_label(seen) { @gives(seen) and seen.doubts() <= 3 }
+
+  // No sweep gives a number by being put together with itself.
+  claim if result is :one_label(seen) and seen.doubts() == 0 { @verdict() fails :bad_check_digit }
+
+  // A number that only a second label kept from being given is a sign of two labels.
+  claim if @best is some(best) and stands_out(best) and @crosses_other_than(best.digits) {
+    result is :two_labels
+  }
+
   best = @best else return :nothing
   if @sightings.has_disagreement() { return :two_labels }
 

@@ -22,6 +22,38 @@ pub proof fn either_direction_reads_the_same(forward: [u16], backward: [u16]) {
   }
 }
 
+// An attempt takes nothing else from the samples, so its answers and its state are the same too.
+pub proof fn either_direction_finds_the_same(forward: [u16], backward: [u16]) {
+  require backward == forward.reversed()
+
+  claim identical(examine(forward), examine(backward))
+
+  if forward.size > 0 {
+    mirror_is_alike(forward, backward)
+    tallies_agree(Sweep(forward), Sweep(backward))
+    diagnoses_agree(Sweep(forward), Sweep(backward))
+  }
+}
+
+// A claim can't make a call that edits, so this gives the attempt that's left, and its answer.
+spec fn after_read(attempt: Attempt, samples: [u16]) -> (Attempt, Barcode?, Refusal?) {
+  var after = attempt
+  barcode = after.read(samples) catch refusal { return (after, none, refusal) }
+  (after, barcode, none)
+}
+
+pub proof fn either_direction_continues_the_same(
+  attempt: Attempt,
+  forward: [u16],
+  backward: [u16],
+) {
+  require backward == forward.reversed()
+
+  claim identical(after_read(attempt, forward), after_read(attempt, backward))
+
+  either_direction_finds_the_same(forward, backward)
+}
+
 proof fn tallies_agree(a: Sweep, b: Sweep) {
   require a.is_like(b)
 
