@@ -13,8 +13,8 @@ pub type Tally {
   best: Ranking? = none,
   // That of the one look that fits best, of those that have both margins.
   best_with_margins: Ranking? = none,
-  // That of the one look that fits best, of those that also have a steady stroke.
-  best_steady: Fit? = none,
+  // That look's fit, if its stroke is steady.
+  steady_fit: Fit? = none,
   sightings: Sightings = Sightings(),
   symbols: SymbolScores = SymbolScores(),
   // This is only there for the claims, and takes no memory.
@@ -38,17 +38,12 @@ pub type Tally {
       @best_with_margins is some(best) and best.misfit <= rank(look).misfit
     }
   }
-  claim if @best_steady is some(fit) {
-    any look in @looks {
+  claim if @steady_fit is some(fit) {
+    @best_with_margins?.misfit == fit.misfit and any look in @looks {
       look.has_margins
         and look.is_steady
         and rank(look).misfit == fit.misfit
         and look.common == fit.common
-    }
-  }
-  claim every look in @looks {
-    if look.has_margins and look.is_steady {
-      @best_steady is some(fit) and fit.misfit <= rank(look).misfit
     }
   }
   claim @symbols.looks == @looks
@@ -144,13 +139,16 @@ pub fn Tally.add(edit self, look: Misfits, extent: Extent) {
   @looks = proof_only(@looks + [look])
   @best = if @best is some(best) { merge(best, ranking) } else { ranking }
   is_beaten = @best_with_margins is some(best) and best.misfit <= ranking.misfit
-  if look.has_margins and not is_beaten { @best_with_margins = ranking }
+  if look.has_margins and not is_beaten {
+    @best_with_margins = ranking
+    @steady_fit = if look.is_steady {
+      Fit { misfit: ranking.misfit, common: look.common }
+    } else {
+      none
+    }
+  }
 
   @symbols.add(look)
-  is_bettered = @best_steady is some(fit) and fit.misfit <= ranking.misfit
-  if look.has_margins and look.is_steady and not is_bettered {
-    @best_steady = Fit { misfit: ranking.misfit, common: look.common }
-  }
 }
 
 spec fn stands_out(best: Ranking) -> Bool {
@@ -210,7 +208,7 @@ pub type Salvage = nothing | one_label(Impression) | two_labels
 // A damaged symbol fits about this much worse than a believable one, which isn't the others' fault.
 const misfit_of_a_doubt = 200
 
-// The impression is measured from the best look that has both margins and a steady stroke.
+// The impression is measured from the best look that has both margins, and its stroke is steady.
 pub spec fn Tally.gives(self, seen: Impression) -> Bool {
   any whole in @looks {
     misfit = rank(whole).misfit
@@ -218,9 +216,7 @@ pub spec fn Tally.gives(self, seen: Impression) -> Bool {
       and whole.is_steady
       and misfit <= 1500
       and seen.is_of(@looks, misfit + 120 + whole.common / 4)
-      and every look in @looks {
-        not (look.has_margins and look.is_steady) or misfit <= rank(look).misfit
-      }
+      and every look in @looks { not look.has_margins or misfit <= rank(look).misfit }
   }
 }
 
@@ -243,7 +239,7 @@ pub fn Tally.salvage(self) -> Salvage {
     return if is_convincing(best) { :two_labels } else { :nothing }
   }
 
-  fit = @best_steady else return :nothing
+  fit = @steady_fit else return :nothing
   seen = @symbols.impression(fit)
   doubts = seen.doubts()
   if not seen.is_mostly_clear() or fit.misfit > most_misfit + misfit_of_a_doubt * doubts {

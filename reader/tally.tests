@@ -179,19 +179,23 @@ test "a label counts with nine clear symbols, but not with eight" {
   expect tally_of([blotted(look, [1, 3, 8, 9])]).salvage() is :nothing
 }
 
-test "a label doesn't count without its margins, a steady stroke and a fair fit elsewhere" {
-  look = blotted(look_at(carton), [3])
-  worn = blotted(look_at(carton, 70), [3])
-  poor = each(
-    without_margins(look),
-    Misfits { ..look, is_steady: false },
-    Misfits { ..worn, common: 111 },
-  )
-
-  expect tally_of([poor]).salvage() is :nothing
-  expect tally_of([poor, Misfits { ..look, common: 10 }]).salvage() is :one_label(_)
-  expect tally_of([Misfits { ..worn, common: 110 }]).salvage() is :one_label(_)
+test "a label counts only if its best look with margins has a steady stroke" {
+  best = blotted(look_at(carton), [3])
+  next = Misfits { ..best, common: 10 }
   expect tally_of([]).salvage() is :nothing
+  expect tally_of([without_margins(best)]).salvage() is :nothing
+  expect tally_of([without_margins(best), next]).salvage() is :one_label(_)
+  expect tally_of([best, Misfits { ..next, is_steady: false }]).salvage() is :one_label(_)
+
+  jerky = Misfits { ..best, is_steady: false }
+  expect tally_of([jerky]).salvage() is :nothing
+  expect tally_of(each([jerky, next], [next, jerky])).salvage() is :nothing
+}
+
+test "a label counts only if it's believable apart from its damage" {
+  worn = blotted(look_at(carton, 70), [3])
+  expect tally_of([Misfits { ..worn, common: 110 }]).salvage() is :one_label(_)
+  expect tally_of([Misfits { ..worn, common: 111 }]).salvage() is :nothing
 }
 
 test "a refused label with no doubtful symbol only counts if it's a misprint" {
