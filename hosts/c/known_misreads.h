@@ -21,4 +21,21 @@ static inline bool is_known_misread(uint64_t seed) {
   }
 }
 
+// The same for slow/long-attempts.sh: the attempts that misread, though none of their sweeps would.
+static inline bool is_known_pieced_misread(uint64_t seed) {
+  switch (seed) {
+  // Turning back. The falter passes for a steady stroke, and leaves clear but wrong symbols just
+  // where another sweep is in doubt.
+  case 8887510968090011648:
+  case 2082058241801090048:
+  // Changing in a series. A pen line joins the last bar to the guard, which leaves the last two
+  // digits in doubt. The two cartons differ only in those.
+  case 814201369309859840:
+  case 6478554372774099968:
+    return true;
+  default:
+    return false;
+  }
+}
+
 #endif

@@ -216,10 +216,9 @@ static const struct {
     {"torn", torn},
 };
 
-void make_sweep(const char *kind, uint64_t seed, Sweep *sweep) {
+static void sweep_scene(const char *kind, Scene scene, Sweep *sweep) {
   for (size_t i = 0; i < sizeof kinds / sizeof *kinds; i++) {
     if (strcmp(kinds[i].name, kind) != 0) continue;
-    Scene scene = decent_scene(seed);
     kinds[i].worsen(&scene);
     sweep->count = scene.sweep(&scene, sweep->samples);
     memcpy(sweep->digits, scene.digits, sizeof sweep->digits);
@@ -228,4 +227,15 @@ void make_sweep(const char *kind, uint64_t seed, Sweep *sweep) {
 
   fprintf(stderr, "no kind of sweep is called \"%s\"\n", kind);
   exit(2);
+}
+
+void make_sweep(const char *kind, uint64_t seed, Sweep *sweep) {
+  sweep_scene(kind, decent_scene(seed), sweep);
+}
+
+void make_retry(const char *kind, uint64_t seed, const uint8_t digits[13], Sweep *sweep) {
+  Scene scene = decent_scene(seed);
+  memcpy(scene.digits, digits, sizeof scene.digits);
+  scene.label = print_label(digits);
+  sweep_scene(kind, scene, sweep);
 }

@@ -15,4 +15,7 @@ uint64_t next_seed(Dice *seeds);
 // The same kind and seed always give the same sweep.
 void make_sweep(const char *kind, uint64_t seed, Sweep *sweep);
 
+// The same, but across a label with these digits. Its speed, light and damage are all new.
+void make_retry(const char *kind, uint64_t seed, const uint8_t digits[13], Sweep *sweep);
+
 #endif

@@ -20,13 +20,15 @@ static double dice_normal(Dice *dice) {
   return radius * cos(dice_between(dice, 0, 2 * pi));
 }
 
-void random_number(Dice *dice, uint8_t digits[13]) {
+void set_check_digit(uint8_t digits[13]) {
   int sum = 0;
-  for (int i = 0; i < 12; i++) {
-    digits[i] = (uint8_t)dice_between(dice, 0, 10);
-    sum += digits[i] * (i % 2 ? 3 : 1);
-  }
+  for (int i = 0; i < 12; i++) sum += digits[i] * (i % 2 ? 3 : 1);
   digits[12] = (uint8_t)((10 - sum % 10) % 10);
+}
+
+void random_number(Dice *dice, uint8_t digits[13]) {
+  for (int i = 0; i < 12; i++) digits[i] = (uint8_t)dice_between(dice, 0, 10);
+  set_check_digit(digits);
 }
 
 // Prints runs of alternating color, given as widths, and returns the module after the last.

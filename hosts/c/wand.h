@@ -40,6 +40,9 @@ typedef struct {
 
 double dice_between(Dice *dice, double low, double high);
 
+// Works out the last digit from the other twelve.
+void set_check_digit(uint8_t digits[13]);
+
 // Picks 12 digits, and adds their check digit.
 void random_number(Dice *dice, uint8_t digits[13]);
 
