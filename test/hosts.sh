@@ -5,7 +5,9 @@ set -eu
 stet release --lib c --freestanding sweepcode.stet -o dist/c
 
 # The header defines this only if every call returns, with no panic, heap or recursion.
-grep -q '#define sweepcode_stet_finishes_read' dist/c/sweepcode.h
+for call in read Attempt_ordinary Attempt_confirmed Attempt_read; do
+  grep -q "#define sweepcode_stet_finishes_$call " dist/c/sweepcode.h
+done
 
 hosts/c/compile.sh demo dist/c
 dist/c/demo 4006381333931 >dist/c/demo.txt

@@ -44,12 +44,15 @@ static void fill(Dice *dice, Kind kind, uint16_t *samples, size_t count) {
   }
 }
 
-// The buffer is exactly as long as the sweep, so that a memory checker would see an overrun.
-static bool is_refused(Dice *dice, Kind kind, size_t count) {
+// The buffer is exactly as long as the sweep, so that a memory checker would see an overrun. It's
+// read alone if `attempt` is NULL.
+static bool is_refused(Dice *dice, Kind kind, size_t count, sweepcode_Attempt *attempt) {
   uint16_t *samples = count ? malloc(count * sizeof *samples) : NULL;
   if (count && !samples) abort();
   fill(dice, kind, samples, count);
-  sweepcode_BarcodeOrRefusal result = sweepcode_read((sweepcode_U16Slice){samples, count});
+  sweepcode_U16Slice sweep = {samples, count};
+  sweepcode_BarcodeOrRefusal result =
+      attempt ? sweepcode_Attempt_read(attempt, sweep) : sweepcode_read(sweep);
   free(samples);
 
   if (result.kind == sweepcode_BarcodeOrRefusal_failed) return true;
@@ -57,21 +60,28 @@ static bool is_refused(Dice *dice, Kind kind, size_t count) {
   return false;
 }
 
-static void *try_all(void *passed_out) {
-  bool *passed = passed_out;
+static bool refuses_all(sweepcode_Attempt *attempt) {
+  bool passed = true;
   Dice dice = {1};
   for (Kind kind = 0; kind < kind_count; kind++) {
     for (size_t count = 0; count < 3000; count += 1 + count / 50) {
-      *passed &= is_refused(&dice, kind, count);
+      passed &= is_refused(&dice, kind, count, attempt);
     }
 
     clock_t start = clock();
-    *passed &= is_refused(&dice, kind, longest);
+    passed &= is_refused(&dice, kind, longest, attempt);
     double seconds = (double)(clock() - start) / CLOCKS_PER_SEC;
-    printf("%-12s %.2f s for %d samples%s\n", names[kind], seconds, longest,
-           seconds < most_seconds ? "" : "  FAILED");
-    *passed &= seconds < most_seconds;
+    printf("%-12s %.2f s for %d samples%s%s\n", names[kind], seconds, longest,
+           attempt ? " in an attempt" : "", seconds < most_seconds ? "" : "  FAILED");
+    passed &= seconds < most_seconds;
   }
+  return passed;
+}
+
+static void *try_all(void *passed_out) {
+  sweepcode_Attempt attempt;
+  sweepcode_Attempt_ordinary(&attempt);
+  *(bool *)passed_out = refuses_all(NULL) && refuses_all(&attempt);
   return NULL;
 }
 
