@@ -9,10 +9,12 @@ for call in read Attempt_ordinary Attempt_confirmed Attempt_read; do
   grep -q "#define sweepcode_stet_finishes_$call " dist/c/sweepcode.h
 done
 
+# The last two sweeps are each ambiguous alone.
 hosts/c/compile.sh demo dist/c
 dist/c/demo 4006381333931 >dist/c/demo.txt
 diff - dist/c/demo.txt <<'END'
 buzz: That was only part of a label. Sweep from margin to margin.
 buzz: Couldn't make out the bars. Sweep again, steadily.
+buzz: That could be more than one number. Sweep one label, on a cleaner line.
 beep: 4006381333931
 END
