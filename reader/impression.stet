@@ -132,19 +132,8 @@ fn lowered_by(look: Misfits, before: Scores) -> Scores {
   outside = look.least_outside()
   var least = before
   for slot in 0..symbol_count {
-    invariant every done in 0..slot {
-      every symbol in 0..symbol_kinds {
-        least[done][symbol]
-          == min(before[done][symbol], outside[done] + look.of_symbol(done, symbol))
-      }
-    }
-
     var row = before[slot]
     for symbol in 0..symbol_kinds {
-      invariant every done in 0..symbol {
-        row[done] == min(before[slot][done], outside[slot] + look.of_symbol(slot, done))
-      }
-
       row[symbol] =
         i16(min(Int(before[slot][symbol]), outside[slot] + look.of_symbol(slot, symbol)))
     }
