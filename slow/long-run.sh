@@ -1,6 +1,6 @@
 #!/bin/sh
 set -eu
-# Counts misreads and refusals in 390,000 sweeps, for README.md's table. It takes about twenty
+# Counts misreads and refusals in 430,000 sweeps, for README.md's table. It takes about twenty
 # minutes on four cores. Run it from the project's top after changing anything that affects a read.
 
 lib=dist/for-long-run
