@@ -1,6 +1,6 @@
 # Notes
 ## Open questions
-None.
+**Is it acceptable that piecing adds a few misreads of its own?** Single sweeps keep their answers, but an ordinary attempt has one more way to a wrong number, which strains rule 10. In 40,000 attempts of three strokes that all turned back, 2 wrong numbers were pieced, beside 30 that a sweep gave alone. It would be nearly as many again if a jerky sweep counted, so one doesn't, though the ticket's words would let it. The cost is that a picker with a very jerky hand has about a quarter fewer pen-lined labels left unread, where others have two thirds fewer.
 
 ## Rules that must always hold
 1. The wand never guesses. If it isn't sure of the number, it asks me to sweep again.
@@ -38,3 +38,9 @@ The owner accepts these exceptions, at the rates in README.md's limits: falterin
 - Once every symbol is clear in some remembered sweep, they yield the number that they spell, or "bad check digit". Until then, each sweep gets its usual reason. Doubts never add up, and one sweep, even repeated, yields nothing that it wouldn't alone.
 - Once a number is yielded, the sweeps are forgotten. An ordinary attempt gives it at once.
 - A confirmed attempt holds the first number back, as "needs confirming". If the next is the same, it's given and the attempt starts afresh, still confirmed. If it differs, the answer is "ambiguous" and it's held instead. Other refusals keep the held number.
+- A refused sweep doesn't count if its stroke jerks by more than 0.3 modules, since a falter can leave symbols that are clear but wrong. Nor does it if its clear symbols fit badly, or if all twelve are clear and it wasn't refused for its check digit.
+- Damage can put a clean symbol beside it in doubt too. About 1 in 60 sweeps with three blotted symbols don't count for that reason.
+- A symbol that's in doubt still disagrees with one that's plainly none of its choices.
+- After a bad check digit the sweeps are still remembered, so a misprint keeps getting that answer.
+- If the clear symbols' sets fit no first digit, they spell no number, and the sweep gets its usual reason.
+- A sweep across the same damaged label twice may not count. It's taken for two labels if the damage makes one crossing plainly another number. A sweep across two isn't, if one is too poor to be noticed.

@@ -1,8 +1,8 @@
 # sweepcode
-A library for a barcode wand's C firmware. It turns one sweep of brightness samples into the 13 digits of an EAN-13 barcode, or says why it needs another sweep. It keeps no state, and needs no heap.
+A library for a barcode wand's C firmware. It turns one sweep of brightness samples into the 13 digits of an EAN-13 barcode, or says why it needs another sweep. It can also put a picker's retries together. It keeps no state of its own, and needs no heap.
 
 ## Try it
-Build the library, and a demo that sweeps a simulated label three times:
+Build the library, and a demo that makes an attempt at a simulated label with a pen line:
 
     stet release --lib c --freestanding sweepcode.stet -o dist/c
     cc -O2 -iquote dist/c hosts/c/demo.c hosts/c/wand.c dist/c/sweepcode_rt.c dist/c/libsweepcode.a -lm -o dist/demo
@@ -12,7 +12,10 @@ It prints:
 
     buzz: That was only part of a label. Sweep from margin to margin.
     buzz: Couldn't make out the bars. Sweep again, steadily.
+    buzz: That could be more than one number. Sweep one label, on a cleaner line.
     beep: 4006381333931
+
+The last two sweeps are each ambiguous alone, but the line falls on different digits.
 
 ## Call it
 ```c
@@ -37,19 +40,46 @@ The samples are evenly spaced in time, and higher is brighter, on any scale. Inc
 | `weak_contrast` | The bars are too faint to read, or there aren't any |
 | `incomplete_sweep` | The sweep covers only part of a label |
 | `unreadable` | The bars are too scuffed, blurred or fast to read, or aren't EAN-13 |
-| `ambiguous` | Two readings are about equally believable, or the sweep crossed two different labels |
+| `ambiguous` | Two readings are about equally believable, or the sweep crossed two different labels. In a confirmed attempt, it may also be that the number isn't the one that was held |
 | `bad_check_digit` | One reading is clearly the best, but its check digit is wrong |
+| `needs_confirming` | A confirmed attempt has a number, and will give it if it reaches the same one again. `sweepcode_read` never gives this |
 
 `sweepcode_Refusal_advice` gives a sentence for the picker. The first three reasons are a best guess.
 
-It needs a 64-bit processor with floating point, and about 140 KB of code on x86-64. Its own frames take about 21 KB of stack, and the header's `sweepcode_stet_stack` asks for 92 KB to be safe. On a desktop processor, a typical sweep takes about 4 ms, and one with a long stretch of something else about 20 ms. The slowest garbage that was tried takes about 80 ms for each 1,000 samples, and a noisy rest can take nearly as long, so the size of your buffer bounds the wait.
+It needs a 64-bit processor with floating point, and about 190 KB of code on x86-64. Its own frames take about 24 KB of stack, and the header's `sweepcode_stet_stack` asks for 96 KB to be safe. On a desktop processor, a typical sweep takes about 4 ms, and one with a long stretch of something else about 20 ms. The slowest garbage that was tried takes about 80 ms for each 1,000 samples, and a noisy rest can take nearly as long, so the size of your buffer bounds the wait.
+
+## Put retries together
+A pen line or a tear falls on another digit when the picker retries along another line. An *attempt* remembers what was clear in each refused sweep, and gives the number once every symbol has been clear.
+```c
+static sweepcode_Attempt attempt;  // About 1.5 KB, with nothing to free.
+
+void on_new_carton(bool is_costly) {
+  if (is_costly) {
+    sweepcode_Attempt_confirmed(&attempt);
+  } else {
+    sweepcode_Attempt_ordinary(&attempt);
+  }
+}
+
+void on_trigger_released(const uint16_t *samples, size_t count) {
+  sweepcode_BarcodeOrRefusal result =
+      sweepcode_Attempt_read(&attempt, (sweepcode_U16Slice){samples, count});
+  // Beep or buzz, as above. The samples aren't needed any more.
+}
+```
+**Begin a new attempt for each carton.** An attempt forgets its sweeps when a new one plainly disagrees with them. But the samples can't reveal a change of carton if damage hides every digit in which the two differ, and then the earlier carton's number may be given. Begin an attempt before its first sweep, and use it on one thread at a time.
+
+A sweep that reads alone yields its number at once. A refused one counts if it shows one whole label with at least nine of its twelve symbols clear, and the latest four that count are remembered. A sweep takes about as long as it does alone.
+
+A *confirmed* attempt holds back the first number that it reaches, as `needs_confirming`, and gives it only if the next is the same. A different one is `ambiguous`, and is held instead. NOTES.md has the exact rules.
 
 ## Limits
-These are accepted, since each remedy would refuse more good sweeps or double the time.
-- **A stroke that falters or skips can misread.** About 1 in 5,000 that nearly stop or turn back give a wrong number, and about 1 in 2,000 that turn back abruptly. So does about 1 in 2,500 that skips a few modules, as over a crease.
+These are accepted. A remedy for any of the first four would refuse more good sweeps, or double the time.
+- **A stroke that falters or skips can misread.** About 1 in 5,000 that nearly stop or turn back give a wrong number, and about 1 in 2,000 that turn back abruptly. So does about 1 in 2,500 that skips a few modules, as over a crease. A confirmed attempt guards against those.
 - **A stroke from rest is refused more often.** That's about 2 in 100 decent sweeps, if the hand starts and stops 4 to 12 modules from the bars.
 - **A poor label can go unnoticed beside a good one,** whose number is then given. In simulated pairs, that happened for about 1 in 10 of the blurred, noisy, glaring or gouged labels. Of those that read alone, it was about 1 in 100 of the blurred or noisy ones, 1 in 10 of the gouged ones, and 1 in 1,000 of the glaring or scuffed ones. It didn't happen with two decent labels.
 - **A label whose end is covered by other print can misread,** about 1 time in 3,000.
+- **An attempt can't see a change of carton if damage hides every digit that differs.** Cartons in a series differ in just their last two digits, and one pen line on the last guard can put both in doubt.
 
 It isn't meant for labels with light bars. They're refused if their dark ground shows at both ends, and a few can misread if it doesn't.
 
@@ -70,9 +100,13 @@ It isn't meant for labels with light bars. They're refused if their dark ground 
 | matching.stet | Scores each symbol against the modules' shades, allowing for blur, ink spread and glare |
 | ranking.stet | Finds the best reading and its closest rival, ignoring the check digit |
 | sightings.stet | Keeps the best look at each place, to notice a second label |
-| tally.stet | Combines all those looks, and only then tests the check digit |
+| tally.stet | Combines all those looks, and only then tests the check digit. It also says whether a refused sweep counts |
+| impression.stet | Judges each symbol by itself, to keep what's clear in a refused sweep |
+| pieces.stet | Remembers the latest sweeps that agree, and spells their number |
 | diagnosis.stet | Guesses what went wrong, if no reading is believable |
 | direction/ | Has the proof that the direction makes no difference |
+
+sweepcode.stet runs those stages on one sweep, and attempt.stet has the attempts.
 
 ## What's proved
 These hold of `read`, whatever the samples. A *look* is one attempt to score the symbols at one place in the sweep. A score is a misfit, so lower is better, and one of up to 900 is believable.
@@ -88,12 +122,25 @@ These hold of `read`, whatever the samples. A *look* is one attempt to score the
 - The best reading is returned if it's believable, far enough ahead and has the right check digit, the best look that found both margins would give it too, and no believable look fits another number best.
 - A sweep of fewer than 95 samples is incomplete.
 
+These hold of an attempt, whatever sweeps it's given. A sweep *plainly contradicts* a symbol if every reading in every look, with that symbol put in, scores at least 120 worse than the best look with margins. That gap grows as the guards fit worse. A symbol is *clear* if all the others in its place are contradicted.
+
+- Its calls always end, never panic and never allocate.
+- A sweep that reads alone yields that number, whatever came before. Any number that's given has the right check digit.
+- Any other number has every symbol clear in one of the remembered sweeps, and plainly contradicted in none. If there is such a number, it's yielded or called a bad check digit. Otherwise the sweep gets the reason that it does alone.
+- A sweep counts only if it has nine clear symbols, and its best look with margins has a steady stroke. What's then remembered is that sweep and up to three before it, back to the first that disagrees with it.
+- A sweep that doesn't count changes nothing, unless it's taken for two labels, and then everything is forgotten. It's taken for two if a second label is all that kept its number from being given.
+- Once a number is yielded, the sweeps are forgotten. An ordinary attempt gives it at once.
+- A confirmed attempt gives a number only if it's the one that was last yielded and held. So it has been reached twice running, from separate sweeps.
+- A sweep and its mirror image get the same answer, and leave the attempt the same.
+
 The proofs about numbers start from the scores. Whether the right looks are taken, whether their scores and margins are a fair measure of the samples, and whether they're placed where the label is, are only tested. So are the symbols' bar patterns.
 
 ## What's only tested
 - That the number is the one on the label, and that a decent label reads at all, at any ordinary speed and whatever is beyond its margins.
 - That a second label gets a look of its own.
-- Which of the first three reasons is given, and the five sentences of advice.
+- That a damaged sweep counts at all, that two damaged labels are told apart, and that one label isn't taken for two.
+- That one sweep, even repeated, yields nothing that it wouldn't alone.
+- Which of the first three reasons is given, and the six sentences of advice.
 - That UPC-A reads, that light bars on a dark ground don't, and that a stroke which falters is nearly always refused.
 - How long a read takes, and how much stack it needs.
 
@@ -102,10 +149,11 @@ No real wand's sweeps have been tried. `stet test --scripts` runs the C callers 
 | In test/ | What it checks |
 |-|-|
 | hosts.sh | The demo's output |
-| garbage.sh | Nonsense is refused promptly, on a small stack |
+| garbage.sh | Nonsense is refused promptly, on a small stack, alone and in an attempt |
 | reads.sh, refusals.sh | Misreads, refusals and reasons, in 250 to 1,000 sweeps of each kind |
+| attempts.sh | Reads, misreads and refusals in 500 attempts of each kind, and that attempts at least halve the labels that a pen line or a tear leaves unread |
 | near-misses.sh | No new misread, in the 1,214 sweeps of the long run that come closest to one |
-| timing.sh | A decent sweep takes at most 20 ms on average. With valgrind on x86-64, five kinds also take no more than about a tenth more instructions than today |
+| timing.sh | A decent sweep takes at most 20 ms on average. With valgrind on x86-64, five kinds also have limits on instructions, up to a sixth above what they take today |
 
 The near misses notice a threshold that's been loosened. Only the long run can notice a new way to misread.
 
@@ -126,6 +174,8 @@ These are from 20,000 sweeps of each kind, unless its row says otherwise. A dece
 | Badly inked | 19,857 | 0 | 143 |
 | Scuffed, one to six times | 15,473 | 1 | 4,526 |
 | Gouged, with one whole module wrong | 1,397 | 0 | 18,603 |
+| With a pen line, 1 to 3 modules wide | 6,460 | 0 | 13,540 |
+| With a tear, as wide | 6,806 | 1 | 13,193 |
 | Awful in every way | 3,269 | 0 | 16,731 |
 | One symbol halfway between two digits | 3 | 0 | 19,997 |
 | Unfocused, cut short, faded or not EAN-13 (80,000) | 106 | 0 | 79,894 |
@@ -136,6 +186,26 @@ These are from 20,000 sweeps of each kind, unless its row says otherwise. A dece
 | Turning back in the bars (5,000) | 2 | 1 | 4,997 |
 | Light bars on a dark ground (5,000) | 0 | 0 | 5,000 |
 
-Misreads are rare but possible. Some valid numbers differ in just two modules, so two scuffs can make one label look more like another. A stroke that falters can stretch or repeat symbols.
+Misreads are rare but possible. Some valid numbers differ in just two modules, so two scuffs can make one label look more like another. A stroke that falters can stretch or repeat symbols, and a tear beside the middle guard can shift them.
 
-slow/long-run.sh repeats that run in about twenty minutes. It fails on any misread but those three, which hosts/c/known_misreads.h names.
+slow/long-run.sh repeats that run in about twenty minutes. It fails on any misread but those four, which hosts/c/known_misreads.h names.
+
+### The long run of attempts
+These are from 10,000 attempts of each kind. The picker makes up to three sweeps, or four in a confirmed attempt, and each has its own speed, light and damage. The last two columns are for the same sweeps, each judged alone.
+
+| Kind | Read | Misread | Refused | Misread alone | Refused alone |
+|-|-:|-:|-:|-:|-:|
+| A pen line | 8,925 | 0 | 1,075 | 0 | 3,173 |
+| A tear | 8,949 | 0 | 1,051 | 0 | 2,868 |
+| Blurred | 9,518 | 1 | 481 | 1 | 503 |
+| Awful in every way | 4,067 | 0 | 5,933 | 0 | 6,078 |
+| Nearly stopping every time | 13 | 0 | 9,987 | 0 | 9,991 |
+| Turning back every time | 31 | 9 | 9,960 | 7 | 9,975 |
+| Confirmed, and every stroke falters | 0 | 0 | 10,000 | 10 | 9,974 |
+| Confirmed, and every other stroke falters | 9,989 | 0 | 11 | 2 | 0 |
+| A pen line, after two sweeps at another carton | 8,916 | 1 | 1,083 | 1 | 3,150 |
+| The same, where that carton is the one before in a series | 8,924 | 2 | 1,074 | 0 | 3,236 |
+
+Piecing added four misreads. Two came from strokes that turned back, and NOTES.md has a question about those. Two came from a change of carton that the damage hid.
+
+slow/long-attempts.sh repeats that run in about ten minutes. It fails if piecing adds any other misread, or a confirmed attempt has one.

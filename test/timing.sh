@@ -1,7 +1,7 @@
 #!/bin/sh
 set -eu
 # Checks how long a read takes. Time varies with the machine, so its limit is wide. A count of
-# instructions doesn't, so each kind's limit is up to about a tenth above what it takes today.
+# instructions doesn't, so each kind's limit is up to about a sixth above what it takes today.
 
 lib=dist/for-timing
 stet build --lib c --freestanding sweepcode.stet -o "$lib"
