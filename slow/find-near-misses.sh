@@ -7,7 +7,7 @@ set -eu
 
 copy=$(mktemp -d)
 trap 'rm -rf "$copy"' EXIT
-cp -R package.stet sweepcode.stet reader "$copy"
+cp -R package.stet sweepcode.stet attempt.stet reader "$copy"
 grep -q 'if not is_convincing(best) {' reader/tally.stet
 grep -q 'if whole.digits != best.digits' reader/tally.stet
 sed -e 's/if not is_convincing(best) {/if best.misfit > 1200 {/' \

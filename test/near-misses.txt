@@ -1,26 +1,26 @@
-1044322644382535680 901 awful
 1081454808810792960 368 awful
+1109481462979733504 1310 awful
 1110197972487080960 1487 awful
 1163085514078099456 1169 awful
+1176023605291024384 596 awful
 1182421919876068352 980 awful
 1248467257816365056 694 awful
 1288275888901184512 1071 awful
+1347712611500235776 960 awful
 1375788895371247616 1063 awful
 1504064193088434176 676 awful
 1683265361453710336 505 awful
-1695350026655683584 706 awful
-17526924153948160 1206 awful
 1757208628321782784 478 awful
+1784750926200300544 442 awful
 1804432150462590976 467 awful
-1830006205599616000 633 awful
+1820159974011794432 645 awful
 185864289359427584 745 awful
 1950263967518927872 1076 awful
-209036597415750656 396 awful
-224531848991307776 1241 awful
 227301168376238080 836 awful
 2300705410973551616 1444 awful
 2388933921299466240 1420 awful
-2478019209500727296 1585 awful
+2429774838727747584 738 awful
+2736168517033362432 1091 awful
 2835222226101913600 1537 awful
 2856537299674259456 999 awful
 299754419438815232 652 awful
@@ -29,14 +29,12 @@
 3159717349111669760 311 awful
 3193619040395954176 780 awful
 3247882840447150080 782 awful
-3495048125697032192 944 awful
 3589780780307339264 796 awful
-3615204593003507712 1111 awful
 3650166037664975872 637 awful
 3789705421565350912 604 awful
+3797574567635205120 1506 awful
 3890020225158865920 636 awful
 3894383646890317824 920 awful
-3907893562796333056 1128 awful
 3968988576283003904 461 awful
 4004876256727358464 863 awful
 4035092566329781248 947 awful
@@ -46,26 +44,30 @@
 4330980807728861184 1116 awful
 4449754700414297088 389 awful
 4622687077062978560 862 awful
-4715589366673700864 888 awful
+4655475160045118464 486 awful
 4749542853258527744 477 awful
 4793353733543311360 471 awful
 4905644129290646528 1036 awful
+4937212122801398784 544 awful
 4947926776302524416 931 awful
+5098248687534685184 949 awful
 5159061961476568064 1746 awful
 5222248687557097472 707 awful
 5244618278124003328 682 awful
 5459887080583758848 1260 awful
 5875396723092322304 914 awful
-5944781792617952256 452 awful
 6369739545607027712 586 awful
-646309284398759936 565 awful
+6542166498388028416 884 awful
+6608397289932530688 443 awful
 6727195548633819136 677 awful
+6745787826660998144 901 awful
 6811225104509204480 765 awful
 6856805625867311104 692 awful
+693442322995083264 635 awful
+6941350233026892800 941 awful
 7076719662317405184 726 awful
 7385577518657441792 515 awful
-7457963557268422656 908 awful
-7518123892755500032 252 awful
+7492904971464961024 553 awful
 7586353755378622464 1150 awful
 7593739392585559040 673 awful
 7656816727056997376 751 awful
@@ -73,22 +75,23 @@
 7686878408223229952 456 awful
 7693431398499845120 735 awful
 773578911984254976 492 awful
+7770706955700667392 1168 awful
 7790472485895043072 1135 awful
 7879010839856705536 1033 awful
 7904248255053586432 843 awful
 7922235990813073408 382 awful
 7957460134927671296 854 awful
-8077556224180867072 997 awful
+8071002263560117248 318 awful
 8103667931408027648 876 awful
 8237042188815014912 983 awful
+824902572811806720 1217 awful
 832812439041990656 286 awful
 8405749771660461056 858 awful
+8478350716254019584 517 awful
+8491618250183595008 963 awful
 8521367143903036416 849 awful
-8555581687262856192 577 awful
-8593381915495453696 387 awful
-8659355783397208064 1063 awful
+8594359235462191104 1049 awful
 8663481622106869760 426 awful
-8787500313700278272 1235 awful
 8859761253558279168 637 awful
 892869656804346880 980 awful
 903007777695590400 360 awful
@@ -98,6 +101,7 @@
 9162102246475983872 510 awful
 9172068903958852608 1265 awful
 926685027817147392 1017 awful
+930206830108664832 1145 awful
 1153325005844096000 1822 blurred
 1244051488597211136 1031 blurred
 1278239846286895104 3040 blurred
@@ -120,16 +124,19 @@
 367565449165374464 1449 blurred
 3681519984321803264 614 blurred
 4035120406221522944 1118 blurred
+4457370966753564672 1917 blurred
 461096129191225344 824 blurred
 4718999505259303936 1247 blurred
 4963106060561617920 1862 blurred
 5230703631415702528 894 blurred
 5557620000457543680 3351 blurred
 5599477999535973376 816 blurred
+5620241644928507904 775 blurred
 5778997160386894848 411 blurred
-5823522115096644608 2495 blurred
 5848736965353269248 2036 blurred
+585720249397452800 533 blurred
 5901068475500633088 2692 blurred
+6151943739765870592 1516 blurred
 635904086836912128 3852 blurred
 6429030950006663168 1332 blurred
 669588868828100608 2087 blurred
@@ -196,6 +203,7 @@
 6486290150429710336 1311 cut short
 6494673090056935424 2491 cut short
 6526614519581218816 808 cut short
+6788759200402088960 497 cut short
 7028035460272516096 1399 cut short
 7264893289078366208 2489 cut short
 7302761378376101888 563 cut short
@@ -208,46 +216,46 @@
 8946144698986873856 2994 cut short
 8982171081509402624 333 cut short
 9194814733475600384 1166 cut short
+8353672255635537920 3401 faded
 1201419929313880064 5093 glaring
-1586596174386333696 402 glaring
+158869538018427904 2883 glaring
 1714777424908974080 722 glaring
-1783820445945506816 728 glaring
+2063599315707185152 2611 glaring
 2204772586506942464 1795 glaring
-2363390506277883904 1825 glaring
-239134067656182784 2852 glaring
 248895574154923008 612 glaring
 2551522901313087488 636 glaring
 2966539524250865664 783 glaring
 3239182728088840192 1150 glaring
 3254771894311455744 970 glaring
-3979762790171265024 2326 glaring
-4182284721219336192 389 glaring
 4282504466159384576 1359 glaring
+4359619563137225728 860 glaring
 4463528446821316608 4910 glaring
+4469035453528508416 2271 glaring
 4634462282485956608 1196 glaring
 4955978859382042624 1149 glaring
 5050844187868289024 1858 glaring
 5121532780866983936 636 glaring
-5163847410629593088 824 glaring
 5366974568183207936 3487 glaring
+5519267424543062016 2125 glaring
 5585230158661024768 1106 glaring
 577916338975244288 1377 glaring
-6012221603420058624 1407 glaring
-6396912412298424320 4279 glaring
 6502126242884199424 1359 glaring
 6633935586069236736 896 glaring
 6663905645671982080 2017 glaring
 7625475534539358208 641 glaring
+7901950437882283008 2142 glaring
 7999997984827549696 2868 glaring
+8236646691832821760 756 glaring
 8286637902167510016 3939 glaring
+8312058185266147328 820 glaring
 8334150822518393856 2331 glaring
 8594897328351726592 654 glaring
 8663143006993154048 2692 glaring
 8783610002441254912 2203 glaring
 8866884079721742336 3190 glaring
+894948982432485376 4224 glaring
 8959760136692632576 464 glaring
 8964629513492018176 4438 glaring
-9017997332882416640 964 glaring
 9216650799259124736 1168 glaring
 1009704415228772352 492 gouged
 1018756072737930240 2126 gouged
@@ -298,6 +306,7 @@
 2167413222244952064 993 gouged
 2182967294834158592 1125 gouged
 2225591025457944576 642 gouged
+224377006923069440 2697 gouged
 2274701531484837888 435 gouged
 2280537314520760320 3861 gouged
 2355413783551099904 3005 gouged
@@ -313,7 +322,6 @@
 273023553580839936 1458 gouged
 2748604582667673600 469 gouged
 2759339616348785664 600 gouged
-2770473361343736832 628 gouged
 2770782313441920000 1479 gouged
 2797123467676746752 3650 gouged
 282147243646460928 2192 gouged
@@ -370,6 +378,7 @@
 423367387560028160 1240 gouged
 4275063034361316352 708 gouged
 4318084347632983040 2264 gouged
+4333231723599977472 438 gouged
 4363452863454412800 2365 gouged
 4363932597722450944 907 gouged
 4516079055098889216 3374 gouged
@@ -463,6 +472,7 @@
 6697759443038703616 2022 gouged
 6704221900609011712 1462 gouged
 6714809548912565248 600 gouged
+6749294996040631296 2889 gouged
 6944475554226828288 1341 gouged
 6985638139731695616 2572 gouged
 7071030408391987200 3499 gouged
@@ -475,6 +485,7 @@
 7282350051017324544 1749 gouged
 7296375073536707584 2107 gouged
 7362057534394525696 549 gouged
+7391128191640390656 1165 gouged
 7406780896698812416 1451 gouged
 7413060134156754944 3850 gouged
 7448723644405719040 1768 gouged
@@ -484,7 +495,6 @@
 7468759943395088384 1228 gouged
 7475524506650399744 844 gouged
 7500357873092526080 2225 gouged
-7502333492032138240 3560 gouged
 7516440434782092288 4894 gouged
 7525065151568955392 788 gouged
 7535125531369015296 573 gouged
@@ -501,6 +511,8 @@
 794292238841500672 2698 gouged
 7981962736142827520 659 gouged
 7989003282981814272 5985 gouged
+7996222198842620928 1777 gouged
+810287890956972032 1649 gouged
 8119336053808315392 358 gouged
 8137273150571122688 1834 gouged
 815719412261671936 589 gouged
@@ -534,6 +546,7 @@
 8902485227637160960 495 gouged
 9019949544797093888 1006 gouged
 9022600970748069888 1315 gouged
+9064376938281552896 2561 gouged
 9071460714047238144 1753 gouged
 9122034530981744640 845 gouged
 9122744286855917568 774 gouged
@@ -641,9 +654,11 @@
 3400019582910342144 831 near stop
 3417080248490816512 567 near stop
 3468341988892731392 2434 near stop
+3507809062245370880 724 near stop
 3529746844316917760 845 near stop
 353810914029724672 1768 near stop
 358923834566679552 4270 near stop
+3592856452611921920 2194 near stop
 3598935611664384 559 near stop
 3618740923170335744 2193 near stop
 3639299724526371840 933 near stop
@@ -730,7 +745,6 @@
 6027597478321682432 5369 near stop
 602820689708918784 1268 near stop
 6033719319895079936 1707 near stop
-6036530799408528384 1211 near stop
 6049616979276884992 1518 near stop
 6084502052112036864 2317 near stop
 6113114704036436992 2178 near stop
@@ -753,6 +767,7 @@
 6521108989290997760 4984 near stop
 6525237704059169792 1630 near stop
 654312956746420224 1061 near stop
+654614258635929600 2160 near stop
 6566950161492373504 660 near stop
 6606517295899398144 2218 near stop
 6671430211633448960 521 near stop
@@ -793,6 +808,7 @@
 7520328157432484864 526 near stop
 7629358868646074368 3989 near stop
 7658837868768934912 2572 near stop
+7664619978799980544 819 near stop
 7665815870687678464 1951 near stop
 7711496224981403648 1067 near stop
 773307063170660352 2206 near stop
@@ -800,6 +816,7 @@
 7757248834816185344 642 near stop
 7757695363834717184 4470 near stop
 7781410515139649536 533 near stop
+7868496890424313856 2677 near stop
 7875116292193079296 918 near stop
 8024711208919528448 4683 near stop
 8133680798068017152 869 near stop
@@ -818,7 +835,6 @@
 8410002956261911552 3926 near stop
 8425958301850555392 1217 near stop
 8430415993343781888 477 near stop
-8501840618970051584 758 near stop
 8508342909092207616 566 near stop
 8551448215227125760 969 near stop
 8565612432827055104 677 near stop
@@ -826,6 +842,7 @@
 8607125182322481152 3562 near stop
 8610518416009777152 5705 near stop
 8668530161334678528 651 near stop
+8673078857578540032 811 near stop
 8678743280876771328 3333 near stop
 8690595926583109632 1457 near stop
 8695193730024299520 730 near stop
@@ -855,6 +872,136 @@
 5809349246264886272 1237 noisy
 7905056987615250432 983 noisy
 8504440904601919488 490 noisy
+1001578274693838848 3218 pen line
+1015110186051493888 1452 pen line
+1153765094606456832 1112 pen line
+1163121348388349952 2264 pen line
+1174083748383470592 2124 pen line
+1235146105568715776 1062 pen line
+1253569831381540864 1274 pen line
+1334775545896701952 1437 pen line
+1354124823799638016 1174 pen line
+1361907675781716992 1983 pen line
+1388658557035522048 4188 pen line
+1419502860962217984 780 pen line
+1443830315359813632 1690 pen line
+1613638068856793088 1892 pen line
+1677655434986142720 612 pen line
+1737935634216359936 878 pen line
+1773569258711545856 533 pen line
+1818225723367892992 819 pen line
+1892492471280291840 2853 pen line
+1924733876867677184 768 pen line
+2043247190911310848 781 pen line
+2046996192255035392 1888 pen line
+2095835688022873088 1018 pen line
+2136408943589684224 2795 pen line
+2191792482698736640 3035 pen line
+2219769868060821504 2111 pen line
+2263549668980994048 966 pen line
+2498513361503145984 3522 pen line
+256059936620303360 1165 pen line
+2879625040329023488 1732 pen line
+293718356488010752 1367 pen line
+2939299964928685056 2821 pen line
+2985972529059078144 616 pen line
+3257418462372025344 529 pen line
+328684896457163776 601 pen line
+3301464003333477376 1036 pen line
+3389644693205215232 962 pen line
+3392733429727842304 3851 pen line
+3509981725307494400 915 pen line
+3604953205646424064 4514 pen line
+3810823635347511296 638 pen line
+3811363884834696192 2872 pen line
+3842553484977133568 2642 pen line
+3916560420802148352 509 pen line
+3931387811056804864 974 pen line
+3940256457924238336 3920 pen line
+400376837897588736 6501 pen line
+4005828347879557120 2507 pen line
+4091664312656214016 1833 pen line
+4264048253308733440 1192 pen line
+453761495585881088 3198 pen line
+4539130925663774720 5299 pen line
+4595755316562224128 983 pen line
+479169215674247168 979 pen line
+4853401346874251264 4697 pen line
+4868908076856272896 923 pen line
+4947156818706083840 489 pen line
+4953994213998413824 827 pen line
+4974317309370577920 926 pen line
+5027814616576972800 722 pen line
+5030987615372272640 2291 pen line
+5033033594321491968 1072 pen line
+5062215531331004416 756 pen line
+5141118224415137792 634 pen line
+5202640690863322112 763 pen line
+5340061054520725504 3257 pen line
+542969469163379712 623 pen line
+5455063398662771712 2217 pen line
+5467505166047063040 1077 pen line
+5484061760033205248 3275 pen line
+5530310410482230272 1178 pen line
+5604501477327456256 2559 pen line
+5747863436010695680 1460 pen line
+5838810693992154112 722 pen line
+5858361907067908096 1566 pen line
+5962539086205854720 1188 pen line
+5992769645664319488 2020 pen line
+6015360731360696320 1110 pen line
+6157986873338122240 948 pen line
+6173146124706033664 3814 pen line
+6229146230059300864 489 pen line
+6242322883320325120 4305 pen line
+6294932475709015040 2306 pen line
+6402101217460202496 2337 pen line
+642716819629531136 1775 pen line
+6439133701312557056 478 pen line
+6440291350746516480 1611 pen line
+6529075982686284800 1323 pen line
+6547652879824456704 503 pen line
+6555855281878545408 919 pen line
+6634207162168567808 497 pen line
+6815528666749637632 774 pen line
+6831431344820048896 3781 pen line
+6848774162239459328 797 pen line
+6909313963775144960 723 pen line
+6946817138856846336 1828 pen line
+6956867474294723584 2749 pen line
+6958601534852827136 1798 pen line
+703636695477843968 2843 pen line
+7113062082364107776 2230 pen line
+7236261675200224256 688 pen line
+7312634216057909248 916 pen line
+7328715059878039552 1603 pen line
+7332115738016104448 882 pen line
+7401691738709579776 1827 pen line
+7484022350472803328 1280 pen line
+7754917257484862464 3889 pen line
+7757545774548491264 570 pen line
+7792698085679795200 2500 pen line
+7812999231335835648 597 pen line
+7828642999275405312 3942 pen line
+7841493918248276992 1186 pen line
+7842219533091170304 1644 pen line
+786855754509054976 854 pen line
+789647174677486592 1427 pen line
+7988665949175231488 1847 pen line
+8045873804042620928 3573 pen line
+8185718650313796608 552 pen line
+8192845254115740672 3971 pen line
+8197915480856793088 983 pen line
+827166639540695040 505 pen line
+844298821010657280 1572 pen line
+8581804651544651776 2488 pen line
+8618761216835365888 3047 pen line
+8664512565215091712 1289 pen line
+866603700093851648 542 pen line
+8698314260561260544 1986 pen line
+8751742965011547136 2679 pen line
+8998129596534417408 5013 pen line
+9072332049114020864 3233 pen line
 1254160706599823360 1600 scuffed
 1429882163926771712 1406 scuffed
 2223547650920734720 3480 scuffed
@@ -867,10 +1014,136 @@
 7286753943947980800 3927 scuffed
 8374477389906350080 3165 scuffed
 8518354533155768320 2867 scuffed
+1093380632096954368 792 torn
+11700243465955328 3189 torn
+1182419964611248128 1112 torn
+1284641275953849344 850 torn
+134493592936427520 2813 torn
+138286489669555200 1882 torn
+1422970429499443200 2751 torn
+1469456339637473280 888 torn
+1482125782453824512 2229 torn
+1535716237256644608 1588 torn
+1628578677816527872 789 torn
+1698619434317806592 753 torn
+1702096543402783744 546 torn
+1792641347627601920 505 torn
+2011162908599970816 2022 torn
+2098404275777946624 949 torn
+212065662729162752 2219 torn
+2207685167002595328 732 torn
+2278588977845223424 1339 torn
+2280062890244126720 1516 torn
+2333272280412310528 2257 torn
+2342934060883044352 2106 torn
+2379672777162204160 1897 torn
+242215361379050496 2507 torn
+2433616732931139584 1052 torn
+2531383373207989248 797 torn
+279744712909398016 2563 torn
+2807895222378606592 2698 torn
+2865349191612303360 3201 torn
+2901043453547839488 1886 torn
+2911026806430749696 4743 torn
+301107025339106304 4741 torn
+3278844211524508672 534 torn
+3327303648562658304 1895 torn
+3328826970027518976 654 torn
+3357152120568582144 781 torn
+3436976443861832704 1043 torn
+3448933681256687616 1806 torn
+3538216861854946304 2401 torn
+355042302818661376 2154 torn
+356894722229458944 977 torn
+3574422390726194176 1232 torn
+3705978193872520192 5003 torn
+3778351973231190016 4135 torn
+3858550193365765120 1003 torn
+3893061769844065280 1676 torn
+3969724850555198464 757 torn
+4016655336524511232 806 torn
+4038431440601034752 440 torn
+4131391834731371520 516 torn
+4146084199741804544 1020 torn
+4234160437924711424 598 torn
+433078530324854784 1850 torn
+4445962510561122304 1304 torn
+447643083814608896 1428 torn
+449944818163930112 2168 torn
+4562237751714538496 2229 torn
+4599591941859932160 1876 torn
+4699614751801394176 615 torn
+4726727120059180032 2261 torn
+4953224401938153472 402 torn
+4988232254388298752 964 torn
+4992094277041917952 1591 torn
+525487543032031232 382 torn
+5358839660291459072 3720 torn
+5475836937607749632 809 torn
+5614885561911074816 634 torn
+5752607483121126400 1370 torn
+5764088947383649280 735 torn
+5770728562873689088 3908 torn
+5900749320855909376 1003 torn
+6011190132429353984 1978 torn
+6017555084771887104 646 torn
+6035111670484760576 778 torn
+6042460260708491264 1837 torn
+6184951670743731200 678 torn
+6193722665986317312 2440 torn
+6295131210397151232 3575 torn
+6503020355897166848 601 torn
+655844237831839744 909 torn
+6594484908507947008 1198 torn
+6661510866940444672 801 torn
+6693005206791280640 831 torn
+6727453024413637632 3402 torn
+6736236818240343040 1797 torn
+6858907242469008384 2218 torn
+6976344319302413312 696 torn
+7007873946323133440 454 torn
+7137721886601208832 3909 torn
+7140299053607692288 2154 torn
+7268552391678697472 811 torn
+7272258508655105024 1522 torn
+7294914865217649664 579 torn
+7347827085079463936 4634 torn
+7459481523262662656 651 torn
+7535359491355567104 3782 torn
+7678077018117774336 1386 torn
+7682042617198487552 2292 torn
+7750247007779294208 3927 torn
+7761250777995635712 3835 torn
+7773407235638435840 531 torn
+7804570587243978752 1094 torn
+7828392258603688960 942 torn
+7899211837561901056 1572 torn
+7953802048924436480 501 torn
+795558127615936512 628 torn
+8018775172819664896 1012 torn
+8039441496726354944 1551 torn
+8084658327404875776 561 torn
+8324534532419326976 864 torn
+8428942731398395904 1137 torn
+8482434659310749696 1510 torn
+8523537416080841728 589 torn
+8557866999269798912 1297 torn
+8722870363258511360 4527 torn
+8723282366303482880 1480 torn
+8724830493526267904 1516 torn
+8741310021278855168 1951 torn
+8805350804123310080 932 torn
+891558355251154944 1975 torn
+8932573784075879424 1039 torn
+899280944229276672 1387 torn
+9000278491087328256 3802 torn
+9003284131528543232 2804 torn
+900956240865574912 2517 torn
+9039991217233203200 2821 torn
+9074757987864970240 883 torn
 1005315424924797952 1591 turning back
 1057687075862283264 777 turning back
 1123970663510877184 811 turning back
-1123982197987632128 522 turning back
 1156393795083853824 1630 turning back
 1242107017996020736 4393 turning back
 1243387633461609472 2423 turning back
@@ -894,7 +1167,6 @@
 1531507102613515264 2987 turning back
 1549062826911879168 3104 turning back
 1562118881137931264 1133 turning back
-1565125265003026432 2871 turning back
 1595139204743988224 2744 turning back
 1608194212360020992 2591 turning back
 1640536503542802432 669 turning back
@@ -922,7 +1194,6 @@
 2087494645960894464 1218 turning back
 2102518951557280768 534 turning back
 2133826526989018112 2703 turning back
-2137671768019262464 3091 turning back
 2159163022623924224 3196 turning back
 2168260702646219776 1268 turning back
 217125357214987264 2420 turning back
@@ -932,13 +1203,13 @@
 22459499160091648 1926 turning back
 2270413642201754624 1012 turning back
 2272870691324390400 1684 turning back
-2291769638527556608 882 turning back
-2339132203239091200 886 turning back
 2346212555170890752 451 turning back
 2355272736139348992 414 turning back
+240918909319195648 5719 turning back
 2432640544627809280 1375 turning back
 2454055747778696192 618 turning back
 2454226061246372864 875 turning back
+2487181956726236160 436 turning back
 2526516574888464384 780 turning back
 253249487544011776 2760 turning back
 2539943496106733568 495 turning back
@@ -956,7 +1227,6 @@
 3001687530280246272 650 turning back
 3014244755558421504 3333 turning back
 3032397616923259904 1302 turning back
-3097892564883215360 490 turning back
 3100795954439755776 2082 turning back
 3114781017401910272 2151 turning back
 316422968319210496 628 turning back
@@ -973,8 +1243,8 @@
 349942933363229696 2225 turning back
 3510991702085361664 423 turning back
 3559465193463962624 2904 turning back
-3563799217624742912 675 turning back
 3567922503823206400 2071 turning back
+357146159325528064 1273 turning back
 3590341957390185472 2663 turning back
 3593483497544680448 836 turning back
 3604448454781521920 1765 turning back
@@ -986,6 +1256,7 @@
 3690817134407598080 1925 turning back
 3714047045058677760 1626 turning back
 3734005357957935104 4294 turning back
+3873186431113957376 1065 turning back
 3923326541275009024 4379 turning back
 3947435393789286400 3342 turning back
 3977803350044417024 3038 turning back
@@ -1020,6 +1291,7 @@
 4611584860348361728 1712 turning back
 4613541407642407936 2597 turning back
 4625554581051151360 2276 turning back
+4628985133712117760 2204 turning back
 4668502989019287552 4465 turning back
 4669699334355381248 4206 turning back
 4715759238391968768 718 turning back
@@ -1032,6 +1304,7 @@
 4869584136553825280 770 turning back
 4938154447288833024 625 turning back
 495041211687841792 2085 turning back
+4963875598934747136 2774 turning back
 4967139826040259584 1550 turning back
 4984737253789077504 818 turning back
 5004568921775109120 2035 turning back
@@ -1050,7 +1323,6 @@
 5299425739781629952 510 turning back
 5308111848444813312 3329 turning back
 5317968021937982464 764 turning back
-5362388693735990272 2014 turning back
 5366913496360931328 764 turning back
 5382100495087735808 1705 turning back
 5397238764613785600 523 turning back
@@ -1064,7 +1336,6 @@
 5783726749024821248 2062 turning back
 5805867045898895360 2011 turning back
 581494287162227712 4063 turning back
-5862560219704600576 4912 turning back
 5874137230426776576 1856 turning back
 5925067391696051200 1991 turning back
 595399467100765184 3194 turning back
@@ -1140,7 +1411,6 @@
 7697374354803352576 2341 turning back
 7728150375600834560 2407 turning back
 7744022781563086848 1790 turning back
-7748940703774215168 5138 turning back
 7749020553239173120 1630 turning back
 7779258891224178688 671 turning back
 7786857333736882176 3904 turning back
@@ -1187,7 +1457,6 @@
 865226424254746624 557 turning back
 8658601239006112768 616 turning back
 8711720195366266880 680 turning back
-8758492228145574912 636 turning back
 8822877953625179136 1885 turning back
 8827692109260593152 454 turning back
 88362532634625024 2424 turning back
@@ -1198,8 +1467,9 @@
 904039323939311616 2885 turning back
 9046697545495246848 1670 turning back
 9046980390388638720 1675 turning back
-9107854460109473792 619 turning back
+9091176374777329664 1577 turning back
 9109814377517135872 864 turning back
+911894744316880896 3283 turning back
 9130949892341007360 1551 turning back
 9152886360306684928 1627 turning back
 9158574465294028800 643 turning back
