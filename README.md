@@ -126,9 +126,9 @@ These hold of an attempt, whatever sweeps it's given. A sweep *plainly contradic
 
 - Its calls always end, never panic and never allocate.
 - A sweep that reads alone yields that number, whatever came before. Any number that's given has the right check digit.
-- Any other number has every symbol clear in one of the remembered sweeps, and plainly contradicted in none. If there is such a number, it's yielded or called a bad check digit. Otherwise the sweep gets the reason that it does alone.
-- A sweep counts only if it has nine clear symbols, and its best look with margins has a steady stroke. What's then remembered is that sweep and up to three before it, back to the first that disagrees with it.
-- A sweep that doesn't count changes nothing, unless it's taken for two labels, and then everything is forgotten. It's taken for two if a second label is all that kept its number from being given.
+- Any other number has every symbol clear in one of the remembered sweeps, and plainly contradicted in none. If a sweep that counts leaves such a number, it's yielded or called a bad check digit. Otherwise the sweep gets the reason that it does alone.
+- A sweep counts only if it has nine clear symbols, and its best look with margins has a steady stroke. What's then remembered is that sweep and up to three before it, but none that disagrees with it or came before one that does.
+- A sweep that doesn't count changes nothing, unless it's taken for two labels, and then everything is forgotten. It's taken for two if its best number is far enough ahead, and the best look at some place shows another label.
 - Once a number is yielded, the sweeps are forgotten. An ordinary attempt gives it at once.
 - A confirmed attempt gives a number only if it's the one that was last yielded and held. So it has been reached twice running, from separate sweeps.
 - A sweep and its mirror image get the same answer, and leave the attempt the same.
