@@ -1,6 +1,6 @@
 # Notes
 ## Open questions
-**Is it acceptable that piecing adds a few misreads of its own?** Single sweeps keep their answers, but an ordinary attempt has one more way to a wrong number, which strains rule 10. In 40,000 attempts of three strokes that all turned back, 2 wrong numbers were pieced, beside 30 that a sweep gave alone. It would be nearly as many again if a jerky sweep counted, so one doesn't, though the ticket's words would let it. The cost is that a picker with a very jerky hand has about a quarter fewer pen-lined labels left unread, where others have two thirds fewer.
+None.
 
 ## Rules that must always hold
 1. The wand never guesses. If it isn't sure of the number, it asks me to sweep again.
@@ -16,8 +16,10 @@
 11. A number that's pieced from several sweeps has every symbol clear in one of them, and plainly contradicted in none.
 12. A confirmed attempt only gives a number that it has reached twice running, from separate sweeps.
 13. Turning any of an attempt's sweeps round changes none of its answers.
+14. An attempt that expects a number never gives a different one.
+15. I'm only told "wrong carton" when the attempt has reached a whole number that passes its check digit and isn't the expected one.
 
-The owner accepts these exceptions, at the rates in README.md's limits: faltering or skipping strokes (rule 1), strokes from rest (rule 5) and poor second labels (rule 9). They aren't worth refusing more good sweeps, or doubling the time. The warehouse has no labels with light bars.
+The owner accepts these exceptions, at the rates in README.md's limits: faltering or skipping strokes (rule 1), strokes from rest (rule 5) and poor second labels (rule 9). They aren't worth refusing more good sweeps, or doubling the time. The owner also accepts the few misreads that piecing adds (rules 1 and 10), and that sweeps across two pen-lined labels can piece together the number of one (rules 1 and 9). The warehouse has no labels with light bars.
 
 ## Other rules
 - A faint label is read if it's clear enough. Weak contrast is only given as the reason when nothing could be read.
@@ -36,11 +38,18 @@ The owner accepts these exceptions, at the rates in README.md's limits: falterin
 - A refused sweep that doesn't count gets its usual reason and changes nothing. But one across two different labels makes the attempt forget everything, including a held number.
 - If a sweep that counts plainly disagrees with a remembered one about any symbol, that one and all before it are forgotten. The check digit never settles a disagreement.
 - Once every symbol is clear in some remembered sweep, they yield the number that they spell, or "bad check digit". Until then, each sweep gets its usual reason. Doubts never add up, and one sweep, even repeated, yields nothing that it wouldn't alone.
-- Once a number is yielded, the sweeps are forgotten. An ordinary attempt gives it at once.
-- A confirmed attempt holds the first number back, as "needs confirming". If the next is the same, it's given and the attempt starts afresh, still confirmed. If it differs, the answer is "ambiguous" and it's held instead. Other refusals keep the held number.
+- Once a number is yielded, the sweeps are forgotten. An ordinary attempt gives it at once, unless it expects another.
+- A confirmed attempt holds the first number back, as "needs confirming". If the next is the same, it's given and the attempt starts afresh, still confirmed. If it differs, the answer is "ambiguous" and it's held instead. Other refusals keep the held number, apart from "wrong carton" and a sweep across two labels.
 - A refused sweep doesn't count if its stroke jerks by more than 0.3 modules, since a falter can leave symbols that are clear but wrong. Nor does it if its clear symbols fit badly, or if all twelve are clear and it wasn't refused for its check digit.
 - Damage can put a clean symbol beside it in doubt too. About 1 in 60 sweeps with three blotted symbols don't count for that reason.
 - A symbol that's in doubt still disagrees with one that's plainly none of its choices.
 - After a bad check digit the sweeps are still remembered, so a misprint keeps getting that answer.
 - If the clear symbols' sets fit no first digit, they spell no number, and the sweep gets its usual reason.
 - A sweep across the same damaged label twice may not count. It's taken for two labels if the damage makes one crossing plainly another number. A sweep across two isn't, if one is too poor to be noticed.
+
+### In an attempt that expects a number
+- Any other number that's yielded, from one sweep or pieced, is "wrong carton". A confirmed attempt says so at once, and doesn't hold that number.
+- "Wrong carton" forgets the sweeps, and a held number too. So in a confirmed attempt, the right carton, a wrong one and the right one again still needs confirming, as rule 12 asks.
+- The expected number is given as usual, so a confirmed attempt still has to reach it twice. It's expected until a new attempt is begun, whatever the answers.
+- The expected number never settles a doubt or a disagreement. A misprint is "bad check digit", even if it's what was expected.
+- Any 13 bytes may be expected. If they fail the check digit, or one is over 9, every number is the wrong carton.
