@@ -80,6 +80,9 @@ These are accepted. A remedy for any of the first four would refuse more good sw
 - **A poor label can go unnoticed beside a good one,** whose number is then given. In simulated pairs, that happened for about 1 in 10 of the blurred, noisy, glaring or gouged labels. Of those that read alone, it was about 1 in 100 of the blurred or noisy ones, 1 in 10 of the gouged ones, and 1 in 1,000 of the glaring or scuffed ones. It didn't happen with two decent labels.
 - **A label whose end is covered by other print can misread,** about 1 time in 3,000.
 - **An attempt can't see a change of carton if damage hides every digit that differs.** Cartons in a series differ in just their last two digits, and one pen line on the last guard can put both in doubt.
+- **Piecing adds a few misreads of its own.** In 40,000 attempts of three strokes that all turned back, 2 wrong numbers were pieced, beside 30 that a sweep gave alone.
+- **A refused sweep doesn't count if its stroke jerks,** since that would nearly double those misreads. So attempts leave a very jerky hand about a quarter fewer pen-lined labels unread, where others have two thirds fewer.
+- **Sweeps across two damaged labels can give the number of one of them.** When three sweeps each cross two pen-lined labels, about 8 attempts in 1,000 piece it together.
 
 It isn't meant for labels with light bars. They're refused if their dark ground shows at both ends, and a few can misread if it doesn't.
 
@@ -206,6 +209,6 @@ These are from 10,000 attempts of each kind. The picker makes up to three sweeps
 | A pen line, after two sweeps at another carton | 8,916 | 1 | 1,083 | 1 | 3,150 |
 | The same, where that carton is the one before in a series | 8,924 | 2 | 1,074 | 0 | 3,236 |
 
-Piecing added four misreads. Two came from strokes that turned back, and NOTES.md has a question about those. Two came from a change of carton that the damage hid.
+Piecing added four misreads. Two came from strokes that turned back, and two from a change of carton that the damage hid. Both are among the limits above.
 
 slow/long-attempts.sh repeats that run in about ten minutes. It fails if piecing adds any other misread, or a confirmed attempt has one.
