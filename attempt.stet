@@ -10,6 +10,8 @@ import ./reader/tally { Salvage }
 // free.
 pub type Attempt {
   is_confirmed: Bool,
+  // The only number that may be given. These are the firmware's bytes, so they needn't be digits.
+  expected: [u8; 13]? = none,
   pieces: Pieces = Pieces(),
   // The number that's waiting to be confirmed.
   held: Digits? = none,
@@ -27,6 +29,18 @@ export fn Attempt.confirmed() -> Attempt {
   claim result.is_confirmed and result.pieces.is_empty() and result.held is none
 
   Attempt { is_confirmed: true }
+}
+
+// Begins an ordinary attempt that calls any other number the wrong carton. The digits are as a
+// Barcode has them. If one is over 9, or they fail the check digit, every number is the wrong
+// carton.
+export fn Attempt.ordinary_expecting(digits: [u8; 13]) -> Attempt {
+  Attempt { is_confirmed: false, expected: digits }
+}
+
+// The same for a confirmed attempt. It doesn't ask for a wrong carton's number to be confirmed.
+export fn Attempt.confirmed_expecting(digits: [u8; 13]) -> Attempt {
+  Attempt { is_confirmed: true, expected: digits }
 }
 
 // Reads the next sweep of an attempt. If it's refused alone, its clear symbols may still complete
@@ -118,6 +132,12 @@ fn examine(samples: [u16]) -> Finding {
 fn Attempt.answer(edit self, finding: Finding) -> Digits fails Refusal {
   digits = @reach(finding)
   @pieces = Pieces()
+  if @expected is some(expected) and expected != digits {
+    // The held number can't now be reached twice running.
+    @held = none
+    fail Refusal.wrong_carton
+  }
+
   if @is_confirmed and @held != digits {
     reason: Refusal = if @held is none { :needs_confirming } else { :ambiguous }
     @held = digits

@@ -1,3 +1,4 @@
+import arrays
 import ./reader/ean13
 import ./reader/helpers { digits_of }
 
@@ -152,6 +153,82 @@ test "a held number outlasts any refusal but a sweep across two labels" {
   expect confirmed([clean(a), between, clean(a)]) == "needs_confirming {reason} A"
   expect confirmed([clean(a), clean(a) + clean(b), clean(a)])
     == "needs_confirming ambiguous needs_confirming"
+}
+
+fn bytes_of(digits: Digits) -> [u8; 13] { arrays.map(digits, digit => u8(digit)) }
+
+fn expecting(digits: Digits, sweeps: [List<u16>]) -> Text {
+  answers(Attempt.ordinary_expecting(bytes_of(digits)), sweeps).join(" ")
+}
+
+fn confirmed_expecting(digits: Digits, sweeps: [List<u16>]) -> Text {
+  answers(Attempt.confirmed_expecting(bytes_of(digits)), sweeps).join(" ")
+}
+
+test "any number but the expected one is the wrong carton, and the attempt goes on" {
+  sweeps = [clean(b), clean(a), clean(b), clean(a)]
+  expect expecting(a, each(copy sweeps[..], sweeps.map(samples => samples.reversed())))
+    == "wrong_carton A wrong_carton A"
+}
+
+test "a pieced number may be the wrong carton, and its sweeps are then forgotten" {
+  expect expecting(a, [blotted(a, [5]), blotted(a, [10])]) == "ambiguous A"
+  expect expecting(a, [blotted(b, [5]), blotted(b, [10]), blotted(b, [5])])
+    == "ambiguous wrong_carton ambiguous"
+}
+
+test "a wrong carton also forgets the sweeps at the right one" {
+  expect expecting(a, [blotted(a, [5]), clean(b), blotted(a, [10])])
+    == "ambiguous wrong_carton ambiguous"
+}
+
+test "a sweep that yields no number keeps its reason when one is expected" {
+  expect expecting(a, [clean(misprint)]) == "bad_check_digit"
+  expect expecting(a, [blotted(misprint, [5]), blotted(misprint, [10])])
+    == "ambiguous bad_check_digit"
+  expect expecting(a, [copy clean(b)[..234], List.filled(468, u16(1000))])
+    == "incomplete_sweep weak_contrast"
+}
+
+test "the expected number settles no doubt, and picks neither of two labels" {
+  samples = each(blotted(a, [5]), blotted(b, [12, 13]), clean(a) + clean(b))
+  expect expecting(a, [samples, samples, clean(b)]) == "ambiguous ambiguous wrong_carton"
+}
+
+test "a confirmed attempt says at once that it's the wrong carton" {
+  expect confirmed_expecting(a, [clean(b), clean(b), clean(a), clean(a)])
+    == "wrong_carton wrong_carton needs_confirming A"
+
+  pieced = [blotted(b, [5]), blotted(b, [10]), blotted(a, [5]), blotted(a, [10]), clean(a)]
+  expect confirmed_expecting(a, pieced) == "ambiguous wrong_carton ambiguous needs_confirming A"
+}
+
+test "the expected number isn't confirmed across a wrong carton" {
+  expect confirmed_expecting(a, [clean(a), clean(b), clean(a), clean(a), clean(b)])
+    == "needs_confirming wrong_carton needs_confirming A wrong_carton"
+  expect confirmed_expecting(a, [clean(a), blotted(b, [5]), blotted(b, [10]), clean(a)])
+    == "needs_confirming ambiguous wrong_carton needs_confirming"
+}
+
+test "every number is the wrong carton if what's expected isn't a number" {
+  expect expecting(misprint, [clean(a), clean(misprint)]) == "wrong_carton bad_check_digit"
+
+  var ascii = bytes_of(a)
+  for edit byte in ascii { byte += '0' }
+  expect answers(Attempt.ordinary_expecting(each(ascii, [255; 13])), [clean(a)]) == ["wrong_carton"]
+}
+
+test "each of the 13 expected bytes matters, even one that's ten too many" {
+  var bytes = bytes_of(a)
+  bytes[each(0..13)] += 10
+  expect answers(Attempt.ordinary_expecting(bytes), [clean(a)]) == ["wrong_carton"]
+}
+
+test "a UPC-A label is expected by its 13 digits" {
+  upc = digits_of("0036000291452")
+  var attempt = Attempt.ordinary_expecting(bytes_of(upc))
+  expect attempt.read(clean(upc)).digits == upc
+  expect attempt.read(clean(a)) fails :wrong_carton
 }
 
 // The model's labels are those three, and its sweeps have nothing wrong with them but blots.

@@ -13,6 +13,8 @@ pub type Refusal =
   | bad_check_digit
   // A confirmed attempt has a number, and will give it if it reaches the same one again.
   | needs_confirming
+  // An attempt that expects a number has reached a different one.
+  | wrong_carton
 
 // What to tell the picker, in English.
 export fn Refusal.advice(self) -> Str {
@@ -23,5 +25,6 @@ export fn Refusal.advice(self) -> Str {
     :ambiguous => "That could be more than one number. Sweep one label, on a cleaner line."
     :bad_check_digit => "The check digit is wrong. Sweep again, or check the label."
     :needs_confirming => "That needs confirming. Sweep the same label again."
+    :wrong_carton => "That's the wrong carton. Check the pick list, and sweep the right one."
   }
 }

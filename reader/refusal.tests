@@ -5,4 +5,5 @@ test Refusal.advice {
   :ambiguous        => "That could be more than one number. Sweep one label, on a cleaner line."
   :bad_check_digit  => "The check digit is wrong. Sweep again, or check the label."
   :needs_confirming => "That needs confirming. Sweep the same label again."
+  :wrong_carton     => "That's the wrong carton. Check the pick list, and sweep the right one."
 }
