@@ -256,12 +256,17 @@ fn Swipe.samples(self) -> List<u16> {
 }
 
 // The ticket's rules, on the digits that can be seen. Its sweeps are in the order they were made.
-data Model { is_confirmed: Bool, sweeps: List<List<u8?>> = [], held: Digits? = none }
+data Model {
+  is_confirmed: Bool,
+  wanted: Carton?,
+  sweeps: List<List<u8?>> = [],
+  held: Digits? = none,
+}
 
 fn Model.answer(edit self, swipe: Swipe) -> Text {
   :over(box, blots) = swipe else {
     if swipe is :part_way { return "incomplete_sweep" }
-    self = Model { is_confirmed: @is_confirmed }
+    self = Model { is_confirmed: @is_confirmed, wanted: @wanted }
     return "ambiguous"
   }
 
@@ -282,8 +287,9 @@ fn Model.answer(edit self, swipe: Swipe) -> Text {
   }
 
   @sweeps.clear()
-  if not @is_confirmed { return name_of(number) }
   earlier = @held.take()
+  if @wanted is some(wanted) and wanted.digits() != number { return "wrong_carton" }
+  if not @is_confirmed { return name_of(number) }
   if earlier == number { return name_of(number) }
   @held = number
   if earlier is none { "needs_confirming" } else { "ambiguous" }
@@ -297,18 +303,33 @@ fn differ(earlier: [u8?], later: [u8?]) -> Bool {
   false
 }
 
-fn begun(is_confirmed: Bool) -> Attempt {
-  if is_confirmed { Attempt.confirmed() } else { Attempt.ordinary() }
+fn begun(is_confirmed: Bool, wanted: Carton? = none) -> Attempt {
+  box = wanted else return if is_confirmed { Attempt.confirmed() } else { Attempt.ordinary() }
+  bytes = bytes_of(box.digits())
+  if is_confirmed { Attempt.confirmed_expecting(bytes) } else { Attempt.ordinary_expecting(bytes) }
 }
 
 type Swipes = List<Swipe> where it.size <= 16
 
-test "an attempt agrees with a plain model" (is_confirmed: Bool, swipes: Swipes) {
-  set_time_limit(120s)
-  var model = Model { is_confirmed }
-  for at, given in answers(begun(is_confirmed), swipes.map(swipe => swipe.samples())) {
+fn compare_with_model(is_confirmed: Bool, wanted: Carton?, swipes: Swipes) {
+  var model = Model { is_confirmed, wanted }
+  for at, given in answers(begun(is_confirmed, wanted), swipes.map(swipe => swipe.samples())) {
     expect given == model.answer(swipes[at])
   }
+}
+
+test "an attempt agrees with a plain model" (is_confirmed: Bool, swipes: Swipes) {
+  set_time_limit(120s)
+  compare_with_model(is_confirmed, none, swipes)
+}
+
+test "an attempt that expects a number agrees with the model" (
+  is_confirmed: Bool,
+  wanted: Carton,
+  swipes: Swipes,
+) {
+  set_time_limit(120s)
+  compare_with_model(is_confirmed, wanted, swipes)
 }
 
 // A run of up to four modules that's all one brightness, as under a pen line, a tear or a smudge.
