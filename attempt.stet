@@ -20,6 +20,7 @@ pub type Attempt {
 // Begins an attempt that gives a number as soon as it has one.
 export fn Attempt.ordinary() -> Attempt {
   claim not result.is_confirmed and result.pieces.is_empty() and result.held is none
+  claim result.expected is none
 
   Attempt { is_confirmed: false }
 }
@@ -27,6 +28,7 @@ export fn Attempt.ordinary() -> Attempt {
 // Begins an attempt that only gives a number when it has reached it twice running.
 export fn Attempt.confirmed() -> Attempt {
   claim result.is_confirmed and result.pieces.is_empty() and result.held is none
+  claim result.expected is none
 
   Attempt { is_confirmed: true }
 }
@@ -35,11 +37,17 @@ export fn Attempt.confirmed() -> Attempt {
 // Barcode has them. If one is over 9, or they fail the check digit, every number is the wrong
 // carton.
 export fn Attempt.ordinary_expecting(digits: [u8; 13]) -> Attempt {
+  claim not result.is_confirmed and result.pieces.is_empty() and result.held is none
+  claim result.expected == digits
+
   Attempt { is_confirmed: false, expected: digits }
 }
 
 // The same for a confirmed attempt. It doesn't ask for a wrong carton's number to be confirmed.
 export fn Attempt.confirmed_expecting(digits: [u8; 13]) -> Attempt {
+  claim result.is_confirmed and result.pieces.is_empty() and result.held is none
+  claim result.expected == digits
+
   Attempt { is_confirmed: true, expected: digits }
 }
 
@@ -54,14 +62,30 @@ export fn Attempt.read(edit self, samples: [u16]) -> Barcode fails Refusal {
 
   claim if succeeds { ean13.has_right_check_digit(result.digits) }
   claim if succeeds { before.yields(finding, result.digits) }
-  claim @is_confirmed == before.is_confirmed
+  claim @is_confirmed == before.is_confirmed and @expected == before.expected
 
-  // A number that's yielded is given, unless it needs confirming. Either way, its sweeps are
-  // forgotten, so none of them can help to confirm it.
+  // No number but the expected one is given, and no carton is called wrong on less than a whole
+  // number.
+  claim if succeeds and before.expected is some(expected) {
+    every at in 0..13 { result.digits[at] == expected[at] }
+  }
+
+  claim if fails :wrong_carton {
+    any digits: Digits {
+      before.yields(finding, digits)
+        and ean13.has_right_check_digit(digits)
+        and before.expects_other_than(digits)
+    }
+  }
+
+  // A number that's yielded is given, unless it's the wrong carton or needs confirming. Either way,
+  // its sweeps are forgotten, so none of them can help to confirm it.
   claim every digits: Digits {
     if before.yields(finding, digits) {
       @pieces.is_empty()
-        and if not @is_confirmed or before.held == digits {
+        and if before.expects_other_than(digits) {
+          @held is none and fails :wrong_carton
+        } else if not @is_confirmed or before.held == digits {
           succeeds and result.digits == digits and @held is none
         } else if before.held is none {
           @held == digits and fails :needs_confirming
@@ -104,6 +128,10 @@ spec fn Attempt.yields(self, finding: Finding, digits: Digits) -> Bool {
     }
     :refused(_, _) => false
   }
+}
+
+spec fn Attempt.expects_other_than(self, digits: Digits) -> Bool {
+  @expected is some(expected) and any at in 0..13 { expected[at] != digits[at] }
 }
 
 // What one sweep gives by itself.

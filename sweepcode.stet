@@ -26,6 +26,7 @@ export fn read(samples: [u16]) -> Barcode fails Refusal {
   claim if succeeds { ean13.has_right_check_digit(result.digits) }
   claim if samples.size < 95 { fails :incomplete_sweep }
   claim never fails :needs_confirming
+  claim never fails :wrong_carton
 
   // A number is only given if no other came close, and no other label was seen.
   claim if succeeds { tally_of(samples).is_sure_of(result.digits) }
