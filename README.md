@@ -1,5 +1,5 @@
 # sweepcode
-A library for a barcode wand's C firmware. It turns one sweep of brightness samples into the 13 digits of an EAN-13 barcode, or says why it needs another sweep. It can also put a picker's retries together. It keeps no state of its own, and needs no heap.
+A library for a barcode wand's C firmware. It turns one sweep of brightness samples into the 13 digits of an EAN-13 barcode, or says why it needs another sweep. It can also put a picker's retries together, and say when it's the wrong carton. It keeps no state of its own, and needs no heap.
 
 ## Try it
 Build the library, and a demo that makes an attempt at a simulated label with a pen line:
@@ -43,6 +43,7 @@ The samples are evenly spaced in time, and higher is brighter, on any scale. Inc
 | `ambiguous` | Two readings are about equally believable, or the sweep crossed two different labels. In a confirmed attempt, it may also be that the number isn't the one that was held |
 | `bad_check_digit` | One reading is clearly the best, but its check digit is wrong |
 | `needs_confirming` | A confirmed attempt has a number, and will give it if it reaches the same one again. `sweepcode_read` never gives this |
+| `wrong_carton` | An attempt that expects a number has reached a different one. Nothing else gives this |
 
 `sweepcode_Refusal_advice` gives a sentence for the picker. The first three reasons are a best guess.
 
@@ -72,6 +73,23 @@ void on_trigger_released(const uint16_t *samples, size_t count) {
 A sweep that reads alone yields its number at once. A refused one counts if it shows one whole label with at least nine of its twelve symbols clear, and the latest four that count are remembered. A sweep takes about as long as it does alone.
 
 A *confirmed* attempt holds back the first number that it reaches, as `needs_confirming`, and gives it only if the next is the same. A different one is `ambiguous`, and is held instead. NOTES.md has the exact rules.
+
+## Expect a number
+If the firmware knows which number the picker was sent for, it can begin either kind of attempt with that.
+```c
+// The digits are as a read gives them: 13 from 0 to 9, not ASCII, with a 0 before a UPC-A's 12.
+// For example, {{4, 0, 0, 6, 3, 8, 1, 3, 3, 3, 9, 3, 1}}. The attempt keeps its own copy.
+void on_new_pick(const sweepcode_U8Array13 *digits, bool is_costly) {
+  if (is_costly) {
+    sweepcode_Attempt_confirmed_expecting(digits, &attempt);
+  } else {
+    sweepcode_Attempt_ordinary_expecting(digits, &attempt);
+  }
+}
+```
+Sweeps go to `sweepcode_Attempt_read`, as above. Any other number is refused as `wrong_carton`, at once even in a confirmed attempt. That forgets the sweeps and any held number, so the picker can turn to the right carton and sweep, with no new attempt. The expected number is given as usual, and is still expected afterwards. If the picker changes cartons between refused sweeps, damage can still hide the change, as above.
+
+A misprint is still `bad_check_digit`. Any 13 bytes are safe to pass, but if they fail the check digit or one is over 9, every number is the wrong carton. Expecting a number doesn't help to read it, so a misread of the right carton is called the wrong carton too.
 
 ## Limits
 These are accepted. A remedy for any of the first four would refuse more good sweeps, or double the time.
@@ -132,8 +150,10 @@ These hold of an attempt, whatever sweeps it's given. A sweep *plainly contradic
 - Any other number has every symbol clear in one of the remembered sweeps, and plainly contradicted in none. If a sweep that counts leaves such a number, it's yielded or called a bad check digit. Otherwise the sweep gets the reason that it does alone.
 - A sweep counts only if it has nine clear symbols, and its best look with margins has a steady stroke. What's then remembered is that sweep and up to three before it, but none that disagrees with it or came before one that does.
 - A sweep that doesn't count changes nothing, unless it's taken for two labels, and then everything is forgotten. It's taken for two if its best number is far enough ahead, and the best look at some place shows another label.
-- Once a number is yielded, the sweeps are forgotten. An ordinary attempt gives it at once.
+- Once a number is yielded, the sweeps are forgotten. An ordinary attempt gives it at once, unless it expects another.
 - A confirmed attempt gives a number only if it's the one that was last yielded and held. So it has been reached twice running, from separate sweeps.
+- An attempt that expects a number never gives a different one, and no sweep changes what it expects. That holds for any 13 bytes.
+- "Wrong carton" is the answer exactly when the attempt expects a number and yields a different one, which is whole and has the right check digit. Any held number is then forgotten.
 - A sweep and its mirror image get the same answer, and leave the attempt the same.
 
 The proofs about numbers start from the scores. Whether the right looks are taken, whether their scores and margins are a fair measure of the samples, and whether they're placed where the label is, are only tested. So are the symbols' bar patterns.
@@ -143,7 +163,7 @@ The proofs about numbers start from the scores. Whether the right looks are take
 - That a second label gets a look of its own.
 - That a damaged sweep counts at all, that two damaged labels are told apart, and that one label isn't taken for two.
 - That one sweep, even repeated, yields nothing that it wouldn't alone.
-- Which of the first three reasons is given, and the six sentences of advice.
+- Which of the first three reasons is given, and the seven sentences of advice.
 - That UPC-A reads, that light bars on a dark ground don't, and that a stroke which falters is nearly always refused.
 - How long a read takes, and how much stack it needs.
 
@@ -151,7 +171,7 @@ No real wand's sweeps have been tried. `stet test --scripts` runs the C callers 
 
 | In test/ | What it checks |
 |-|-|
-| hosts.sh | The demo's output |
+| hosts.sh | The demo's output, the reasons' values, and expecting a number from C |
 | garbage.sh | Nonsense is refused promptly, on a small stack, alone and in an attempt |
 | reads.sh, refusals.sh | Misreads, refusals and reasons, in 250 to 1,000 sweeps of each kind |
 | attempts.sh | Reads, misreads and refusals in 500 attempts of each kind, and that attempts at least halve the labels that a pen line or a tear leaves unread |
