@@ -1,4 +1,3 @@
-import arrays
 import ./reader/ean13
 import ./reader/helpers { digits_of }
 
@@ -155,7 +154,11 @@ test "a held number outlasts any refusal but a sweep across two labels" {
     == "needs_confirming ambiguous needs_confirming"
 }
 
-fn bytes_of(digits: Digits) -> [u8; 13] { arrays.map(digits, digit => u8(digit)) }
+fn bytes_of(digits: Digits) -> [u8; 13] {
+  var bytes: [u8; 13] = [0; 13]
+  for at, digit in digits { bytes[at] = digit }
+  bytes
+}
 
 fn expecting(digits: Digits, sweeps: [List<u16>]) -> Text {
   answers(Attempt.ordinary_expecting(bytes_of(digits)), sweeps).join(" ")
