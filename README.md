@@ -68,7 +68,7 @@ void on_trigger_released(const uint16_t *samples, size_t count) {
   // Beep or buzz, as above. The samples aren't needed any more.
 }
 ```
-**Begin a new attempt for each carton.** An attempt forgets its sweeps when a new one plainly disagrees with them. But the samples can't reveal a change of carton if damage hides every digit in which the two differ, and then the earlier carton's number may be given. Begin an attempt before its first sweep, and use it on one thread at a time.
+**Begin a new attempt for each carton.** An attempt forgets its sweeps when a new one plainly disagrees with them. But the samples can't reveal a change of carton if damage hides every digit in which the two differ, and then the earlier carton's number may be given, or rarely a mix of the two. Begin an attempt before its first sweep, and use it on one thread at a time.
 
 A sweep that reads alone yields its number at once. A refused one counts if it shows one whole label with at least nine of its twelve symbols clear, and the latest four that count are remembered. A sweep takes about as long as it does alone.
 
@@ -93,7 +93,7 @@ A misprint is still `bad_check_digit`. Any 13 bytes are safe to pass, but if the
 
 ## Limits
 These are accepted. A remedy for any of the first four would refuse more good sweeps, or double the time.
-- **A stroke that falters or skips can misread.** About 1 in 5,000 that nearly stop or turn back give a wrong number, and about 1 in 2,000 that turn back abruptly. So does about 1 in 2,500 that skips a few modules, as over a crease. A confirmed attempt guards against those.
+- **A stroke that falters or skips can misread.** About 1 in 5,000 that nearly stop or turn back give a wrong number, and about 1 in 2,000 that turn back abruptly. So does about 1 in 2,500 that skips a few modules, as over a crease. A confirmed attempt guards against those, unless the same thing happens on each sweep, as it can at a crease.
 - **A stroke from rest is refused more often.** That's about 2 in 100 decent sweeps, if the hand starts and stops 4 to 12 modules from the bars.
 - **A poor label can go unnoticed beside a good one,** whose number is then given. In simulated pairs, that happened for about 1 in 10 of the blurred, noisy, glaring or gouged labels. Of those that read alone, it was about 1 in 100 of the blurred or noisy ones, 1 in 10 of the gouged ones, and 1 in 1,000 of the glaring or scuffed ones. It didn't happen with two decent labels.
 - **A label whose end is covered by other print can misread,** about 1 time in 3,000.
@@ -130,37 +130,37 @@ It isn't meant for labels with light bars. They're refused if their dark ground 
 sweepcode.stet runs those stages on one sweep, and attempt.stet has the attempts.
 
 ## What's proved
-These hold of `read`, whatever the samples. A *look* is one attempt to score the symbols at one place in the sweep. A score is a misfit, so lower is better, and one of up to 900 is believable.
+These hold of `read`, whatever the samples. A read takes many *looks*, and each scores how badly every number fits one place in the sweep. Lower is better, and a score of up to 900 is *believable*.
 
 - A read always ends, never panics and never allocates.
 - A sweep and its mirror image give the same number, or the same reason.
 - A number that's returned has the check digit that the standard asks for, and no number that differs from it in just one digit does.
 - A number is given only if its best score is believable, and is at least 100 better than any other 13-digit number's in any look. That includes numbers that fail the check digit.
 - A number is given only if it's believable in a look that found a margin at each end. A look that didn't still counts against other numbers.
-- No number is given if the best look at any place shows another label, however many places there are. That's a look that's clearly another number, or that fits well and either differs in five digits or fits this number at least 100 worse. A look stops counting if a better one overlaps it.
-- A bad check digit is reported only if a number with a wrong one was that far ahead, with no other label.
+- No number is given if a second label was seen, however many labels the sweep crosses. One is *seen* if the best look at some place is believable and clearly another number. It's also seen if that look fits another number well, and this one differs in five digits or scores at least 100 worse.
+- A bad check digit is reported only if a number with a wrong one was at least 100 ahead, and no second label was seen.
 - A sweep is called ambiguous only if a second number really was within about 240 of the best, or was itself the best in some believable look.
-- The best reading is returned if it's believable, far enough ahead and has the right check digit, the best look that found both margins would give it too, and no believable look fits another number best.
+- A clear winner isn't refused. That's a number that's believable, far enough ahead and has the right check digit, both overall and in the best look with margins, when no believable look fits another number best.
 - A sweep of fewer than 95 samples is incomplete.
 
-These hold of an attempt, whatever sweeps it's given. A sweep *plainly contradicts* a symbol if every reading in every look, with that symbol put in, scores at least 120 worse than the best look with margins. That gap grows as the guards fit worse. A symbol is *clear* if all the others in its place are contradicted.
+These hold of an attempt that's been begun, whatever sweeps it's given. It *yields* a number when it reaches a whole one, which it may then give, hold back or call the wrong carton. A sweep *plainly contradicts* a symbol if every reading in every look, with that symbol put in, scores at least 120 worse than the best look with margins. That gap grows as the guards fit worse. A symbol is *clear* if all the others in its place are contradicted.
 
 - Its calls always end, never panic and never allocate.
 - A sweep that reads alone yields that number, whatever came before. Any number that's given has the right check digit.
 - Any other number has every symbol clear in one of the remembered sweeps, and plainly contradicted in none. If a sweep that counts leaves such a number, it's yielded or called a bad check digit. Otherwise the sweep gets the reason that it does alone.
-- A sweep counts only if it has nine clear symbols, and its best look with margins has a steady stroke. What's then remembered is that sweep and up to three before it, but none that disagrees with it or came before one that does.
-- A sweep that doesn't count changes nothing, unless it's taken for two labels, and then everything is forgotten. It's taken for two if its best number is far enough ahead, and the best look at some place shows another label.
+- A refused sweep counts only if it has at least nine clear symbols, and its best look with margins was judged a steady stroke. What's then remembered is that sweep and up to three before it, but none that disagrees with it or came before one that does.
+- A refused sweep that doesn't count changes nothing, unless it's taken for two labels. Then the sweeps and any held number are forgotten. It's taken for two if its best number is far enough ahead, and a second label was seen.
 - Once a number is yielded, the sweeps are forgotten. An ordinary attempt gives it at once, unless it expects another.
 - A confirmed attempt gives a number only if it's the one that was last yielded and held. So it has been reached twice running, from separate sweeps.
 - An attempt that expects a number never gives a different one, and no sweep changes what it expects. That holds for any 13 bytes.
 - "Wrong carton" is the answer exactly when the attempt expects a number and yields a different one, which is whole and has the right check digit. Any held number is then forgotten.
 - A sweep and its mirror image get the same answer, and leave the attempt the same.
 
-The proofs about numbers start from the scores. Whether the right looks are taken, whether their scores and margins are a fair measure of the samples, and whether they're placed where the label is, are only tested. So are the symbols' bar patterns.
+The proofs about numbers start from the scores. Taking the right looks, scoring them fairly, and judging their places, margins and steadiness are only tested. So are the symbols' bar patterns. It isn't proved that a number is the one on the label, even if it was confirmed or expected, or that a second label is always seen.
 
 ## What's only tested
 - That the number is the one on the label, and that a decent label reads at all, at any ordinary speed and whatever is beyond its margins.
-- That a second label gets a look of its own.
+- That a second label is seen. A poor one can be missed, and so can a good one if the speed changes sharply over it.
 - That a damaged sweep counts at all, that two damaged labels are told apart, and that one label isn't taken for two.
 - That one sweep, even repeated, yields nothing that it wouldn't alone.
 - Which of the first three reasons is given, and the seven sentences of advice.
