@@ -1,5 +1,5 @@
 import ./reader/ean13
-import ./reader/helpers { digits_of }
+import ./reader/helpers { blurred, digits_of }
 
 const a = digits_of("4006381333931")
 const b = digits_of("4006381333948")
@@ -232,6 +232,15 @@ test "a UPC-A label is expected by its 13 digits" {
   var attempt = Attempt.ordinary_expecting(bytes_of(upc))
   expect attempt.read(clean(upc)).digits == upc
   expect attempt.read(clean(a)) fails :wrong_carton
+}
+
+test "blur doesn't confirm another number, or make the right carton the wrong one" {
+  number = digits_of("4006381098878")
+  samples = blurred(number, 0.7)
+  sweeps = [each(samples, samples.reversed()), each(samples, samples.reversed())]
+  expect confirmed(sweeps) == "ambiguous ambiguous"
+  expect expecting(number, sweeps) == "ambiguous ambiguous"
+  expect confirmed_expecting(number, sweeps) == "ambiguous ambiguous"
 }
 
 // The model's labels are those three, and its sweeps have nothing wrong with them but blots.

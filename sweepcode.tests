@@ -1,6 +1,6 @@
 import random
 import ./reader/ean13 { Digits }
-import ./reader/helpers { digits_of }
+import ./reader/helpers { blurred, digits_of }
 
 const carton = digits_of("4006381333931")
 const other_carton = digits_of("9780306406157")
@@ -446,4 +446,23 @@ test "a label reads with a dark line and then a lamp, just beyond a narrow margi
   (paper, light) = each((1, 2), (1000, 2000), (1000, 65535))
   samples = sharp([0; 13], u16(paper), 0, margin: 3, pace: 1) + [0, u16(light)]
   expect read(samples).digits == [0; 13]
+}
+
+// Either way round, the sweep gives this number or is refused.
+fn is_never_misread(samples: [u16], number: Digits) -> Bool {
+  [copy samples, samples.reversed()].all(way => (read(way).digits catch _ { number }) == number)
+}
+
+test "a blurred label that ends in 7s and 8s gives its own number or a refusal" {
+  number = digits_of(each("4006381098878", "3358163528778", "7176100796778", "3759786426777"))
+  expect is_never_misread(blurred(number, F64(each(40..91)) / 100.0), number)
+}
+
+test "mild blur leaves 7s and 8s readable, and 1s and 2s too" {
+  number = digits_of(
+    each("4006381098878", "3358163528778", "7176100796778", "3759786426777", "4006381098212")
+  )
+
+  samples = blurred(number, 0.4)
+  expect read(each(samples, samples.reversed())).digits == number
 }
