@@ -466,3 +466,32 @@ test "mild blur leaves 7s and 8s readable, and 1s and 2s too" {
   samples = blurred(number, 0.4)
   expect read(each(samples, samples.reversed())).digits == number
 }
+
+// The last digits of a number, where true is an 8 and false is a 7. They have the thinnest bars.
+type Ending = List<Bool> where 1 <= it.size <= 12
+
+// Keeps the check digit right by changing the first digit.
+fn ending_with(digits: Digits, ending: Ending) -> Digits {
+  var number = digits
+  for at, is_eight in ending {
+    number[13 - ending.size + at] = if is_eight { 8 } else { 7 }
+  }
+
+  while not ean13.passes_check_digit(number) { number[0] = (number[0] + 1) % 10 }
+  number
+}
+
+type Hundredths = Int where 1 <= it <= 5
+
+test "a flawless label that's swept steadily is never misread, however blurred it is" (
+  digits: Digits,
+  ending: Ending?,
+  pace: Pace,
+  least_blur: Hundredths,
+) {
+  set_time_limit(120s)
+  number = if ending is some(last) { ending_with(digits, last) } else { with_check_digit(digits) }
+  for blur in least_blur..120 by 5 {
+    expect (read(blurred(number, F64(blur) / 100.0, pace)).digits catch _ { number }) == number
+  }
+}

@@ -55,6 +55,20 @@ static void badly_inked(Scene *scene) { scene->conditions.ink_spread = pick(scen
 static void pen_line(Scene *scene) { scene->conditions.pen_line = pick(scene, 1, 3); }
 static void torn(Scene *scene) { scene->conditions.tear = pick(scene, 1, 3); }
 
+// The number ends in three 7s or 8s. Blur makes their thin bars look like those of 1s and 2s, and
+// three such changes always pass the check digit.
+static void blurred_ending(Scene *scene) {
+  uint8_t *digits = scene->digits;
+  do {
+    random_number(&scene->dice, digits);
+    for (int at = 10; at < 12; at++) digits[at] = (uint8_t)pick(scene, 7, 9);
+    set_check_digit(digits);
+  } while (digits[12] != 7 && digits[12] != 8);
+
+  scene->label = print_label(digits);
+  blurred(scene);
+}
+
 static void jerky(Scene *scene) {
   scene->conditions.speed_change = pow(8, pick(scene, -1, 1));
   scene->conditions.wobble = pick(scene, 0.1, 0.3);
@@ -214,6 +228,7 @@ static const struct {
     {"from rest", from_rest},
     {"pen line", pen_line},
     {"torn", torn},
+    {"blurred 7/8", blurred_ending},
 };
 
 static void sweep_scene(const char *kind, Scene scene, Sweep *sweep) {

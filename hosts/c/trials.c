@@ -50,6 +50,7 @@ static const Trial trials[] = {
     {"from rest", 96, 100, any_reason, full},
     {"pen line", 27, 100, any_reason, full},
     {"torn", 27, 100, any_reason, full},
+    {"blurred 7/8", 33, 100, any_reason, full},
 };
 
 enum { trial_count = sizeof trials / sizeof *trials };
