@@ -18,11 +18,13 @@ None.
 13. Turning any of an attempt's sweeps round changes none of its answers.
 14. An attempt that expects a number never gives a different one.
 15. I'm only told "wrong carton" when the attempt has reached a whole number that passes its check digit and isn't the expected one.
+16. A flawless label that's swept steadily gives its own number or a refusal, however blurred it is.
 
 The owner accepts these exceptions, at the rates in README.md's limits: faltering or skipping strokes (rule 1), strokes from rest (rule 5) and poor second labels (rule 9). They aren't worth refusing more good sweeps, or doubling the time. The owner also accepts the few misreads that piecing adds (rules 1 and 10), and that sweeps across two pen-lined labels can piece together the number of one (rules 1 and 9). The warehouse has no labels with light bars.
 
 ## Other rules
 - A faint label is read if it's clear enough. Weak contrast is only given as the reason when nothing could be read.
+- Under blur, a 1 or a 2 may be in doubt where the bars are paler than the rest of the label's, since a blurred 7 or 8 looks just like that.
 - A label needs about three blank modules at each end. Other print, light and shadow beyond those are ignored, and so is a rest before or after the stroke.
 - A label may be refused if two of those three modules are dark, or if the stroke crosses an outer guard at under half the speed of the symbol beside it. It still counts as a second label.
 - A stroke that nearly stops or turns back in the middle of the bars is nearly always refused. It may still read if the falter is slight, or if it goes back far enough to cross the whole label again.

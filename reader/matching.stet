@@ -64,21 +64,47 @@ pub fn match_strip(
   jerk: F64 = 0.0,
   has_stretched_guard: Bool = false,
 ) -> Misfits? {
-  var shades = try rough_shades(brightness), bleed = typical_bleed
-  var misfits = compare(shades, bleed)
+  var shading = try rough_shading(brightness), bleed = typical_bleed
+  var misfits = compare(shading.shades, bleed)
   for _ in 0..2 {
     bars = strip_bars(rank(misfits).digits)
-    shades = try fitted_shades(brightness, bleed.expected_shades(bars), [1.0; strip_size])
-    bleed = fitted_bleed(shades, bars)
+    shading = try fitted_shading(brightness, bleed.expected_shades(bars), [1.0; strip_size])
+    bleed = fitted_bleed(shading.shades, bars)
     expected = bleed.expected_shades(bars)
-    shades = try fitted_shades(brightness, expected, trust_in(shades, expected))
-    misfits = compare(shades, bleed)
+    shading = try fitted_shading(brightness, expected, trust_in(shading.shades, expected))
+    misfits = compare(shading.shades, bleed)
   }
 
-  misfits.has_margins = not has_stretched_guard and not has_dark_margin(shades)
+  doubt_faded_symbols(edit misfits, shading.contrasts, bleed)
+  misfits.has_margins = not has_stretched_guard and not has_dark_margin(shading.shades)
   misfits.is_steady = jerk <= most_steady_jerk
   misfits.common = capped(F64(misfits.common) + misfit_of_one_module_jerk * squared(jerk))
   misfits
+}
+
+// A 7 has the same edges as a 1 if its bars grow or shrink by a module, and so has an 8 as a 2.
+const twins: [(Digit, Digit); 2] = [(1, 7), (2, 8)]
+
+// Blur makes a run of thin bars look like wider ones in paler ink, and the fitted levels follow
+// that. So where a blurred label has less contrast than it does elsewhere, a 1 or a 2 loses some
+// or all of its lead over its twin. The twin never gets ahead by this.
+fn doubt_faded_symbols(edit misfits: Misfits, contrasts: Strip, bleed: Bleed) {
+  var by_slot = [0.0; symbol_count]
+  for slot in 0..symbol_count {
+    by_slot[slot] = contrasts[margin + ean13.first_module(slot) + 3]
+  }
+
+  usual = by_slot[..].sum() / F64(symbol_count)
+
+  for slot, contrast in by_slot {
+    // Contrast that's a fifth below the usual costs a lead of 225, if the blur is 0.2.
+    doubt = capped(15_000.0 * max(0.95 - contrast / usual, 0.0) * max(bleed.blur() - 0.1, 0.0))
+    for edit choices in misfits.symbols[slot] {
+      for (wide, thin) in twins {
+        choices[thin] = min(choices[thin], max(choices[thin] - doubt, choices[wide]))
+      }
+    }
+  }
 }
 
 // In modules, of the three beside a guard. It allows for one speck.
@@ -103,6 +129,8 @@ fn strip_bars(digits: Digits) -> Bars {
 data Bleed { into_bar: F64, into_space: F64 }
 
 const typical_bleed = Bleed { into_bar: 0.15, into_space: 0.15 }
+
+fn Bleed.blur(self) -> F64 { (@into_bar + @into_space) / 2.0 }
 
 fn Bleed.expected_shade(self, bars: [Bool], at: Int) -> F64 {
   require 0 <= at < bars.size
@@ -132,9 +160,19 @@ fn unlike_neighbors(bars: [Bool], at: Int) -> F64 {
   if left and right { 2.0 } else if left or right { 1.0 } else { 0.0 }
 }
 
+// Each module's shade, and how much darker than the paper the ink is taken to be there.
+data Shading { shades: Strip = [0.0; strip_size], contrasts: Strip = [0.0; strip_size] }
+
+fn Shading.set(edit self, at: Int, brightness: F64, paper: F64, contrast: F64) {
+  require 0 <= at < strip_size
+
+  @shades[at] = (paper - brightness) / contrast
+  @contrasts[at] = contrast
+}
+
 // Takes the brightest module nearby for paper, and the darkest for ink.
-fn rough_shades(brightness: Strip) -> Strip? {
-  var shades = [0.0; strip_size]
+fn rough_shading(brightness: Strip) -> Shading? {
+  var shading = Shading {}
   for at in 0..strip_size {
     var ink = F64.infinity(), paper = 0.0
     for near in max(at - 6, 0)..min(at + 7, strip_size) {
@@ -143,17 +181,17 @@ fn rough_shades(brightness: Strip) -> Strip? {
     }
 
     if paper <= ink { return none }
-    shades[at] = (paper - brightness[at]) / (paper - ink)
+    shading.set(at, brightness[at], paper, paper - ink)
   }
 
-  shades
+  shading
 }
 
 // Finds the levels of paper and ink around each module, by a least-squares fit to a reading. A
 // wider window would lag behind glare. A narrower one would bend to suit the reading, and so hide
 // the doubt in it.
-fn fitted_shades(brightness: Strip, expected: Strip, trust: Strip) -> Strip? {
-  var shades = [0.0; strip_size]
+fn fitted_shading(brightness: Strip, expected: Strip, trust: Strip) -> Shading? {
+  var shading = Shading {}
   for at in 0..strip_size {
     var line = LineFit {}
     for near in max(at - 7, 0)..min(at + 8, strip_size) {
@@ -162,10 +200,10 @@ fn fitted_shades(brightness: Strip, expected: Strip, trust: Strip) -> Strip? {
 
     (paper, slope) = line.intercept_and_slope()
     if not (slope < 0.0) { return none }
-    shades[at] = (brightness[at] - paper) / slope
+    shading.set(at, brightness[at], paper, -slope)
   }
 
-  shades
+  shading
 }
 
 // A module that's far from its expected shade gets little say in the levels. Otherwise a gray
@@ -251,7 +289,7 @@ fn guard_error(shades: Strip, bleed: Bleed) -> F64 {
 // A scuff spoils one symbol and not the rest, so each symbol is judged by the ratio of its
 // choices' errors. Hence the logarithm. Errors well below `slight` all count as about perfect.
 fn misfit_for(squared_error: F64, bleed: Bleed) -> SymbolMisfit {
-  blur = (bleed.into_bar + bleed.into_space) / 2.0
+  blur = bleed.blur()
   one_wrong_module = squared(1.0 - 2.0 * blur) + 2.0 * squared(blur)
   slight = 0.15 * one_wrong_module
   capped(100.0 * (1.0 + squared_error / slight).ln())
