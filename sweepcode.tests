@@ -495,3 +495,17 @@ test "a flawless label that's swept steadily is never misread, however blurred i
     expect (read(blurred(number, F64(blur) / 100.0, pace)).digits catch _ { number }) == number
   }
 }
+
+test "one pen line or tear doesn't give a number that isn't in the bars" {
+  // The modules count from 1 at the first bar.
+  (text, first, last, level) = each(
+    ("7889508297180", 4, 4, 200),
+    ("2512342836622", 31, 32, 1000),
+    ("5369693736906", 37, 40, 200),
+  )
+
+  pace = each(3, 4, 10)
+  var samples = sharp(digits_of(text), 1000, 200, pace: pace)
+  samples[(10 + first) * pace..(11 + last) * pace].fill(u16(level))
+  expect is_never_misread(samples, digits_of(text))
+}
