@@ -27,6 +27,7 @@ The owner accepts these exceptions, at the rates in README.md's limits: falterin
 - Under blur, a 1 or a 2 may be in doubt where the bars are paler than the rest of the label's, since a blurred 7 or 8 looks just like that.
 - A label needs about three blank modules at each end. Other print, light and shadow beyond those are ignored, and so is a rest before or after the stroke.
 - A label may be refused if two of those three modules are dark, or if the stroke crosses an outer guard at under half the speed of the symbol beside it. It still counts as a second label.
+- A sweep is refused if its stroke seems to jerk by more than 0.3 modules and its guards don't fit either, since one pen line or tear can fake such a jerk. It still counts as a second label.
 - A stroke that nearly stops or turns back in the middle of the bars is nearly always refused. It may still read if the falter is slight, or if it goes back far enough to cross the whole label again.
 - A sweep that crosses the same number twice reads as that number, even in different light. It may be refused if the label is worn on one of the crossings.
 - A second label that's too worn to read alone still makes a sweep ambiguous, if it's plainly another number. That holds however many labels the sweep crosses, and however few digits differ.

@@ -54,6 +54,11 @@ const misfit_of_one_module_jerk = 600.0
 // The doubts beside those get a sweep refused, but another sweep could fill them in.
 const most_steady_jerk = 0.3
 
+// A hand that jerks still crosses the guards where its stroke says. If they don't fit, the jerk is
+// likelier a mark that hid a landmark: the symbols after it are stretched into others, and a guard
+// is squeezed to make room. Such a look hasn't found the whole label, however clear those are.
+const most_jerky_guard_misfit = 120
+
 // Matches the symbols to a strip, from left to right. A rough reading shows which modules are bars,
 // and that gives better measures of the lighting and the blur for the next one.
 //
@@ -76,8 +81,10 @@ pub fn match_strip(
   }
 
   doubt_faded_symbols(edit misfits, shading.contrasts, bleed)
-  misfits.has_margins = not has_stretched_guard and not has_dark_margin(shading.shades)
   misfits.is_steady = jerk <= most_steady_jerk
+  has_misplaced_guard = not misfits.is_steady and misfits.common > most_jerky_guard_misfit
+  misfits.has_margins =
+    not (has_stretched_guard or has_misplaced_guard or has_dark_margin(shading.shades))
   misfits.common = capped(F64(misfits.common) + misfit_of_one_module_jerk * squared(jerk))
   misfits
 }

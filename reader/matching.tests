@@ -45,3 +45,10 @@ test "a margin may have one dark module, but not two" {
   brightness[outer] = 500.0
   expect match_strip(brightness)?.has_margins == false
 }
+
+test "a look may have a jerk or a spoiled guard, but doesn't find a whole label with both" {
+  (jerk, is_spoiled) = each((0.31, false), (0.3, true), (0.31, true))
+  var brightness = strip_of(carton)
+  if is_spoiled { brightness[margin + 47] = 500.0 }
+  expect match_strip(brightness, jerk)?.has_margins == (jerk <= 0.3 or not is_spoiled)
+}

@@ -15,9 +15,6 @@ static inline bool is_known_misread(uint64_t seed) {
   // symbols into other digits that happen to pass the check. README.md lists this as a limit.
   case 1857024525635444736:
   case 8480445884294815744:
-  // Torn. The tear is beside the middle guard. The right half is read one symbol along, with the
-  // last guard and its margin for a 6. It was misread before this kind was added.
-  case 6693005206791280640:
     return true;
   default:
     return false;
