@@ -243,6 +243,15 @@ test "blur doesn't confirm another number, or make the right carton the wrong on
   expect confirmed_expecting(number, sweeps) == "ambiguous ambiguous"
 }
 
+const another = digits_of("5901234123457")
+
+test "a second label with three blots makes a sweep ambiguous, and an attempt forget" {
+  pair = blotted(each(another, b), [3, 6, 10]) + clean(a)
+  samples = each(pair, pair.reversed())
+  expect read(samples) fails :ambiguous
+  expect confirmed([clean(a), samples, clean(a)]) == "needs_confirming ambiguous needs_confirming"
+}
+
 // The model's labels are those three, and its sweeps have nothing wrong with them but blots.
 type Carton = first | second | misprinted
 type Spot = early | middle | twelfth | last
