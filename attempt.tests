@@ -1,5 +1,5 @@
 import ./reader/ean13
-import ./reader/helpers { blurred, digits_of }
+import ./reader/helpers { blurred, digits_of, with_check_digit }
 
 const a = digits_of("4006381333931")
 const b = digits_of("4006381333948")
@@ -250,6 +250,33 @@ test "a second label with three blots makes a sweep ambiguous, and an attempt fo
   samples = each(pair, pair.reversed())
   expect read(samples) fails :ambiguous
   expect confirmed([clean(a), samples, clean(a)]) == "needs_confirming ambiguous needs_confirming"
+}
+
+// A digit that has a symbol, counting the 13 from 1.
+type Printed = Int where 2 <= it <= 13
+
+test "a label with up to three blots is a second label if they leave a difference showing" (
+  digits: Digits,
+  changed: Printed,
+  other_digits: Digits?,
+  blots: [Printed; 3],
+  is_turned: Bool,
+) {
+  // It's either the same number with one digit and the check digit changed, or any other.
+  number = with_check_digit(digits)
+  var neighbor = copy number
+  neighbor[changed - 1] = (neighbor[changed - 1] + 1) % 10
+  other = with_check_digit(other_digits else neighbor)
+
+  damaged = blotted(other, blots[..].map(digit => Int(digit)), pace: 3)
+  samples = clean(number) + if is_turned { damaged.reversed() } else { damaged }
+  if other == number { expect read(samples).digits == number }
+  for digit in 2..14 {
+    if not blots.has(digit) and other[digit - 1] != number[digit - 1] {
+      expect read(samples) fails :ambiguous
+      return
+    }
+  }
 }
 
 // The model's labels are those three, and its sweeps have nothing wrong with them but blots.

@@ -1,6 +1,6 @@
 import random
 import ./reader/ean13 { Digits }
-import ./reader/helpers { blurred, digits_of }
+import ./reader/helpers { blurred, digits_of, with_check_digit }
 
 const carton = digits_of("4006381333931")
 const other_carton = digits_of("9780306406157")
@@ -34,12 +34,6 @@ const lamp: List<u16> = List.filled(40, u16(4095))
 
 fn outcome(samples: [u16]) -> Text {
   "{read(samples).digits.map(digit => Int(digit))}" catch refusal { "{refusal}" }
-}
-
-fn with_check_digit(digits: Digits) -> Digits {
-  var checked = digits
-  while not ean13.passes_check_digit(checked) { checked[12] = (checked[12] + 1) % 10 }
-  checked
 }
 
 test "any number reads, in either direction" (digits: Digits) {

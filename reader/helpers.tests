@@ -7,6 +7,12 @@ pub fn digits_of(text: Str) -> Digits {
   digits
 }
 
+pub fn with_check_digit(digits: Digits) -> Digits {
+  var checked = digits
+  while not ean13.passes_check_digit(checked) { checked[12] = (checked[12] + 1) % 10 }
+  checked
+}
+
 // A look in which the guards and the digits' own symbols have this misfit each, and the rest 500.
 pub fn look_at(digits: Digits, misfit: ranking.SymbolMisfit = 0) -> Misfits {
   var look = Misfits { common: misfit, symbols: [[[500; 10]; 3]; 12] }
