@@ -30,7 +30,7 @@ The owner accepts these exceptions, at the rates in README.md's limits: falterin
 - A sweep is refused if its stroke seems to jerk by more than 0.3 modules and its guards don't fit either, since one pen line or tear can fake such a jerk. It still counts as a second label.
 - A stroke that nearly stops or turns back in the middle of the bars is nearly always refused. It may still read if the falter is slight, or if it goes back far enough to cross the whole label again.
 - A sweep that crosses the same number twice reads as that number, even in different light. It may be refused if the label is worn on one of the crossings.
-- A second label that's too worn to read alone still makes a sweep ambiguous, if it's plainly another number. That holds however many labels the sweep crosses, and however few digits differ.
+- A second label that's too worn to read alone still makes a sweep ambiguous, if it's plainly another number. That holds however many labels the sweep crosses, and however few digits differ. It's enough that eight of its symbols are clear, as under three blots, and that one of those differs.
 - In a sweep across more than eight labels, a poor look at one of them can make it ambiguous, even if they're all the same. That's about 3 in 100 sweeps across ten, and 1 in 4 across twenty.
 - A UPC-A label reads as 13 digits that start with 0. Light bars on a dark ground aren't read, if that ground shows at both ends. Without it, they can be exactly another label's bars.
 - A sweep of fewer than 95 samples, or of none, is an incomplete sweep.

@@ -42,6 +42,9 @@ pub fn Impression.doubts(self) -> Int {
 // With more doubts, too little of a label is clear for it to count.
 const most_doubts = 3
 
+// A damaged symbol fits about this much worse than a believable one, which isn't the others' fault.
+pub const misfit_of_a_doubt = 200
+
 pub fn Impression.is_mostly_clear(self) -> Bool { @doubts() <= most_doubts }
 
 // Each slot has a symbol that both allow. It needn't be clear in either.
@@ -149,7 +152,7 @@ pub data Fit { misfit: Misfit, common: SymbolMisfit }
 
 // The worse a look is, the further behind a symbol has to be. That's judged by the guards and the
 // stroke, which blur and noise spoil but damage to another symbol doesn't.
-fn Fit.rules_out(self, score: Int) -> Bool { score >= @misfit + 120 + @common / 4 }
+pub fn Fit.rules_out(self, score: Int) -> Bool { score >= @misfit + 120 + @common / 4 }
 
 pub fn SymbolScores.impression(self, best: Fit) -> Impression {
   claim if best.misfit <= 13_000 { result.is_of(@looks, best.misfit + 120 + best.common / 4) }

@@ -1,8 +1,8 @@
 // Tells one label from another by where it was seen, to notice a sweep that crosses two of them.
 
-import ./ean13 { Digits }
-import ./impression { Fit, Impression, SymbolScores }
-import ./ranking { Misfits, Ranking }
+import ./ean13 { Digits, Slot, symbol_count, symbol_in, symbol_kinds }
+import ./impression { Fit, Impression, SymbolScores, misfit_of_a_doubt }
+import ./ranking { Misfits, Ranking, most_misfit }
 
 // The times at which a label's bars start and end.
 pub data Extent { start: F64, end: F64 }
@@ -14,14 +14,42 @@ pub data Sighting { misfits: Misfits, ranking: Ranking, extent: Extent }
 
 // The rule for a second label, which the code doesn't share. The look is believable, and either
 // it's clearly another number, or it fits well and is unlike this one: in five digits, or by a
-// misfit of 100.
+// misfit of 100. Or else eight of its symbols stand out, and one that does isn't this number's.
 pub spec fn Sighting.shows_other_than(self, digits: Digits) -> Bool {
   Ranking { digits: shown, misfit, rival } = @ranking
   unlike = range_list(0, 13).count(at => shown[at] != digits[at])
   (misfit <= 900 and rival >= misfit + 50 and shown != digits)
     or (misfit <= 600 and unlike >= 5)
     or (misfit <= 600 and @misfits.of(digits) >= misfit + 100 and shown != digits)
+    or (@shows_eight_symbols() and @stands_out_against(digits))
 }
+
+spec fn Sighting.stands_out_against(self, digits: Digits) -> Bool {
+  any slot in 0..12 {
+    @stands_out(slot) and symbol_in(@ranking.digits, slot) != symbol_in(digits, slot)
+  }
+}
+
+// In this slot, the look's best reading has the lead that makes a symbol clear to an attempt.
+spec fn Sighting.stands_out(self, slot: Slot) -> Bool {
+  own = symbol_in(@ranking.digits, slot)
+  every other in 0..30 {
+    other == own
+      or @misfits.of_symbol(slot, other)
+        >= @misfits.of_symbol(slot, own) + 120 + @misfits.common / 4
+  }
+}
+
+spec fn Sighting.shows_eight_symbols(self) -> Bool {
+  @ranking.misfit <= 1700 and range_list(0, 12).count(slot => @stands_out(slot)) >= 8
+}
+
+// The look fits another number best, and it's believable, or would be but for some damage.
+pub spec fn Sighting.suggests_other_than(self, digits: Digits) -> Bool {
+  @is_credible() and @ranking.digits != digits
+}
+
+spec fn Sighting.is_credible(self) -> Bool { @ranking.misfit <= 900 or @shows_eight_symbols() }
 
 // Whether another look at some of the same samples fits better. The earlier one wins a tie.
 pub spec fn is_outdone(looks: [Sighting], at: Int) -> Bool {
@@ -39,14 +67,52 @@ pub spec fn is_outdone(looks: [Sighting], at: Int) -> Bool {
 // half of the lead that would get it read.
 fn Sighting.is_clear(self) -> Bool { @ranking.rival - @ranking.misfit >= 50 }
 
+fn Sighting.fit(self) -> Fit { Fit { misfit: @ranking.misfit, common: @misfits.common } }
+
+fn Sighting.has_clear_symbol(self, slot: Slot) -> Bool {
+  claim result == @stands_out(slot)
+
+  own = symbol_in(@ranking.digits, slot)
+  outside = @ranking.misfit - @misfits.of_symbol(slot, own)
+  for other in 0..symbol_kinds {
+    if other != own and not @fit().rules_out(outside + @misfits.of_symbol(slot, other)) {
+      return false
+    }
+  }
+
+  true
+}
+
+// That's one more than a sweep that counts may have, since three blots can put a fourth symbol in
+// doubt.
+const most_doubts = 4
+
+// Damage can make a label unbelievable as a whole, and leave most of its symbols clear.
+fn Sighting.is_clear_apart_from_damage(self) -> Bool {
+  claim result == @shows_eight_symbols()
+
+  if @ranking.misfit > most_misfit + misfit_of_a_doubt * most_doubts { return false }
+
+  var clear = 0
+  for slot in 0..symbol_count {
+    if @has_clear_symbol(slot) { clear += 1 }
+  }
+
+  clear >= symbol_count - most_doubts
+}
+
+fn Sighting.is_whole_label(self) -> Bool {
+  @ranking.is_believable() and (@is_clear() or @ranking.misfit <= 600)
+}
+
 // Anything less may be just other print.
-fn Sighting.is_label(self) -> Bool { @is_clear() or @ranking.misfit <= 600 }
+fn Sighting.is_label(self) -> Bool { @is_whole_label() or @is_clear_apart_from_damage() }
 
 // Whether this is a label with some other number. Wear may leave a few digits of a well-fitting
 // label in doubt, but not five, and its doubt about one digit doesn't excuse a plain difference in
 // another.
 fn Sighting.contradicts(self, digits: Digits) -> Bool {
-  claim if @ranking.misfit <= 900 { result == @shows_other_than(digits) }
+  claim result == @shows_other_than(digits)
 
   var unlike = 0
   for at, digit in digits {
@@ -54,15 +120,29 @@ fn Sighting.contradicts(self, digits: Digits) -> Bool {
   }
 
   is_plain = @is_clear() or @misfits.total(digits) - @ranking.misfit >= 100
-  @is_label() and unlike >= if is_plain { 1 } else { 5 }
+  (@is_whole_label() and unlike >= if is_plain { 1 } else { 5 })
+    or (@is_clear_apart_from_damage() and @clearly_differs_from(digits))
+}
+
+fn Sighting.clearly_differs_from(self, digits: Digits) -> Bool {
+  claim result == @stands_out_against(digits)
+
+  for slot in 0..symbol_count {
+    if symbol_in(@ranking.digits, slot) != symbol_in(digits, slot) and @has_clear_symbol(slot) {
+      return true
+    }
+  }
+
+  false
 }
 
 // What this look alone says of each symbol, if it's of a label.
 fn Sighting.impression(self) -> Impression? {
+  if not @is_label() { return none }
+
   var scores = SymbolScores()
   scores.add(@misfits)
-  seen = scores.impression(Fit { misfit: @ranking.misfit, common: @misfits.common })
-  if @is_label() or seen.is_mostly_clear() { seen } else { none }
+  scores.impression(@fit())
 }
 
 const most_places = 8
@@ -84,23 +164,22 @@ pub type Sightings {
   // This is only there for the claims, and takes no memory.
   pub readonly history: ProofOnly<List<Sighting>> = proof_only([]),
 }
-  // What's kept is a believable look that was really taken.
+  // What's kept is a credible look that was really taken.
   claim every place in @places {
     if place is some(seen) {
-      seen.ranking.misfit <= 900 and any look in @history { identical(look, seen) }
+      seen.is_credible() and any look in @history { identical(look, seen) }
     }
   }
   claim every digits: Digits {
     if @crowded_out.contradicts(digits) {
-      any look in @history { look.ranking.misfit <= 900 and look.ranking.digits != digits }
+      any look in @history { look.suggests_other_than(digits) }
     }
   }
   // A look is only dropped for a better one, or if it can't be a label.
   claim every at, look in @history { is_outdone(@history, at) or @remembers(look) }
 
 spec fn Sightings.remembers(self, look: Sighting) -> Bool {
-  look.ranking.misfit > 900
-    or not look.is_label()
+  not look.is_label()
     or @crowded_out is :several
     or @crowded_out == :only(look.ranking.digits)
     or any place in @places { place is some(seen) and identical(seen, look) }
@@ -114,7 +193,7 @@ pub fn Sightings.add(edit self, look: Sighting) {
   Sighting { ranking, extent, .. } = look
   at = @place_for(extent)
   @history = proof_only(@history + [look])
-  if not ranking.is_believable() { return }
+  if not ranking.is_believable() and not look.is_clear_apart_from_damage() { return }
 
   if @places[at] is some(seen) {
     if seen.extent.overlaps(extent) {
@@ -161,7 +240,7 @@ pub fn Sightings.has_other_label(self, digits: Digits) -> Bool {
 
   // Nor is one made up.
   claim if result {
-    any look in @history { look.ranking.misfit <= 900 and look.ranking.digits != digits }
+    any look in @history { look.suggests_other_than(digits) }
   }
 
   @crowded_out.contradicts(digits)

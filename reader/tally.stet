@@ -1,7 +1,7 @@
 // Weighs all the looks that were taken at a sweep, and decides whether to trust the best reading.
 
 import ./ean13 { Digits, has_right_check_digit, passes_check_digit }
-import ./impression { Fit, Impression, SymbolScores }
+import ./impression { Fit, Impression, SymbolScores, misfit_of_a_doubt }
 import ./ranking { Misfits, Ranking, merge, most_misfit, rank }
 import ./refusal { Refusal }
 import ./sightings { Extent, Sighting, Sightings, is_outdone }
@@ -85,9 +85,9 @@ pub spec fn Tally.is_close_call(self, digits: Digits) -> Bool {
   }
 }
 
-// Some believable look fits another number best.
+// Some look that's believable, or has eight clear symbols, fits another number best.
 pub spec fn Tally.has_seen_other_than(self, digits: Digits) -> Bool {
-  any look in @looks { rank(look).misfit <= 900 and rank(look).digits != digits }
+  any look in @sightings.history { look.suggests_other_than(digits) }
 }
 
 // The look fits some number well, and these digits much worse, however few of them differ.
@@ -204,9 +204,6 @@ pub fn Tally.verdict(self) -> Digits fails Refusal {
 
 // What a refused sweep is worth to an attempt.
 pub type Salvage = nothing | one_label(Impression) | two_labels
-
-// A damaged symbol fits about this much worse than a believable one, which isn't the others' fault.
-const misfit_of_a_doubt = 200
 
 // The impression is measured from the best look that has both margins, and its stroke is steady.
 pub spec fn Tally.gives(self, seen: Impression) -> Bool {

@@ -53,8 +53,24 @@ test "a much worse look at the same bars isn't a second label" {
   expect verdict_on([look_at(other_carton, 40), look_at(carton)], 10.0) == carton
 }
 
-test "an unbelievable look doesn't spoil a good one" {
-  expect verdict_on([look_at(other_carton, 80), look_at(carton)], 500.0) == carton
+test "an unbelievable look doesn't spoil a good one, unless eight of its symbols are clear" {
+  poor = look_at(other_carton, 80)
+  expect verdict_on([blotted(poor, [0, 1, 3, 8, 9]), look_at(carton)], 500.0) == carton
+  expect verdict_on([blotted(poor, [0, 1, 3, 8]), look_at(carton)], 500.0) fails :ambiguous
+  expect verdict_on([poor, look_at(carton)], 500.0) fails :ambiguous
+  expect verdict_on([look_at(other_carton, 131), look_at(carton)], 500.0) == carton
+}
+
+test "a damaged label is only another if one of its clear symbols differs" {
+  damaged = look_at(misprint, 60)
+  expect verdict_on([blotted(damaged, [1, 3, 8]), look_at(carton)], 500.0) == carton
+  expect verdict_on([blotted(damaged, [1, 3, 9]), look_at(carton)], 500.0) fails :ambiguous
+}
+
+test "a damaged label isn't forgotten, however many good ones come after it" {
+  var looks = List.filled(20, look_at(carton))
+  looks[each(0..20)] = blotted(look_at(other_carton, 60), [1, 3, 8])
+  expect verdict_on(looks, 500.0) fails :ambiguous
 }
 
 test "a second label isn't hidden by a doubtful look at the first" {
