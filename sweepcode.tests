@@ -503,3 +503,28 @@ test "one pen line or tear doesn't give a number that isn't in the bars" {
   samples[(10 + first) * pace..(11 + last) * pace].fill(u16(level))
   expect is_never_misread(samples, digits_of(text))
 }
+
+// The pace changes all at once, at the end of this many of the label's modules.
+fn with_jump(digits: Digits, first_pace: Size, modules: Size, last_pace: Size) -> List<u16> {
+  before = sharp(digits, 1000, 200, pace: first_pace)
+  after = sharp(digits, 1000, 200, pace: last_pace)
+  before[..(11 + modules) * first_pace] + after[(11 + modules) * last_pace..]
+}
+
+test "a flawless label is a second label, though the speed changes sharply over it" {
+  number = digits_of("9016160261923")
+  second = with_jump(number, 3, 51, 9)
+  expect read(second).digits == number
+
+  different = sharp(carton, 1000, 200, pace: 3) + second
+  samples = each(different, different.reversed())
+  expect read(samples) fails :ambiguous
+
+  var expected: [u8; 13] = [0; 13]
+  for at, digit in each(carton, number) { expected[at] = digit }
+  var attempt = Attempt.ordinary_expecting(expected)
+  expect attempt.read(samples) fails :ambiguous
+
+  same = sharp(number, 1000, 200, pace: 3) + second
+  expect read(each(same, same.reversed())).digits == number
+}
