@@ -528,3 +528,31 @@ test "a flawless label is a second label, though the speed changes sharply over 
   same = sharp(number, 1000, 200, pace: 3) + second
   expect read(each(same, same.reversed())).digits == number
 }
+
+// A flawless label, crossed at one pace and then suddenly at another.
+data Crossing { digits: Digits, first_pace: Pace, modules: Module, last_pace: Pace }
+
+fn Crossing.samples(self) -> List<u16> {
+  with_jump(with_check_digit(@digits), 2 * @first_pace, @modules, 2 * @last_pace)
+}
+
+fn number_in(samples: [u16]) -> Digits? {
+  read(samples).digits catch _ { none }
+}
+
+test "two different labels that each read alone are ambiguous together, at any speeds" (
+  first: Crossing,
+  second: Crossing,
+) {
+  set_time_limit(120s)
+  one = number_in(first.samples()) else return
+  other = number_in(second.samples()) else return
+  if one == other { return }
+
+  // Either label may be upside down.
+  for before in [first.samples(), first.samples().reversed()] {
+    for after in [second.samples(), second.samples().reversed()] {
+      expect read(before + after) fails :ambiguous
+    }
+  }
+}
