@@ -11,7 +11,7 @@ None.
 6. No samples, however senseless, hang or crash the wand.
 7. When a sweep fails, I'm told why.
 8. A decent label reads, however bright or dark it is beyond its margins.
-9. A sweep across two different labels that would each read alone is refused, however differently they're lit.
+9. A sweep across two different labels that would each read alone is refused, however differently they're lit, and at any speeds.
 10. No change makes any kind of sweep misread more often.
 11. A number that's pieced from several sweeps has every symbol clear in one of them, and plainly contradicted in none.
 12. A confirmed attempt only gives a number that it has reached twice running, from separate sweeps.

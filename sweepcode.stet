@@ -6,12 +6,12 @@ part attempt, reader/direction/read
 
 import ./reader/diagnosis { diagnose }
 import ./reader/ean13
-import ./reader/edges { Filter, find_edges }
+import ./reader/edges { Edges, Filter, find_edges }
 import ./reader/matching { match_strip, measure }
 import ./reader/patches { least_patch }
 import ./reader/refusal { Refusal }
 import ./reader/sightings { Extent }
-import ./reader/stroke { Stroke, Suddenness, follow }
+import ./reader/stroke { Stroke, Suddenness, follow, second_choice }
 import ./reader/sweep { Sweep }
 import ./reader/tally { Tally }
 
@@ -103,11 +103,18 @@ fn look_through(edit tally: Tally, sweep: Sweep, filter: Filter) {
 
     // A filter for faint bars finds only noise in the bolder parts, and following that is slow.
     is_suited = filter.noise >= least_noise / 2.0 * batch.least_contrast
-    if is_suited and follow(batch) is some(stroke) {
-      look_along_variants(edit tally, sweep, stroke)
-    }
-
+    if is_suited { look_at_batch(edit tally, sweep, batch) }
     from = batch.next_batch else return
+  }
+}
+
+fn look_at_batch(edit tally: Tally, sweep: Sweep, batch: Edges) {
+  claim has_gathered(tally, old tally)
+
+  steadiest = follow(batch)
+  if steadiest is some(stroke) { look_along_variants(edit tally, sweep, stroke) }
+  if second_choice(batch, steadiest) is some(stroke) {
+    look_along_variants(edit tally, sweep, stroke)
   }
 }
 
@@ -138,9 +145,9 @@ fn look_along(edit tally: Tally, sweep: Sweep, stroke: Stroke) {
 
   extent = Extent { start: stroke.time_at(0.0), end: stroke.time_at(F64(ean13.label_modules)) }
   jerk = stroke.worst_jerk().size
-  is_stretched = stroke.has_stretched_guard()
+  is_suspect = stroke.is_second_choice or stroke.has_stretched_guard()
   var strip = measure(sweep, stroke)
-  if match_strip(strip, jerk, is_stretched) is some(look) { tally.add(look, extent) }
+  if match_strip(strip, jerk, is_suspect) is some(look) { tally.add(look, extent) }
   strip[..].reverse()
-  if match_strip(strip, jerk, is_stretched) is some(look) { tally.add(look, extent) }
+  if match_strip(strip, jerk, is_suspect) is some(look) { tally.add(look, extent) }
 }

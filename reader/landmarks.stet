@@ -39,16 +39,63 @@ pub data Landmarks { times: [F64; span_count + 1], places: [F64; span_count + 1]
 // label has more edges than that, so two can't start there.
 pub fn find_landmarks(edges: Edges) -> Landmarks? {
   var steadiest: Route? = none
-  for start in 1..min(turns_between_batches + 2, edges.count) by 2 {
+  for start in 1..end_of_starts(edges) by 2 {
     for route in routes_from(edges, u8(start)) { keep_steadier(edit steadiest, route) }
   }
 
   landmarks_along(try steadiest, edges)
 }
 
+// Finds a label with no bars added or hidden, by just counting edges. A sharp change of speed can
+// make the search above miss it, from one end and not from the other, or beside other bars. So this
+// goes by the guards, and not by the speed.
+pub fn count_landmarks(edges: Edges) -> Landmarks? {
+  var evenest: Route? = none, least = F64.infinity()
+  for start in 1..end_of_starts(edges) by 2 {
+    route = counted_route(edges, u8(start)) else continue
+    unevenness = guard_unevenness(route, edges)
+    if unevenness < least {
+      evenest = route
+      least = unevenness
+    }
+  }
+
+  landmarks_along(try evenest, edges)
+}
+
+fn end_of_starts(edges: Edges) -> Int { min(turns_between_batches + 2, edges.count) }
+
+fn Route.new(start: EdgeIndex) -> Route {
+  Route { landmarks: [start; span_count + 1], pace: 0.0, strain: 0.0 }
+}
+
+fn counted_route(edges: Edges, start: EdgeIndex) -> Route? {
+  var route = Route(start)
+  for span in 0..span_count { route = try extend(route, edges, span, 0) }
+  if route.strain < most_strain { route } else { none }
+}
+
+// A guard's bars and spaces should all be the same width.
+fn guard_unevenness(route: Route, edges: Edges) -> F64 {
+  times = edges.times
+  var total = 0.0
+  for span in guard_spans {
+    for edge in Int(route.landmarks[span]) + 1..Int(route.landmarks[span + 1]) {
+      total += squared_change(times[edge] - times[edge - 1], times[edge + 1] - times[edge])
+    }
+  }
+
+  total
+}
+
+fn squared_change(before: F64, after: F64) -> F64 {
+  change = 2.0 * (after - before) / (after + before)
+  change * change
+}
+
 fn routes_from(edges: Edges, start: EdgeIndex) -> Routes {
   var routes: Routes = [none; 2 * most_odd_bars + 1]
-  routes[most_odd_bars] = Route { landmarks: [start; span_count + 1], pace: 0.0, strain: 0.0 }
+  routes[most_odd_bars] = Route(start)
   for span in 0..span_count {
     routes = extend_all(routes, edges, span)
     if routes.all(route => route is none) { break }
@@ -93,14 +140,10 @@ fn extend(route: Route, edges: Edges, span: Span, added: Int) -> Route? {
     return none
   }
 
-  change = if span == 0 { 0.0 } else { 2.0 * (pace - route.pace) / (pace + route.pace) }
+  change = if span == 0 { 0.0 } else { squared_change(route.pace, pace) }
   var landmarks = route.landmarks
   landmarks[span + 1] = u8(to)
-  Route {
-    landmarks,
-    pace,
-    strain: route.strain + change * change + strain_per_bar * F64(added.abs()),
-  }
+  Route { landmarks, pace, strain: route.strain + change + strain_per_bar * F64(added.abs()) }
 }
 
 fn landmarks_along(route: Route, edges: Edges) -> Landmarks {

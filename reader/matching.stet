@@ -62,13 +62,9 @@ const most_jerky_guard_misfit = 120
 // Matches the symbols to a strip, from left to right. A rough reading shows which modules are bars,
 // and that gives better measures of the lighting and the blur for the next one.
 //
-// `jerk` is the size of the stroke's worst jerk. Returns none if the strip is too unlike a label to
-// measure.
-pub fn match_strip(
-  brightness: Strip,
-  jerk: F64 = 0.0,
-  has_stretched_guard: Bool = false,
-) -> Misfits? {
+// `jerk` is the size of the stroke's worst jerk. If the stroke is suspect, its margins don't count.
+// Returns none if the strip is too unlike a label to measure.
+pub fn match_strip(brightness: Strip, jerk: F64 = 0.0, is_suspect: Bool = false) -> Misfits? {
   var shading = try rough_shading(brightness), bleed = typical_bleed
   var misfits = compare(shading.shades, bleed)
   for _ in 0..2 {
@@ -83,8 +79,7 @@ pub fn match_strip(
   doubt_faded_symbols(edit misfits, shading.contrasts, bleed)
   misfits.is_steady = jerk <= most_steady_jerk
   has_misplaced_guard = not misfits.is_steady and misfits.common > most_jerky_guard_misfit
-  misfits.has_margins =
-    not (has_stretched_guard or has_misplaced_guard or has_dark_margin(shading.shades))
+  misfits.has_margins = not (is_suspect or has_misplaced_guard or has_dark_margin(shading.shades))
   misfits.common = capped(F64(misfits.common) + misfit_of_one_module_jerk * squared(jerk))
   misfits
 }

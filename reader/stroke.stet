@@ -1,7 +1,7 @@
 // Follows the hand's changing speed across a label, to learn when the wand was over each module.
 
 import ./edges { Edges }
-import ./landmarks { Span, find_landmarks, span_count }
+import ./landmarks { Span, count_landmarks, find_landmarks, span_count }
 
 // A landmark that's out of line by no more than this many modules can't change a digit.
 const least_jerk = 0.2
@@ -14,6 +14,8 @@ pub type Stroke {
   times: [F64; span_count + 1],
   places: [F64; span_count + 1],
   lurch: Lurch? = none,
+  // It isn't the steadiest stroke across these bars, so it's only good for finding other numbers.
+  pub readonly is_second_choice: Bool = false,
 }
 
 // A change of pace that's too sudden for a curve through the landmarks. It's spread over `length`
@@ -36,6 +38,13 @@ fn Lurch.delay(self, place: F64) -> F64 {
 pub fn follow(edges: Edges) -> Stroke? {
   found = try find_landmarks(edges)
   Stroke { times: found.times, places: found.places }
+}
+
+// The stroke that this batch's label has if it's flawless, unless that's the one already followed.
+pub fn second_choice(edges: Edges, followed: Stroke?) -> Stroke? {
+  counted = try count_landmarks(edges)
+  if followed?.times == counted.times { return none }
+  Stroke { times: counted.times, places: counted.places, is_second_choice: true }
 }
 
 // How many modules out of line a landmark is, and the time at which it would be in line. That's
@@ -110,7 +119,7 @@ pub fn Stroke.with_lurch(self, suddenness: Suddenness) -> Stroke? {
   lurch = try sharpest
   var times = @times
   for landmark, place in @places { times[landmark] -= lurch.delay(place) }
-  Stroke { times, places: @places, lurch }
+  Stroke { ..self, times, lurch }
 }
 
 // When the other landmarks say that the wand passed this one. If the hand starts or stops in a

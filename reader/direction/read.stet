@@ -118,7 +118,7 @@ proof fn tallies_agree_within(a: Sweep, b: Sweep, n: Int, m: Int) {
   }
 }
 
-// A claim can't make a call that edits, so this and the two like it give what such a call leaves.
+// A claim can't make a call that edits, so this and the three like it give what such a call leaves.
 spec fn after_filter(tally: Tally, sweep: Sweep, filter: Filter) -> Tally {
   require filter.smoothing <= sweep.size()
 
@@ -174,12 +174,29 @@ proof fn batch_agrees(tally: Tally, a: Sweep, b: Sweep, filter: Filter, from: Si
   require a.is_like(b) and from <= a.size() - filter.smoothing
 
   claim identical(find_edges(a, filter, from), find_edges(b, filter, from))
-  claim if follow(find_edges(a, filter, from)) is some(stroke) {
-    identical(after_variants(tally, a, stroke), after_variants(tally, b, stroke))
-  }
+  claim identical(
+    after_batch(tally, a, find_edges(a, filter, from)),
+    after_batch(tally, b, find_edges(a, filter, from)),
+  )
 
   edges_agree(a, b, filter, from)
-  if follow(find_edges(a, filter, from)) is some(stroke) { variants_agree(tally, a, b, stroke) }
+  choices_agree(tally, a, b, find_edges(a, filter, from))
+}
+
+spec fn after_batch(tally: Tally, sweep: Sweep, batch: Edges) -> Tally {
+  var after = tally
+  look_at_batch(edit after, sweep, batch)
+  after
+}
+
+proof fn choices_agree(tally: Tally, a: Sweep, b: Sweep, batch: Edges) {
+  require a.is_like(b)
+
+  claim identical(after_batch(tally, a, batch), after_batch(tally, b, batch))
+
+  if follow(batch) is some(stroke) { variants_agree(tally, a, b, stroke) }
+  between = if follow(batch) is some(stroke) { after_variants(tally, a, stroke) } else { tally }
+  if second_choice(batch, follow(batch)) is some(stroke) { variants_agree(between, a, b, stroke) }
 }
 
 spec fn after_variants(tally: Tally, sweep: Sweep, found: Stroke) -> Tally {
