@@ -505,10 +505,16 @@ test "one pen line or tear doesn't give a number that isn't in the bars" {
 }
 
 // The pace changes all at once, at the end of this many of the label's modules.
-fn with_jump(digits: Digits, first_pace: Size, modules: Size, last_pace: Size) -> List<u16> {
-  before = sharp(digits, 1000, 200, pace: first_pace)
-  after = sharp(digits, 1000, 200, pace: last_pace)
-  before[..(11 + modules) * first_pace] + after[(11 + modules) * last_pace..]
+fn with_jump(
+  digits: Digits,
+  first_pace: Size,
+  modules: Size,
+  last_pace: Size,
+  margin: Size = 11,
+) -> List<u16> {
+  before = sharp(digits, 1000, 200, margin, first_pace)
+  after = sharp(digits, 1000, 200, margin, last_pace)
+  before[..(margin + modules) * first_pace] + after[(margin + modules) * last_pace..]
 }
 
 test "a flawless label is a second label, though the speed changes sharply over it" {
@@ -527,6 +533,13 @@ test "a flawless label is a second label, though the speed changes sharply over 
 
   same = sharp(number, 1000, 200, pace: 3) + second
   expect read(each(same, same.reversed())).digits == number
+}
+
+test "a label is a second label, though a look at it takes in the other's first bar" {
+  first = with_jump(digits_of("7902484215679"), 5, 85, 2, margin: 5)
+  second = with_jump(digits_of("7902484213675"), 8, 77, 9, margin: 3)
+  expect read(first).digits == digits_of("7902484215679")
+  expect read(first + second) fails :ambiguous
 }
 
 // A flawless label, crossed at one pace and then suddenly at another.

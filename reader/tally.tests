@@ -239,3 +239,15 @@ test "a second label that spoils a clear number is two labels, though none of it
   worn.symbols[8][Int(ean13.SymbolSet.right)][3] = 80
   expect tally_of([look_at(carton), worn], 500.0).salvage() is :two_labels
 }
+
+test "a jerky label that only just reads alone is a second label, even if it then fits worse" {
+  // Its symbols fit well and each leads by 150. The jerk is in the common misfit.
+  var jerky = look_at(other_carton, 10)
+  for slot in 0..12 {
+    jerky.symbols[slot][if slot < 6 { 2 } else { 0 }][0] = 160
+  }
+
+  expect verdict_on([Misfits { ..jerky, common: 780 }]) == other_carton
+  expect verdict_on([Misfits { ..jerky, common: 880 }, look_at(carton)], 500.0) fails :ambiguous
+  expect verdict_on([Misfits { ..jerky, common: 881 }, look_at(carton)], 500.0) == carton
+}
