@@ -543,10 +543,10 @@ test "a label is a second label, though a look at it takes in the other's first 
 }
 
 // A flawless label, crossed at one pace and then suddenly at another.
-data Crossing { digits: Digits, first_pace: Pace, modules: Module, last_pace: Pace }
+data Crossing { digits: Digits, first_pace: Pace, modules: Module, last_pace: Pace, margin: Margin }
 
 fn Crossing.samples(self) -> List<u16> {
-  with_jump(with_check_digit(@digits), 2 * @first_pace, @modules, 2 * @last_pace)
+  with_jump(with_check_digit(@digits), 2 * @first_pace, @modules, 2 * @last_pace, @margin)
 }
 
 fn number_in(samples: [u16]) -> Digits? {

@@ -94,8 +94,9 @@ test "a poor look at a repeat of the label isn't another number" {
 type Spot = Int where 0 <= it < 3
 type Wear = i16 where 0 <= it < 70
 
-// A look at one of three spots in a sweep. A doubtful one has a close rival.
-data Glimpse { spot: Spot, is_other: Bool, wear: Wear, is_doubtful: Bool }
+// A look at one of three spots in a sweep. A doubtful one has a close rival, and a long one takes
+// in the next spot's first guard.
+data Glimpse { spot: Spot, is_other: Bool, wear: Wear, is_doubtful: Bool, is_long: Bool }
 
 fn number_in(glimpses: [Glimpse]) -> Digits? {
   var tally = Tally()
@@ -106,7 +107,7 @@ fn number_in(glimpses: [Glimpse]) -> Digits? {
     }
 
     start = 500.0 * F64(glimpse.spot)
-    tally.add(look, Extent { start, end: start + 400.0 })
+    tally.add(look, Extent { start, end: start + if glimpse.is_long { 515.0 } else { 400.0 } })
   }
 
   tally.verdict() catch _ { none }
