@@ -7,18 +7,22 @@ import ./ranking { Misfits, Ranking, most_misfit }
 // The times at which a label's bars start and end.
 pub data Extent { start: F64, end: F64 }
 
-fn Extent.overlaps(self, other: Extent) -> Bool { @start < other.end and other.start < @end }
+// A look at one label may take in the next one's first bars, so a slight overlap doesn't count.
+fn Extent.is_same_place(self, other: Extent) -> Bool {
+  shorter = min(@end - @start, other.end - other.start)
+  min(@end, other.end) - max(@start, other.start) > 0.1 * shorter
+}
 
 // One look at one place in the sweep.
 pub data Sighting { misfits: Misfits, ranking: Ranking, extent: Extent }
 
-// The rule for a second label, which the code doesn't share. The look is believable, and either
-// it's clearly another number, or it fits well and is unlike this one: in five digits, or by a
-// misfit of 100. Or else eight of its symbols stand out, and one that does isn't this number's.
+// The rule for a second label, which the code doesn't share. The look is nearly believable and
+// clearly another number. Or it fits well and is unlike this one: in five digits, or by a misfit of
+// 100. Or eight of its symbols stand out, and one that does isn't this number's.
 pub spec fn Sighting.shows_other_than(self, digits: Digits) -> Bool {
   Ranking { digits: shown, misfit, rival } = @ranking
   unlike = range_list(0, 13).count(at => shown[at] != digits[at])
-  (misfit <= 900 and rival >= misfit + 50 and shown != digits)
+  (misfit <= 1000 and rival >= misfit + 50 and shown != digits)
     or (misfit <= 600 and unlike >= 5)
     or (misfit <= 600 and @misfits.of(digits) >= misfit + 100 and shown != digits)
     or (@shows_eight_symbols() and @stands_out_against(digits))
@@ -44,28 +48,30 @@ spec fn Sighting.shows_eight_symbols(self) -> Bool {
   @ranking.misfit <= 1700 and range_list(0, 12).count(slot => @stands_out(slot)) >= 8
 }
 
-// The look fits another number best, and it's believable, or would be but for some damage.
+// The look fits another number best, and it's nearly believable, or has eight clear symbols.
 pub spec fn Sighting.suggests_other_than(self, digits: Digits) -> Bool {
   @is_credible() and @ranking.digits != digits
 }
 
-spec fn Sighting.is_credible(self) -> Bool { @ranking.misfit <= 900 or @shows_eight_symbols() }
+spec fn Sighting.is_credible(self) -> Bool { @ranking.misfit <= 1000 or @shows_eight_symbols() }
 
-// Whether another look at some of the same samples fits better. The earlier one wins a tie.
+// Whether another look fits better, and they share over a tenth of the shorter one's samples. The
+// earlier one wins a tie.
 pub spec fn is_outdone(looks: [Sighting], at: Int) -> Bool {
   require 0 <= at < looks.size
 
   look = looks[at]
   any other_at, other in looks {
-    other.extent.start < look.extent.end
-      and look.extent.start < other.extent.end
+    (a, b) = (look.extent, other.extent)
+    min(a.end, b.end) - max(a.start, b.start) > 0.1 * min(a.end - a.start, b.end - b.start)
       and other.ranking.misfit < look.ranking.misfit + if other_at < at { 1 } else { 0 }
   }
 }
 
-// A label is seen through slightly different filters when it isn't alone, so this asks for only
-// half of the lead that would get it read.
+// A label is seen through slightly different filters when it isn't alone, so these ask for only
+// half of the lead that would get it read, and allow a slightly worse fit.
 fn Sighting.is_clear(self) -> Bool { @ranking.rival - @ranking.misfit >= 50 }
+fn Sighting.is_nearly_believable(self) -> Bool { @ranking.misfit <= most_misfit + 100 }
 
 fn Sighting.fit(self) -> Fit { Fit { misfit: @ranking.misfit, common: @misfits.common } }
 
@@ -102,7 +108,7 @@ fn Sighting.is_clear_apart_from_damage(self) -> Bool {
 }
 
 fn Sighting.is_whole_label(self) -> Bool {
-  @ranking.is_believable() and (@is_clear() or @ranking.misfit <= 600)
+  @is_nearly_believable() and (@is_clear() or @ranking.misfit <= 600)
 }
 
 // Anything less may be just other print.
@@ -193,10 +199,10 @@ pub fn Sightings.add(edit self, look: Sighting) {
   Sighting { ranking, extent, .. } = look
   at = @place_for(extent)
   @history = proof_only(@history + [look])
-  if not ranking.is_believable() and not look.is_clear_apart_from_damage() { return }
+  if not look.is_nearly_believable() and not look.is_clear_apart_from_damage() { return }
 
   if @places[at] is some(seen) {
-    if seen.extent.overlaps(extent) {
+    if seen.extent.is_same_place(extent) {
       if seen.ranking.misfit <= ranking.misfit { return }
     } else if seen.is_label() {
       number = seen.ranking.digits
@@ -212,7 +218,7 @@ fn Sightings.place_for(self, extent: Extent) -> Int {
 
   for at, place in @places {
     seen = place else return at
-    if seen.extent.overlaps(extent) { return at }
+    if seen.extent.is_same_place(extent) { return at }
   }
 
   @spare_place()

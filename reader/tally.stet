@@ -85,7 +85,7 @@ pub spec fn Tally.is_close_call(self, digits: Digits) -> Bool {
   }
 }
 
-// Some look that's believable, or has eight clear symbols, fits another number best.
+// Some look that's nearly believable, or has eight clear symbols, fits another number best.
 pub spec fn Tally.has_seen_other_than(self, digits: Digits) -> Bool {
   any look in @sightings.history { look.suggests_other_than(digits) }
 }
