@@ -252,6 +252,16 @@ test "a second label with three blots makes a sweep ambiguous, and an attempt fo
   expect confirmed([clean(a), samples, clean(a)]) == "needs_confirming ambiguous needs_confirming"
 }
 
+test "a whole label with three blots is unreadable, and half of one is incomplete" {
+  damaged = blotted(another, [3, 6, 10])
+  samples = each(damaged, damaged.reversed())
+  expect read(samples) fails :unreadable
+  expect ordinary([samples, blotted(another, [5])]) == "unreadable {name_of(another)}"
+
+  half = copy clean(a)[..234]
+  expect read(each(half, half.reversed())) fails :incomplete_sweep
+}
+
 // A digit that has a symbol, counting the 13 from 1.
 type Printed = Int where 2 <= it <= 13
 
