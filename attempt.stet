@@ -95,6 +95,9 @@ export fn Attempt.read(edit self, samples: [u16]) -> Barcode fails Refusal {
     }
   }
 
+  // A sweep that counts shows a whole label, so the picker isn't told that it was only a part.
+  claim if fails :incomplete_sweep { finding is not :refused(_, :one_label(_)) }
+
   // Nothing else changes the held number, but a sweep across two labels.
   claim if finding is :refused(reason, :nothing) {
     fails given and given == reason and self == before

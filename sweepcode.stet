@@ -25,6 +25,7 @@ export fn read(samples: [u16]) -> Barcode fails Refusal {
   claim never allocates
   claim if succeeds { ean13.has_right_check_digit(result.digits) }
   claim if samples.size < 95 { fails :incomplete_sweep }
+  claim if fails :incomplete_sweep { tally_of(samples).salvage() is not :one_label(_) }
   claim never fails :needs_confirming
   claim never fails :wrong_carton
 
