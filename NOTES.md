@@ -34,6 +34,7 @@ The owner accepts these exceptions, at the rates in README.md's limits: falterin
 - In a sweep across more than eight labels, a poor look at one of them can make it ambiguous, even if they're all the same. That's about 3 in 100 sweeps across ten, and 1 in 4 across twenty.
 - A UPC-A label reads as 13 digits that start with 0. Light bars on a dark ground aren't read, if that ground shows at both ends. Without it, they can be exactly another label's bars.
 - A sweep of fewer than 95 samples, or of none, is an incomplete sweep.
+- A sweep that would count in an attempt is never an incomplete sweep, even alone. It's unreadable instead. Worse damage can still look like a label's end.
 
 ### In an attempt
 - A sweep that reads alone yields that number, whatever came before.

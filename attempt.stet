@@ -4,7 +4,6 @@ part of sweepcode
 
 import ./reader/ean13 { Digits, passes_check_digit }
 import ./reader/pieces { Pieces }
-import ./reader/tally { Salvage }
 
 // What's remembered of the sweeps at one carton. It owns no other memory, so there's nothing to
 // free.
@@ -154,7 +153,11 @@ fn examine(samples: [u16]) -> Finding {
   sweep = Sweep(samples)
   tally = tally_looks(sweep)
   digits = tally.verdict() catch reason {
-    return :refused(if reason == :unreadable { diagnose(sweep) } else { reason }, tally.salvage())
+    salvage = tally.salvage()
+    return :refused(
+      if reason == :unreadable { why_unreadable(sweep, salvage) } else { reason },
+      salvage,
+    )
   }
 
   :number(digits)

@@ -13,7 +13,7 @@ import ./reader/refusal { Refusal }
 import ./reader/sightings { Extent }
 import ./reader/stroke { Stroke, Suddenness, follow, second_choice }
 import ./reader/sweep { Sweep }
-import ./reader/tally { Tally }
+import ./reader/tally { Salvage, Tally }
 
 // The 13 digits as they're printed, from left to right. Each is from 0 to 9, and isn't ASCII.
 pub data Barcode { digits: ean13.Digits }
@@ -42,8 +42,15 @@ export fn read(samples: [u16]) -> Barcode fails Refusal {
   if samples.is_empty() { fail Refusal.incomplete_sweep }
 
   sweep = Sweep(samples)
-  digits = tally_looks(sweep).verdict() catch :unreadable { fail diagnose(sweep) }
+  tally = tally_looks(sweep)
+  digits = tally.verdict() catch :unreadable { fail why_unreadable(sweep, tally.salvage()) }
   Barcode { digits }
+}
+
+// Damage can leave as few edges as part of a label has, but a sweep that counts shows a whole one.
+fn why_unreadable(sweep: Sweep, salvage: Salvage) -> Refusal {
+  guess = diagnose(sweep)
+  if guess == :incomplete_sweep and salvage is :one_label(_) { :unreadable } else { guess }
 }
 
 spec fn tally_of(samples: [u16]) -> Tally {
