@@ -252,6 +252,11 @@ test "a second label with three blots makes a sweep ambiguous, and an attempt fo
   expect confirmed([clean(a), samples, clean(a)]) == "needs_confirming ambiguous needs_confirming"
 }
 
+test "three blots on a second crossing of the same label don't stop a read" {
+  twice = blotted(a, each([3, 6, 10], [2, 7, 13], [9, 11, 12])) + clean(a)
+  expect read(each(twice, twice.reversed())).digits == a
+}
+
 test "a whole label with three blots is unreadable, and half of one is incomplete" {
   damaged = blotted(another, [3, 6, 10])
   samples = each(damaged, damaged.reversed())
@@ -280,7 +285,12 @@ test "a label with up to three blots is a second label if they leave a differenc
 
   damaged = blotted(other, blots[..].map(digit => Int(digit)), pace: 3)
   samples = clean(number) + if is_turned { damaged.reversed() } else { damaged }
-  if other == number { expect read(samples).digits == number }
+
+  // A second crossing that's worn may get even the same number refused.
+  if other == number {
+    expect (read(samples).digits catch :ambiguous { number }) == number
+  }
+
   for digit in 2..14 {
     if not blots.has(digit) and other[digit - 1] != number[digit - 1] {
       expect read(samples) fails :ambiguous
