@@ -10,8 +10,8 @@ Build the library, and a demo that makes an attempt at a simulated label with a 
 
 It prints:
 
-    buzz: That was only part of a label. Sweep from margin to margin.
-    buzz: Couldn't make out the bars. Sweep again, steadily.
+    buzz: That was only part of a label. Sweep from margin to margin, or on a cleaner line.
+    buzz: Couldn't make out the bars. Sweep again, steadily, or on a cleaner line.
     buzz: That could be more than one number. Sweep one label, on a cleaner line.
     beep: 4006381333931
 

@@ -14,8 +14,8 @@ done
 hosts/c/compile.sh demo dist/c
 dist/c/demo 4006381333931 >dist/c/demo.txt
 diff - dist/c/demo.txt <<'END'
-buzz: That was only part of a label. Sweep from margin to margin.
-buzz: Couldn't make out the bars. Sweep again, steadily.
+buzz: That was only part of a label. Sweep from margin to margin, or on a cleaner line.
+buzz: Couldn't make out the bars. Sweep again, steadily, or on a cleaner line.
 buzz: That could be more than one number. Sweep one label, on a cleaner line.
 beep: 4006381333931
 END
