@@ -22,6 +22,8 @@ None.
 
 The owner accepts these exceptions, at the rates in README.md's limits: faltering or skipping strokes (rule 1), strokes from rest (rule 5) and poor second labels (rule 9). They aren't worth refusing more good sweeps, or doubling the time. The owner also accepts the few misreads that piecing adds (rules 1 and 10), and that sweeps across two pen-lined labels can piece together the number of one (rules 1 and 9). The warehouse has no labels with light bars.
 
+These are accepted too, at README.md's rates: two marks on a label or one on a misprint, a crease that stays in one place, and a mix of two cartons' numbers (rule 1); a second label that's hidden by a pen line, a tear or a stroke that wouldn't read it alone (rule 9); and refusing a sudden jump in speed of double or more, a quick tremor, a coarse printer's edges or a shadow's edge on the bars (rule 5).
+
 ## Other rules
 - A faint label is read if it's clear enough. Weak contrast is only given as the reason when nothing could be read.
 - Under blur, a 1 or a 2 may be in doubt where the bars are paler than the rest of the label's, since a blurred 7 or 8 looks just like that.
@@ -31,7 +33,7 @@ The owner accepts these exceptions, at the rates in README.md's limits: falterin
 - A stroke that nearly stops or turns back in the middle of the bars is nearly always refused. It may still read if the falter is slight, or if it goes back far enough to cross the whole label again.
 - A sweep that crosses the same number twice reads as that number, even in different light. It may be refused if the label is worn on one of the crossings.
 - A second label that's too worn to read alone still makes a sweep ambiguous, if it's plainly another number. That holds however many labels the sweep crosses, and however few digits differ. It's enough that eight of its symbols are clear, as under three blots, and that one of those differs.
-- In a sweep across more than eight labels, a poor look at one of them can make it ambiguous, even if they're all the same. That's about 3 in 100 sweeps across ten, and 1 in 4 across twenty.
+- In a sweep across more than eight labels, a poor look at one of them can make it ambiguous, even if they're all the same. That's about 5 in 100 sweeps across ten, and 3 in 10 across twenty.
 - A UPC-A label reads as 13 digits that start with 0. Light bars on a dark ground aren't read, if that ground shows at both ends. Without it, they can be exactly another label's bars.
 - A sweep of fewer than 95 samples, or of none, is an incomplete sweep.
 - A sweep that would count in an attempt is never an incomplete sweep, even alone. It's unreadable instead. Worse damage can still look like a label's end.

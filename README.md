@@ -38,8 +38,8 @@ The samples are evenly spaced in time, and higher is brighter, on any scale. Inc
 | `sweepcode_Refusal_…` | What it means |
 |-|-|
 | `weak_contrast` | The bars are too faint to read, or there aren't any |
-| `incomplete_sweep` | The sweep covers only part of a label |
-| `unreadable` | The bars are too scuffed, blurred or fast to read, or aren't EAN-13 |
+| `incomplete_sweep` | The sweep covers only part of a label, or damage looks like the label's end. A sweep that would count in an attempt never gets this |
+| `unreadable` | The bars are too damaged, blurred or fast to read, or aren't EAN-13 |
 | `ambiguous` | Two readings are about equally believable, or the sweep crossed two different labels. In a confirmed attempt, it may also be that the number isn't the one that was held |
 | `bad_check_digit` | One reading is clearly the best, but its check digit is wrong |
 | `needs_confirming` | A confirmed attempt has a number, and will give it if it reaches the same one again. `sweepcode_read` never gives this |
@@ -47,7 +47,7 @@ The samples are evenly spaced in time, and higher is brighter, on any scale. Inc
 
 `sweepcode_Refusal_advice` gives a sentence for the picker. The first three reasons are a best guess.
 
-It needs a 64-bit processor with floating point, and about 190 KB of code on x86-64. Its own frames take about 24 KB of stack, and the header's `sweepcode_stet_stack` asks for 96 KB to be safe. On a desktop processor, a typical sweep takes about 4 ms, and one with a long stretch of something else about 20 ms. The slowest garbage that was tried takes about 80 ms for each 1,000 samples, and a noisy rest can take nearly as long, so the size of your buffer bounds the wait.
+It needs a 64-bit processor with floating point, and about 195 KB of code on x86-64. Its own frames take about 23 KB of stack, and the header's `sweepcode_stet_stack` asks for 92 KB to be safe. On a desktop processor, a typical sweep takes about 4 ms, and one with a long stretch of something else about 20 ms. The slowest garbage that was tried takes about 80 ms for each 1,000 samples, and a noisy rest can take nearly as long, so the size of your buffer bounds the wait.
 
 ## Put retries together
 A pen line or a tear falls on another digit when the picker retries along another line. An *attempt* remembers what was clear in each refused sweep, and gives the number once every symbol has been clear.
@@ -93,14 +93,24 @@ A misprint is still `bad_check_digit`. Any 13 bytes are safe to pass, but if the
 
 ## Limits
 These are accepted. A remedy for any of the first four would refuse more good sweeps, or double the time.
-- **A stroke that falters or skips can misread.** About 1 in 5,000 that nearly stop or turn back give a wrong number, and about 1 in 2,000 that turn back abruptly. So does about 1 in 2,500 that skips a few modules, as over a crease. A confirmed attempt guards against those, unless the same thing happens on each sweep, as it can at a crease.
+- **A stroke that falters or skips can misread.** About 1 in 5,000 that nearly stop or turn back give a wrong number, and about 1 in 2,000 that turn back abruptly. So does about 1 in 2,500 that skips a few modules, as over a crease. A confirmed attempt guards against those, unless the same thing happens on each sweep.
 - **A stroke from rest is refused more often.** That's about 2 in 100 decent sweeps, if the hand starts and stops 4 to 12 modules from the bars.
-- **A poor label can go unnoticed beside a good one,** whose number is then given. In simulated pairs, that happened for about 1 in 10 of the blurred, noisy, glaring or gouged labels. Of those that read alone, it was about 1 in 100 of the blurred or noisy ones, 1 in 10 of the gouged ones, and 1 in 1,000 of the glaring or scuffed ones. It didn't happen with two decent labels.
+- **A poor label can go unnoticed beside a good one,** whose number is then given. In simulated pairs, that happened for 6 to 9 in 100 of the blurred, noisy, glaring or gouged labels. Of those that read alone, it was under 1 in 100 of the blurred or noisy ones, 6 in 100 of the gouged ones, and under 1 in 1,000 of the glaring or scuffed ones. A label with three blots is missed about 1 time in 2,000, when they leave too little clear for it to count in an attempt. It didn't happen with two decent labels.
 - **A label whose end is covered by other print can misread,** about 1 time in 3,000.
 - **An attempt can't see a change of carton if damage hides every digit that differs.** Cartons in a series differ in just their last two digits, and one pen line on the last guard can put both in doubt.
 - **Piecing adds a few misreads of its own.** In 40,000 attempts of three strokes that all turned back, 2 wrong numbers were pieced, beside 30 that a sweep gave alone.
 - **A refused sweep doesn't count if its stroke jerks,** since that would nearly double those misreads. So attempts leave a very jerky hand about a quarter fewer pen-lined labels unread, where others have two thirds fewer.
-- **Sweeps across two damaged labels can give the number of one of them.** When three sweeps each cross two pen-lined labels, about 8 attempts in 1,000 piece it together.
+- **Sweeps across two damaged labels can give the number of one of them.** When three sweeps each cross two pen-lined labels, about 4 attempts in 1,000 piece it together.
+- **Two marks on a label, or one on a misprint, can leave exactly another label's bars.** That number may be given. With two pen lines or two tears of 1 to 3 modules, about 1 sweep in 2,000 misreads, which is 1 in 230 of the numbers given. A misprint with one such mark gets a number in about 8 sweeps in 1,000.
+- **Confirming doesn't guard against a crease that stays in one place.** Of 40,000 labels with a crease that hid 0.5 to 4 modules, 6 misread, and 5 of those gave the same number again within three sweeps.
+- **An unseen change of carton can give a number that's on neither.** It takes two cartons whose differing digits are each hidden in one of the sweeps. When their last four differ, and blots hide two on each, that's about 1 attempt in 8.
+- **A pen line or a tear can hide a second label, and so can a stroke that wouldn't read it alone.** The other label's number is then given. That's about 7 in 100 second labels with a pen line or a tear, and 6 in 1,000 of those that read alone. It's about 2 in 3 if the stroke nearly stops in the second label, and 1 in 2 if it turns back there. It's about 1 in 100 if the speed jumps by two to four times and the margins may be narrow, but none of those read alone.
+- **A sudden jump in speed of double or more may be refused.** That's about 1 decent label in 100 at double, 12 at 2.5 times and 32 at triple.
+- **So may a quick tremor,** which comes every 4 to 20 modules. That's about 4 decent labels in 100 if the speed varies by a tenth, 82 by a fifth and 97 by three tenths.
+- **So may edges that are rounded to a coarse printer's dots.** At 203 dots an inch, that's about 8 full-size labels in 100, and 69 at 80% size. At 300 dots an inch, it's under 1 full-size label in 100.
+- **So may a shadow's edge on the bars.** If it's sharp, and the shadow leaves 30 to 90% of the light, that's about 37 sweeps in 100.
+
+One pen line or tear can still give a wrong number if the hand changes speed, since the mark can then pass for a lurch. That's about 1 such sweep in 100,000. It didn't happen on a steady stroke, in the long run's 149,600 marked sweeps.
 
 It isn't meant for labels with light bars. They're refused if their dark ground shows at both ends, and a few can misread if it doesn't.
 
@@ -116,9 +126,9 @@ It isn't meant for labels with light bars. They're refused if their dark ground 
 | patches.stet | Finds the faintest bars by their shape, so that nothing brighter hides them |
 | edges.stet | Finds the bars' edges, for each of several guesses at the noise |
 | levels.stet | Says what's too bright or too dark to be part of a label |
-| landmarks.stet | Picks the edges that start each guard and symbol, allowing for added and hidden bars |
+| landmarks.stet | Picks the edges that start each guard and symbol, allowing for added and hidden bars. It also just counts them, for a second opinion |
 | stroke.stet | Follows the speed between those, to learn when the wand was over each module |
-| matching.stet | Scores each symbol against the modules' shades, allowing for blur, ink spread and glare |
+| matching.stet | Scores each symbol against the modules' shades, allowing for blur, ink spread and glare. It doubts a 1 or a 2 that may be a blurred 7 or 8 |
 | ranking.stet | Finds the best reading and its closest rival, ignoring the check digit |
 | sightings.stet | Keeps the best look at each place, to notice a second label |
 | tally.stet | Combines all those looks, and only then tests the check digit. It also says whether a refused sweep counts |
@@ -137,11 +147,11 @@ These hold of `read`, whatever the samples. A read takes many *looks*, and each 
 - A number that's returned has the check digit that the standard asks for, and no number that differs from it in just one digit does.
 - A number is given only if its best score is believable, and is at least 100 better than any other 13-digit number's in any look. That includes numbers that fail the check digit.
 - A number is given only if it's believable in a look that found a margin at each end. A look that didn't still counts against other numbers.
-- No number is given if a second label was seen, however many labels the sweep crosses. One is *seen* if the best look at some place is believable and clearly another number. It's also seen if that look fits another number well, and this one differs in five digits or scores at least 100 worse.
+- No number is given if a second label was seen, however many labels the sweep crosses. One is *seen* if the best look at some place scores up to 1,000 and is clearly another number. It's also seen if that look fits another number well, and this one differs in five digits or scores at least 100 worse. And it's seen if that look scores up to 1,700 and has eight clear symbols, one of which isn't this number's. A symbol is *clear* in a look if every other in its place scores at least 120 worse there, or more as the guards fit worse.
 - A bad check digit is reported only if a number with a wrong one was at least 100 ahead, and no second label was seen.
-- A sweep is called ambiguous only if a second number really was within about 240 of the best, or was itself the best in some believable look.
-- A clear winner isn't refused. That's a number that's believable, far enough ahead and has the right check digit, both overall and in the best look with margins, when no believable look fits another number best.
-- A sweep of fewer than 95 samples is incomplete.
+- A sweep is called ambiguous only if a second number really was within about 240 of the best, or was itself the best in some look that scored up to 1,000 or had eight clear symbols.
+- A clear winner isn't refused. That's a number that's believable, far enough ahead and has the right check digit, both overall and in the best look with margins, when no look that scores up to 1,000 or has eight clear symbols fits another number best.
+- A sweep of fewer than 95 samples is incomplete, and one that would count in an attempt never is.
 
 These hold of an attempt that's been begun, whatever sweeps it's given. It *yields* a number when it reaches a whole one, which it may then give, hold back or call the wrong carton. A sweep *plainly contradicts* a symbol if every reading in every look, with that symbol put in, scores at least 120 worse than the best look with margins. That gap grows as the guards fit worse. A symbol is *clear* if all the others in its place are contradicted.
 
@@ -150,6 +160,7 @@ These hold of an attempt that's been begun, whatever sweeps it's given. It *yiel
 - Any other number has every symbol clear in one of the remembered sweeps, and plainly contradicted in none. If a sweep that counts leaves such a number, it's yielded or called a bad check digit. Otherwise the sweep gets the reason that it does alone.
 - A refused sweep counts only if it has at least nine clear symbols, and its best look with margins was judged a steady stroke. What's then remembered is that sweep and up to three before it, but none that disagrees with it or came before one that does.
 - A refused sweep that doesn't count changes nothing, unless it's taken for two labels. Then the sweeps and any held number are forgotten. It's taken for two if its best number is far enough ahead, and a second label was seen.
+- A sweep that counts is never called incomplete.
 - Once a number is yielded, the sweeps are forgotten. An ordinary attempt gives it at once, unless it expects another.
 - A confirmed attempt gives a number only if it's the one that was last yielded and held. So it has been reached twice running, from separate sweeps.
 - An attempt that expects a number never gives a different one, and no sweep changes what it expects. That holds for any 13 bytes.
@@ -160,10 +171,11 @@ The proofs about numbers start from the scores. Taking the right looks, scoring 
 
 ## What's only tested
 - That the number is the one on the label, and that a decent label reads at all, at any ordinary speed and whatever is beyond its margins.
-- That a second label is seen. A poor one can be missed, and so can a good one if the speed changes sharply over it.
+- That blur never makes a flawless label another number, and that one pen line or tear doesn't on a steady stroke.
+- That a second label is seen, at any speed or with three blots. A poor one can be missed.
 - That a damaged sweep counts at all, that two damaged labels are told apart, and that one label isn't taken for two.
 - That one sweep, even repeated, yields nothing that it wouldn't alone.
-- Which of the first three reasons is given, and the seven sentences of advice.
+- Which of the first three reasons is given, apart from the rules above, and the seven sentences of advice.
 - That UPC-A reads, that light bars on a dark ground don't, and that a stroke which falters is nearly always refused.
 - How long a read takes, and how much stack it needs.
 
@@ -175,6 +187,7 @@ No real wand's sweeps have been tried. `stet test --scripts` runs the C callers 
 | garbage.sh | Nonsense is refused promptly, on a small stack, alone and in an attempt |
 | reads.sh, refusals.sh | Misreads, refusals and reasons, in 250 to 1,000 sweeps of each kind |
 | attempts.sh | Reads, misreads and refusals in 500 attempts of each kind, and that attempts at least halve the labels that a pen line or a tear leaves unread |
+| marks.sh | No number that isn't in the bars, for every pen line and tear of 1 to 4 modules on 16 labels |
 | near-misses.sh | No new misread, in the 1,484 sweeps of the long run that come closest to one |
 | timing.sh | A decent sweep takes at most 20 ms on average. With valgrind on x86-64, five kinds also have limits on instructions, up to a sixth above what they take today |
 
@@ -186,22 +199,23 @@ These are from 20,000 sweeps of each kind, unless its row says otherwise. A dece
 | Kind | Read | Misread | Refused |
 |-|-:|-:|-:|
 | Decent | 19,990 | 0 | 10 |
-| Fast, down to 1.3 samples per module | 19,856 | 0 | 144 |
-| Slow, up to 100 samples per module | 19,995 | 0 | 5 |
-| Jerky | 19,586 | 0 | 414 |
-| Lurching to another speed | 19,642 | 0 | 358 |
-| From rest to rest, 4 to 12 modules from the bars | 19,545 | 0 | 455 |
-| Blurred | 14,862 | 0 | 5,138 |
-| Noisy | 16,686 | 0 | 3,314 |
-| Glaring | 15,432 | 0 | 4,568 |
-| Badly inked | 19,857 | 0 | 143 |
-| Scuffed, one to six times | 15,473 | 1 | 4,526 |
-| Gouged, with one whole module wrong | 1,397 | 0 | 18,603 |
-| With a pen line, 1 to 3 modules wide | 6,460 | 0 | 13,540 |
-| With a tear, as wide | 6,806 | 1 | 13,193 |
-| Awful in every way | 3,269 | 0 | 16,731 |
-| One symbol halfway between two digits | 3 | 0 | 19,997 |
-| Unfocused, cut short, faded or not EAN-13 (80,000) | 106 | 0 | 79,894 |
+| Fast, down to 1.3 samples per module | 19,845 | 0 | 155 |
+| Slow, up to 100 samples per module | 19,993 | 0 | 7 |
+| Jerky | 19,585 | 0 | 415 |
+| Lurching to another speed | 19,641 | 0 | 359 |
+| From rest to rest, 4 to 12 modules from the bars | 19,543 | 0 | 457 |
+| Blurred | 14,465 | 0 | 5,535 |
+| Blurred, and ending in three 7s or 8s | 7,785 | 0 | 12,215 |
+| Noisy | 16,668 | 0 | 3,332 |
+| Glaring | 15,304 | 0 | 4,696 |
+| Badly inked | 19,855 | 0 | 145 |
+| Scuffed, one to six times | 15,457 | 1 | 4,542 |
+| Gouged, with one whole module wrong | 1,335 | 0 | 18,665 |
+| With a pen line, 1 to 3 modules wide | 6,437 | 0 | 13,563 |
+| With a tear, as wide | 6,759 | 0 | 13,241 |
+| Awful in every way | 3,142 | 0 | 16,858 |
+| One symbol halfway between two digits | 1 | 0 | 19,999 |
+| Unfocused, cut short, faded or not EAN-13 (80,000) | 104 | 0 | 79,896 |
 | Decent, with brighter and darker things beyond its margins (5,000) | 4,996 | 0 | 4 |
 | The same number twice, in different light (5,000) | 5,000 | 0 | 0 |
 | Two different labels, in different light (5,000) | 0 | 0 | 5,000 |
@@ -209,9 +223,9 @@ These are from 20,000 sweeps of each kind, unless its row says otherwise. A dece
 | Turning back in the bars (5,000) | 2 | 1 | 4,997 |
 | Light bars on a dark ground (5,000) | 0 | 0 | 5,000 |
 
-Misreads are rare but possible. Some valid numbers differ in just two modules, so two scuffs can make one label look more like another. A stroke that falters can stretch or repeat symbols, and a tear beside the middle guard can shift them.
+Misreads are rare but possible. Some valid numbers differ in just two modules, so two scuffs can make one label look more like another. A stroke that falters can stretch or repeat symbols.
 
-slow/long-run.sh repeats that run in about twenty minutes. It fails on any misread but those four, which hosts/c/known_misreads.h names.
+slow/long-run.sh repeats that run in about twenty-five minutes. It fails on any misread but those three, which hosts/c/known_misreads.h names. It also tries every mark on 200 more labels.
 
 ### The long run of attempts
 These are from 10,000 attempts of each kind. The picker makes up to three sweeps, or four in a confirmed attempt, and each has its own speed, light and damage. The last two columns are for the same sweeps, each judged alone.

@@ -2,9 +2,9 @@
 pub type Refusal =
   // The bars are too faint to read, or there aren't any.
   | weak_contrast
-  // The sweep covers only part of a label.
+  // The sweep covers only part of a label, or damage looks like the label's end.
   | incomplete_sweep
-  // There are bars, but they're too scuffed, blurred or fast to read, or they aren't EAN-13.
+  // There are bars, but they're too damaged, blurred or fast to read, or they aren't EAN-13.
   | unreadable
   // Two readings are about equally believable, or the sweep crossed two different labels. In a
   // confirmed attempt, it may also be that the number isn't the one that was held.
