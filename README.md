@@ -98,12 +98,12 @@ These are accepted. A remedy for any of the first four would refuse more good sw
 - **A poor label can go unnoticed beside a good one,** whose number is then given. In simulated pairs, that happened for 6 to 9 in 100 of the blurred, noisy, glaring or gouged labels. Of those that read alone, it was under 1 in 100 of the blurred or noisy ones, 6 in 100 of the gouged ones, and under 1 in 1,000 of the glaring or scuffed ones. A label with three blots is missed about 1 time in 2,000, when they leave too little clear for it to count in an attempt. It didn't happen with two decent labels.
 - **A label whose end is covered by other print can misread,** about 1 time in 3,000.
 - **An attempt can't see a change of carton if damage hides every digit that differs.** Cartons in a series differ in just their last two digits, and one pen line on the last guard can put both in doubt.
-- **Piecing adds a few misreads of its own.** In 40,000 attempts of three strokes that all turned back, 2 wrong numbers were pieced, beside 30 that a sweep gave alone.
+- **Piecing adds a few misreads of its own.** In 10,000 attempts of three strokes that all turned back, 2 wrong numbers were pieced, beside 4 that a sweep gave alone.
 - **A refused sweep doesn't count if its stroke jerks,** since that would nearly double those misreads. So attempts leave a very jerky hand about a quarter fewer pen-lined labels unread, where others have two thirds fewer.
 - **Sweeps across two damaged labels can give the number of one of them.** When three sweeps each cross two pen-lined labels, about 4 attempts in 1,000 piece it together.
 - **Two marks on a label, or one on a misprint, can leave exactly another label's bars.** That number may be given. With two pen lines or two tears of 1 to 3 modules, about 1 sweep in 2,000 misreads, which is 1 in 230 of the numbers given. A misprint with one such mark gets a number in about 8 sweeps in 1,000.
 - **Confirming doesn't guard against a crease that stays in one place.** Of 40,000 labels with a crease that hid 0.5 to 4 modules, 6 misread, and 5 of those gave the same number again within three sweeps.
-- **An unseen change of carton can give a number that's on neither.** It takes two cartons whose differing digits are each hidden in one of the sweeps. When their last four differ, and blots hide two on each, that's about 1 attempt in 8.
+- **An unseen change of carton can give a number that's on neither.** It takes two cartons whose differing digits are each hidden in one of the sweeps. When their last four differ, and blots hide two on each, that's about 1 attempt in 8. Piecing never did it in the long run's 10,000 changes to a random carton with a pen line.
 - **A pen line or a tear can hide a second label, and so can a stroke that wouldn't read it alone.** The other label's number is then given. That's about 7 in 100 second labels with a pen line or a tear, and 6 in 1,000 of those that read alone. It's about 2 in 3 if the stroke nearly stops in the second label, and 1 in 2 if it turns back there. It's about 1 in 100 if the speed jumps by two to four times and the margins may be narrow, but none of those read alone.
 - **A sudden jump in speed of double or more may be refused.** That's about 1 decent label in 100 at double, 12 at 2.5 times and 32 at triple.
 - **So may a quick tremor,** which comes every 4 to 20 modules. That's about 4 decent labels in 100 if the speed varies by a tenth, 82 by a fifth and 97 by three tenths.
@@ -232,16 +232,16 @@ These are from 10,000 attempts of each kind. The picker makes up to three sweeps
 
 | Kind | Read | Misread | Refused | Misread alone | Refused alone |
 |-|-:|-:|-:|-:|-:|
-| A pen line | 8,925 | 0 | 1,075 | 0 | 3,173 |
-| A tear | 8,949 | 0 | 1,051 | 0 | 2,868 |
-| Blurred | 9,518 | 1 | 481 | 1 | 503 |
-| Awful in every way | 4,067 | 0 | 5,933 | 0 | 6,078 |
-| Nearly stopping every time | 13 | 0 | 9,987 | 0 | 9,991 |
-| Turning back every time | 31 | 9 | 9,960 | 7 | 9,975 |
-| Confirmed, and every stroke falters | 0 | 0 | 10,000 | 10 | 9,974 |
-| Confirmed, and every other stroke falters | 9,989 | 0 | 11 | 2 | 0 |
-| A pen line, after two sweeps at another carton | 8,916 | 1 | 1,083 | 1 | 3,150 |
-| The same, where that carton is the one before in a series | 8,924 | 2 | 1,074 | 0 | 3,236 |
+| A pen line | 8,921 | 0 | 1,079 | 0 | 3,187 |
+| A tear | 8,935 | 0 | 1,065 | 0 | 2,895 |
+| Blurred | 9,496 | 0 | 504 | 0 | 540 |
+| Awful in every way | 3,951 | 0 | 6,049 | 0 | 6,203 |
+| Nearly stopping every time | 3 | 0 | 9,997 | 0 | 10,000 |
+| Turning back every time | 26 | 6 | 9,968 | 4 | 9,983 |
+| Confirmed, and every stroke falters | 0 | 0 | 10,000 | 7 | 9,988 |
+| Confirmed, and every other stroke falters | 9,989 | 0 | 11 | 1 | 0 |
+| A pen line, after two sweeps at another carton | 8,900 | 1 | 1,099 | 1 | 3,171 |
+| The same, where that carton is the one before in a series | 8,918 | 2 | 1,080 | 0 | 3,255 |
 
 Piecing added four misreads. Two came from strokes that turned back, and two from a change of carton that the damage hid. Both are among the limits above.
 
