@@ -188,7 +188,7 @@ No real wand's sweeps have been tried. `stet test --scripts` runs the C callers 
 | reads.sh, refusals.sh | Misreads, refusals and reasons, in 250 to 1,000 sweeps of each kind |
 | attempts.sh | Reads, misreads and refusals in 500 attempts of each kind, and that attempts at least halve the labels that a pen line or a tear leaves unread |
 | marks.sh | No number that isn't in the bars, for every pen line and tear of 1 to 4 modules on 16 labels |
-| near-misses.sh | No new misread, in the 1,484 sweeps of the long run that come closest to one |
+| near-misses.sh | No new misread, in the 3,511 sweeps of the long run that come closest to one |
 | timing.sh | A decent sweep takes at most 20 ms on average. With valgrind on x86-64, five kinds also have limits on instructions, up to a sixth above what they take today |
 
 The near misses notice a threshold that's been loosened. Only the long run can notice a new way to misread.
