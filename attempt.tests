@@ -11,6 +11,12 @@ fn printed(digits: Digits) -> List<u16> {
   margin + ean13.label_bars(digits)[..].map(is_bar => if is_bar { u16(200) } else { 1000 }) + margin
 }
 
+// The same for a row of modules, where 1 is a bar.
+fn drawn(row: Str) -> List<u16> {
+  margin = List.filled(11, u16(1000))
+  margin + row.bytes.map(module => if module == '1' { u16(200) } else { 1000 }) + margin
+}
+
 // Where a digit's symbol starts in those, counting the 13 digits from 1.
 fn start_of(digit: Int) -> Int { 11 + ean13.first_module(digit - 2) }
 
@@ -27,16 +33,19 @@ fn blotted(digits: Digits, blots: [Int], pace: Size = 4) -> List<u16> {
 
 fn clean(digits: Digits) -> List<u16> { stroke_over(printed(digits)) }
 
+fn turned(sweeps: [List<u16>]) -> List<List<u16>> { sweeps.map(samples => samples.reversed()) }
+
 fn name_of(digits: Digits) -> Text {
   if digits == a { "A" } else if digits == b { "B" } else { "{digits.map(digit => Int(digit))}" }
 }
 
+fn answer_to(edit attempt: Attempt, samples: [u16]) -> Text {
+  name_of(attempt.read(samples).digits) catch refusal { refusal.name }
+}
+
 fn answers(take attempt: Attempt, sweeps: [List<u16>]) -> List<Text> {
   var given = List<Text>()
-  for samples in sweeps {
-    given.push(name_of(attempt.read(samples).digits) catch refusal { refusal.name })
-  }
-
+  for samples in sweeps { given.push(answer_to(edit attempt, samples)) }
   given
 }
 
@@ -170,8 +179,7 @@ fn confirmed_expecting(digits: Digits, sweeps: [List<u16>]) -> Text {
 
 test "any number but the expected one is the wrong carton, and the attempt goes on" {
   sweeps = [clean(b), clean(a), clean(b), clean(a)]
-  expect expecting(a, each(copy sweeps[..], sweeps.map(samples => samples.reversed())))
-    == "wrong_carton A wrong_carton A"
+  expect expecting(a, each(copy sweeps[..], turned(sweeps))) == "wrong_carton A wrong_carton A"
 }
 
 test "a pieced number may be the wrong carton, and its sweeps are then forgotten" {
@@ -435,4 +443,48 @@ test "turning sweeps round changes no answer" (is_confirmed: Bool, retries: Retr
   })
 
   expect answers(begun(is_confirmed), mixed) == answers(begun(is_confirmed), forward)
+}
+
+test "clear symbols spell no number if their sets fit no first digit" {
+  sweeps = [blotted(a, [4]), blotted(digits_of("5006381333930"), [6, 13])]
+  expect ordinary(each(copy sweeps[..], turned(sweeps))) == "ambiguous ambiguous"
+}
+
+test "a misprint's sweeps are remembered until one disagrees with them" {
+  sweeps = [clean(misprint), blotted(misprint, [5]), blotted(a, [5]), blotted(a, [10])]
+  expect ordinary(each(copy sweeps[..], turned(sweeps)))
+    == "bad_check_digit bad_check_digit ambiguous A"
+}
+
+test "an EAN-8 label is incomplete, and doesn't make an attempt forget" {
+  ean8 = drawn("1010001011010111101111010110111010101001110111001010001001011100101")
+  sweeps = [blotted(a, [5]), stroke_over(ean8), blotted(a, [10])]
+  expect ordinary(each(copy sweeps[..], turned(sweeps))) == "ambiguous incomplete_sweep A"
+}
+
+test "a book's price add-on isn't a second label" {
+  book = digits_of("9780306406157")
+  add_on = drawn("10110110001010110011010001011010010111010110001")
+  samples = stroke_over(printed(book)[..11 + 95 + 9] + add_on[11..])
+  expect samples.size == 692
+  expect read(each(samples, samples.reversed())).digits == book
+}
+
+test "a label with a pen line or four blots can still be a second label" {
+  var inked = printed(digits_of("7889508297180"))
+  inked[11 + 3] = 200
+  samples = each(stroke_over(inked), blotted(another, [3, 6, 9, 12])) + clean(a)
+  expect samples.size == 936
+  expect read(each(samples, samples.reversed())) fails :ambiguous
+}
+
+test "two attempts that take turns share nothing" {
+  sweeps = [blotted(a, [5]), blotted(a, [10]), blotted(a, [10]), blotted(a, [5]), clean(a)]
+  var attempts = [Attempt.confirmed(), Attempt.ordinary_expecting(bytes_of(b))]
+  var given = List<Text>()
+  for turn, samples in each(copy sweeps[..], turned(sweeps)) {
+    given.push(answer_to(edit attempts[turn % 2], samples))
+  }
+
+  expect given.join(" ") == "ambiguous ambiguous needs_confirming wrong_carton A"
 }

@@ -569,3 +569,9 @@ test "two different labels that each read alone are ambiguous together, at any s
     }
   }
 }
+
+test "a label reads with the least contrast at either end of the scale, and when it's very slow" {
+  samples =
+    each(sharp(carton, 65535, 65534), sharp(carton, 1, 0), sharp(carton, 1000, 200, pace: 600))
+  expect read(each(samples, samples.reversed())).digits == carton
+}
