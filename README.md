@@ -130,7 +130,8 @@ It isn't meant for labels with light bars. They're refused if their dark ground 
 | stroke.stet | Follows the speed between those, to learn when the wand was over each module |
 | matching.stet | Scores each symbol against the modules' shades, allowing for blur, ink spread and glare. It doubts a 1 or a 2 that may be a blurred 7 or 8 |
 | ranking.stet | Finds the best reading and its closest rival, ignoring the check digit |
-| sightings.stet | Keeps the best look at each place, to notice a second label |
+| sightings.stet | Says what counts as a second label |
+| places.stet | Keeps the best look at each of up to eight places, to notice a second label |
 | tally.stet | Combines all those looks, and only then tests the check digit. It also says whether a refused sweep counts |
 | impression.stet | Judges each symbol by itself, to keep what's clear in a refused sweep |
 | pieces.stet | Remembers the latest sweeps that agree, and spells their number |

@@ -2,9 +2,10 @@
 
 import ./ean13 { Digits, has_right_check_digit, passes_check_digit }
 import ./impression { Fit, Impression, SymbolScores, misfit_of_a_doubt }
+import ./places { Places, is_outdone }
 import ./ranking { Misfits, Ranking, merge, most_misfit, rank }
 import ./refusal { Refusal }
-import ./sightings { Extent, Sighting, Sightings, is_outdone }
+import ./sightings { Extent, Sighting }
 
 // A close call between readings that fit worse than this is no sign that either is right.
 const most_ambiguous_misfit = 600
@@ -15,7 +16,7 @@ pub type Tally {
   best_with_margins: Ranking? = none,
   // That look's fit, if its stroke is steady.
   steady_fit: Fit? = none,
-  sightings: Sightings = Sightings(),
+  places: Places = Places(),
   symbols: SymbolScores = SymbolScores(),
   // This is only there for the claims, and takes no memory.
   pub readonly looks: ProofOnly<List<Misfits>> = proof_only([]),
@@ -47,9 +48,9 @@ pub type Tally {
     }
   }
   claim @symbols.looks == @looks
-  claim @sightings.history.size == @looks.size
-  claim every at, look in @looks { @sightings.history[at].ranking == rank(look) }
-  claim every at, look in @looks { @sightings.history[at].misfits == look }
+  claim @places.history.size == @looks.size
+  claim every at, look in @looks { @places.history[at].ranking == rank(look) }
+  claim every at, look in @looks { @places.history[at].misfits == look }
 
 spec fn is_outranked(look: Misfits, best: Ranking) -> Bool {
   look.of(best.digits) >= min(best.misfit, best.rival)
@@ -87,7 +88,7 @@ pub spec fn Tally.is_close_call(self, digits: Digits) -> Bool {
 
 // Some look that's nearly believable, or has eight clear symbols, fits another number best.
 pub spec fn Tally.has_seen_other_than(self, digits: Digits) -> Bool {
-  any look in @sightings.history { look.suggests_other_than(digits) }
+  any look in @places.history { look.suggests_other_than(digits) }
 }
 
 // The look fits some number well, and these digits much worse, however few of them differ.
@@ -99,9 +100,9 @@ spec fn rules_out(look: Misfits, digits: Digits) -> Bool {
 
 // The best look at some place is of a label with another number.
 pub spec fn Tally.crosses_other_than(self, digits: Digits) -> Bool {
-  any at, look in @sightings.history {
+  any at, look in @places.history {
     (look.shows_other_than(digits) or rules_out(@looks[at], digits))
-      and not is_outdone(@sightings.history, at)
+      and not is_outdone(@places.history, at)
   }
 }
 
@@ -130,12 +131,12 @@ pub fn Tally.new() -> Tally { Tally {} }
 pub fn Tally.add(edit self, look: Misfits, extent: Extent) {
   claim @looks == old @looks + [look]
   claim identical(
-    @sightings.history,
-    old @sightings.history + [Sighting { misfits: look, ranking: rank(look), extent }],
+    @places.history,
+    old @places.history + [Sighting { misfits: look, ranking: rank(look), extent }],
   )
 
   ranking = rank(look)
-  @sightings.add(Sighting { misfits: look, ranking, extent })
+  @places.add(Sighting { misfits: look, ranking, extent })
   @looks = proof_only(@looks + [look])
   @best = if @best is some(best) { merge(best, ranking) } else { ranking }
   is_beaten = @best_with_margins is some(best) and best.misfit <= ranking.misfit
@@ -166,7 +167,7 @@ pub fn Tally.verdict(self) -> Digits fails Refusal {
   claim if @best is some(best) {
     if not stands_out(best) {
       if best.misfit <= 600 { fails :ambiguous } else { fails :unreadable }
-    } else if @sightings.has_other_label(best.digits) {
+    } else if @places.has_other_label(best.digits) {
       fails :ambiguous
     } else if not (@best_with_margins is some(whole)
         and whole.digits == best.digits
@@ -192,7 +193,7 @@ pub fn Tally.verdict(self) -> Digits fails Refusal {
   }
 
   // The cleaner of two good labels needn't be the one that the picker meant.
-  if @sightings.has_other_label(best.digits) { fail Refusal.ambiguous }
+  if @places.has_other_label(best.digits) { fail Refusal.ambiguous }
 
   // Without its margins, a label with light bars could pass for another with dark ones.
   whole = @best_with_margins else fail Refusal.unreadable
@@ -229,10 +230,10 @@ pub fn Tally.salvage(self) -> Salvage {
   }
 
   best = @best else return :nothing
-  if @sightings.has_disagreement() { return :two_labels }
+  if @places.has_disagreement() { return :two_labels }
 
   // If the best number is partly a guess, another crossing of the same label may rule it out.
-  if @sightings.has_other_label(best.digits) {
+  if @places.has_other_label(best.digits) {
     return if is_convincing(best) { :two_labels } else { :nothing }
   }
 
