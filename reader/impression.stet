@@ -39,13 +39,13 @@ pub fn Impression.doubts(self) -> Int {
   doubts
 }
 
-// With more doubts, too little of a label is clear for it to count.
-const most_doubts = 3
+// With more doubts, too little of a label is clear for its sweep to count in an attempt.
+pub const most_doubts_to_count = 3
 
 // A damaged symbol fits about this much worse than a believable one, which isn't the others' fault.
 pub const misfit_of_a_doubt = 200
 
-pub fn Impression.is_mostly_clear(self) -> Bool { @doubts() <= most_doubts }
+pub fn Impression.is_mostly_clear(self) -> Bool { @doubts() <= most_doubts_to_count }
 
 // Each slot has a symbol that both allow. It needn't be clear in either.
 pub spec fn Impression.agrees_with(self, other: Impression) -> Bool {
@@ -150,9 +150,14 @@ fn lowered_by(look: Misfits, before: Scores) -> Scores {
 // The misfit of a look's best reading, and the part of it that's common to all readings.
 pub data Fit { misfit: Misfit, common: SymbolMisfit }
 
+// A symbol is clear if every other in its slot is at least this far behind.
+const least_symbol_lead = 120
+
 // The worse a look is, the further behind a symbol has to be. That's judged by the guards and the
 // stroke, which blur and noise spoil but damage to another symbol doesn't.
-pub fn Fit.rules_out(self, score: Int) -> Bool { score >= @misfit + 120 + @common / 4 }
+pub fn Fit.rules_out(self, score: Int) -> Bool {
+  score >= @misfit + least_symbol_lead + @common / 4
+}
 
 pub fn SymbolScores.impression(self, best: Fit) -> Impression {
   claim if best.misfit <= 13_000 { result.is_of(@looks, best.misfit + 120 + best.common / 4) }

@@ -71,7 +71,7 @@ pub fn Places.add(edit self, look: Sighting) {
   Sighting { ranking, extent, .. } = look
   at = @place_for(extent)
   @history = proof_only(@history + [look])
-  if not look.is_nearly_believable() and not look.is_clear_apart_from_damage() { return }
+  if not look.is_worth_keeping() { return }
 
   if @kept[at] is some(seen) {
     if is_same_place(seen.extent, extent) {
@@ -122,7 +122,7 @@ pub fn Places.has_other_label(self, digits: Digits) -> Bool {
   }
 
   @crowded_out.contradicts(digits)
-    or @kept.any(place => place is some(seen) and seen.contradicts(digits))
+    or @kept.any(place => place is some(seen) and seen.is_label_other_than(digits))
 }
 
 // Whether the labels at two places plainly differ in some symbol. This needs neither one's number,

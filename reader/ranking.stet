@@ -71,6 +71,11 @@ pub const most_misfit = 900
 
 pub fn Ranking.is_believable(self) -> Bool { @misfit <= most_misfit }
 
+// A reading that's less than this far ahead of another is only about as believable.
+pub const least_lead = 100
+
+pub fn Ranking.lead(self) -> Int { @rival - @misfit }
+
 // Some other reading really is about as close as the ranking says. Otherwise a ranking could call
 // everything a tie.
 pub spec fn Misfits.has_rival(self, ranking: Ranking) -> Bool {

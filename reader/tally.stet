@@ -3,7 +3,7 @@
 import ./ean13 { Digits, has_right_check_digit, passes_check_digit }
 import ./impression { Fit, Impression, SymbolScores, misfit_of_a_doubt }
 import ./places { Places, is_outdone }
-import ./ranking { Misfits, Ranking, merge, most_misfit, rank }
+import ./ranking { Misfits, Ranking, least_lead, merge, most_misfit, rank }
 import ./refusal { Refusal }
 import ./sightings { Extent, Sighting }
 
@@ -92,7 +92,7 @@ pub spec fn Tally.has_seen_other_than(self, digits: Digits) -> Bool {
 }
 
 // The look fits some number well, and these digits much worse, however few of them differ.
-spec fn rules_out(look: Misfits, digits: Digits) -> Bool {
+spec fn fits_other_much_better(look: Misfits, digits: Digits) -> Bool {
   any other: Digits {
     look.of(other) <= 600 and look.of(digits) >= look.of(other) + 100
   }
@@ -101,7 +101,7 @@ spec fn rules_out(look: Misfits, digits: Digits) -> Bool {
 // The best look at some place is of a label with another number.
 pub spec fn Tally.crosses_other_than(self, digits: Digits) -> Bool {
   any at, look in @places.history {
-    (look.shows_other_than(digits) or rules_out(@looks[at], digits))
+    (look.shows_other_than(digits) or fits_other_much_better(@looks[at], digits))
       and not is_outdone(@places.history, at)
   }
 }
@@ -152,26 +152,26 @@ pub fn Tally.add(edit self, look: Misfits, extent: Extent) {
   @symbols.add(look)
 }
 
-spec fn stands_out(best: Ranking) -> Bool {
+spec fn wins_outright(best: Ranking) -> Bool {
   best.misfit <= 900 and best.rival >= best.misfit + 100 + best.misfit / 16
 }
 
 // The worse the best reading fits, the further ahead it has to be.
 fn is_convincing(ranking: Ranking) -> Bool {
-  claim result == stands_out(ranking)
+  claim result == wins_outright(ranking)
 
-  ranking.is_believable() and ranking.rival - ranking.misfit >= 100 + ranking.misfit / 16
+  ranking.is_believable() and ranking.lead() >= least_lead + ranking.misfit / 16
 }
 
 pub fn Tally.verdict(self) -> Digits fails Refusal {
   claim if @best is some(best) {
-    if not stands_out(best) {
+    if not wins_outright(best) {
       if best.misfit <= 600 { fails :ambiguous } else { fails :unreadable }
     } else if @places.has_other_label(best.digits) {
       fails :ambiguous
     } else if not (@best_with_margins is some(whole)
         and whole.digits == best.digits
-        and stands_out(whole)) {
+        and wins_outright(whole)) {
       fails :unreadable
     } else if has_right_check_digit(best.digits) {
       succeeds and result == best.digits
@@ -225,7 +225,7 @@ pub fn Tally.salvage(self) -> Salvage {
   claim if result is :one_label(seen) and seen.doubts() == 0 { @verdict() fails :bad_check_digit }
 
   // A number that only a second label kept from being given is a sign of two labels.
-  claim if @best is some(best) and stands_out(best) and @crosses_other_than(best.digits) {
+  claim if @best is some(best) and wins_outright(best) and @crosses_other_than(best.digits) {
     result is :two_labels
   }
 
