@@ -129,6 +129,7 @@ It isn't meant for labels with light bars. They're refused if their dark ground 
 | landmarks.stet | Picks the edges that start each guard and symbol, allowing for added and hidden bars. It also just counts them, for a second opinion |
 | stroke.stet | Follows the speed between those, to learn when the wand was over each module |
 | matching.stet | Scores each symbol against the modules' shades, allowing for blur, ink spread and glare. It doubts a 1 or a 2 that may be a blurred 7 or 8 |
+| looks.stet | Says whether a look can give a number, by its margins, its guards and its stroke |
 | ranking.stet | Finds the best reading and its closest rival, ignoring the check digit |
 | sightings.stet | Says what counts as a second label |
 | places.stet | Keeps the best look at each of up to eight places, to notice a second label |
@@ -147,19 +148,19 @@ These hold of `read`, whatever the samples. A read takes many *looks*, and each 
 - A sweep and its mirror image give the same number, or the same reason.
 - A number that's returned has the check digit that the standard asks for, and no number that differs from it in just one digit does.
 - A number is given only if its best score is believable, and is at least 100 better than any other 13-digit number's in any look. That includes numbers that fail the check digit.
-- A number is given only if it's believable in a look that found a margin at each end. A look that didn't still counts against other numbers.
+- A number is given only if it's believable in a look that *can give a number*. One can't if it has a dark margin, a stretched guard, a second-choice stroke, or a jerk with a spoiled guard. It still counts against other numbers.
 - No number is given if a second label was seen, however many labels the sweep crosses. One is *seen* if the best look at some place scores up to 1,000 and is clearly another number. It's also seen if that look fits another number well, and this one differs in five digits or scores at least 100 worse. And it's seen if that look scores up to 1,700 and has eight clear symbols, one of which isn't this number's. A symbol is *clear* in a look if every other in its place scores at least 120 worse there, or more as the guards fit worse.
 - A bad check digit is reported only if a number with a wrong one was at least 100 ahead, and no second label was seen.
 - A sweep is called ambiguous only if a second number really was within about 240 of the best, or was itself the best in some look that scored up to 1,000 or had eight clear symbols.
-- A clear winner isn't refused. That's a number that's believable, far enough ahead and has the right check digit, both overall and in the best look with margins, when no look that scores up to 1,000 or has eight clear symbols fits another number best.
+- A clear winner isn't refused. That's a number that's believable, far enough ahead and has the right check digit, both overall and in the best look that can give a number, when no look that scores up to 1,000 or has eight clear symbols fits another number best.
 - A sweep of fewer than 95 samples is incomplete, and one that would count in an attempt never is.
 
-These hold of an attempt that's been begun, whatever sweeps it's given. It *yields* a number when it reaches a whole one, which it may then give, hold back or call the wrong carton. A sweep *plainly contradicts* a symbol if every reading in every look, with that symbol put in, scores at least 120 worse than the best look with margins. That gap grows as the guards fit worse. A symbol is *clear* if all the others in its place are contradicted.
+These hold of an attempt that's been begun, whatever sweeps it's given. It *yields* a number when it reaches a whole one, which it may then give, hold back or call the wrong carton. A sweep *plainly contradicts* a symbol if every reading in every look, with that symbol put in, scores at least 120 worse than the best look that can give a number. That gap grows as the guards fit worse. A symbol is *clear* if all the others in its place are contradicted.
 
 - Its calls always end, never panic and never allocate.
 - A sweep that reads alone yields that number, whatever came before. Any number that's given has the right check digit.
 - Any other number has every symbol clear in one of the remembered sweeps, and plainly contradicted in none. If a sweep that counts leaves such a number, it's yielded or called a bad check digit. Otherwise the sweep gets the reason that it does alone.
-- A refused sweep counts only if it has at least nine clear symbols, and its best look with margins was judged a steady stroke. What's then remembered is that sweep and up to three before it, but none that disagrees with it or came before one that does.
+- A refused sweep counts only if it has at least nine clear symbols, and its best look that can give a number was judged a steady stroke. What's then remembered is that sweep and up to three before it, but none that disagrees with it or came before one that does.
 - A refused sweep that doesn't count changes nothing, unless it's taken for two labels. Then the sweeps and any held number are forgotten. It's taken for two if its best number is far enough ahead, and a second label was seen.
 - A sweep that counts is never called incomplete.
 - Once a number is yielded, the sweeps are forgotten. An ordinary attempt gives it at once, unless it expects another.

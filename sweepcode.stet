@@ -7,7 +7,8 @@ part attempt, reader/direction/read
 import ./reader/diagnosis { diagnose }
 import ./reader/ean13
 import ./reader/edges { Edges, Filter, find_edges }
-import ./reader/matching { match_strip, measure }
+import ./reader/looks { flaws_of, take_look }
+import ./reader/matching { measure }
 import ./reader/patches { least_patch }
 import ./reader/refusal { Refusal }
 import ./reader/sightings { Extent }
@@ -59,8 +60,8 @@ spec fn tally_of(samples: [u16]) -> Tally {
 
 // It has each look that's been scored during this call.
 spec fn has_every_look(tally: Tally) -> Bool {
-  every match_strip returned matched {
-    if matched is some(look) { tally.looks.has(look) }
+  every take_look returned taken {
+    if taken is some(look) { tally.looks.has(look) }
   }
 }
 
@@ -152,10 +153,9 @@ fn look_along(edit tally: Tally, sweep: Sweep, stroke: Stroke) {
   claim has_gathered(tally, old tally)
 
   extent = Extent { start: stroke.time_at(0.0), end: stroke.time_at(F64(ean13.label_modules)) }
-  jerk = stroke.worst_jerk().size
-  is_suspect = stroke.is_second_choice or stroke.has_stretched_guard()
+  flaws = flaws_of(stroke)
   var strip = measure(sweep, stroke)
-  if match_strip(strip, jerk, is_suspect) is some(look) { tally.add(look, extent) }
+  if take_look(strip, flaws) is some(look) { tally.add(look, extent) }
   strip[..].reverse()
-  if match_strip(strip, jerk, is_suspect) is some(look) { tally.add(look, extent) }
+  if take_look(strip, flaws) is some(look) { tally.add(look, extent) }
 }

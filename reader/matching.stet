@@ -47,24 +47,17 @@ fn hide_surroundings(edit brightness: Strip) {
   }
 }
 
-// A scuff is far likelier than a hand to put a landmark a whole module out of line.
-const misfit_of_one_module_jerk = 600.0
+// What the bars alone say of a strip, whatever stroke it came from. `margin_ink` is how many
+// modules' worth of ink the darker margin has, in the three beside its guard.
+pub data Match { misfits: Misfits, margin_ink: F64 }
 
-// In modules. A larger jerk may be a falter, which can stretch symbols into clear but wrong ones.
-// The doubts beside those get a sweep refused, but another sweep could fill them in.
-const most_steady_jerk = 0.3
-
-// A hand that jerks still crosses the guards where its stroke says. If they don't fit, the jerk is
-// likelier a mark that hid a landmark: the symbols after it are stretched into others, and a guard
-// is squeezed to make room. Such a look hasn't found the whole label, however clear those are.
-const most_jerky_guard_misfit = 120
+pub fn Match.guard_misfit(self) -> SymbolMisfit { @misfits.common }
 
 // Matches the symbols to a strip, from left to right. A rough reading shows which modules are bars,
 // and that gives better measures of the lighting and the blur for the next one.
 //
-// `jerk` is the size of the stroke's worst jerk. If the stroke is suspect, its margins don't count.
 // Returns none if the strip is too unlike a label to measure.
-pub fn match_strip(brightness: Strip, jerk: F64 = 0.0, is_suspect: Bool = false) -> Misfits? {
+pub fn match_strip(brightness: Strip) -> Match? {
   var shading = try rough_shading(brightness), bleed = typical_bleed
   var misfits = compare(shading.shades, bleed)
   for _ in 0..2 {
@@ -77,11 +70,7 @@ pub fn match_strip(brightness: Strip, jerk: F64 = 0.0, is_suspect: Bool = false)
   }
 
   doubt_faded_symbols(edit misfits, shading.contrasts, bleed)
-  misfits.is_steady = jerk <= most_steady_jerk
-  has_misplaced_guard = not misfits.is_steady and misfits.common > most_jerky_guard_misfit
-  misfits.has_margins = not (is_suspect or has_misplaced_guard or has_dark_margin(shading.shades))
-  misfits.common = capped(F64(misfits.common) + misfit_of_one_module_jerk * squared(jerk))
-  misfits
+  Match { misfits, margin_ink: margin_ink(shading.shades) }
 }
 
 // A 7 has the same edges as a 1 if its bars grow or shrink by a module, and so has an 8 as a 2.
@@ -109,15 +98,10 @@ fn doubt_faded_symbols(edit misfits: Misfits, contrasts: Strip, bleed: Bleed) {
   }
 }
 
-// In modules, of the three beside a guard. It allows for one speck.
-const most_margin_ink = 1.25
-
-// A dark margin would only count as one bad scuff. But it's all that tells some labels with light
-// bars from other labels with dark ones.
-fn has_dark_margin(shades: Strip) -> Bool {
+fn margin_ink(shades: Strip) -> F64 {
   before = shades[1..margin].sum()
   after = shades[margin + label_modules..strip_size - 1].sum()
-  max(before, after) > most_margin_ink
+  max(before, after)
 }
 
 fn strip_bars(digits: Digits) -> Bars {
@@ -298,7 +282,7 @@ fn misfit_for(squared_error: F64, bleed: Bleed) -> SymbolMisfit {
 }
 
 // Garbage can give a misfit that's huge or isn't a number, and either is as bad as can be.
-fn capped(misfit: F64) -> SymbolMisfit {
+pub fn capped(misfit: F64) -> SymbolMisfit {
   i16(misfit.round().to_int(0, worst_symbol_misfit) else worst_symbol_misfit)
 }
 

@@ -13,7 +13,9 @@ fn strip_of(digits: Digits, blur: F64 = 0.0) -> Strip {
   brightness
 }
 
-fn ranked(brightness: Strip) -> Ranking { rank(match_strip(brightness) else panic("it's a label")) }
+fn ranked(brightness: Strip) -> Ranking {
+  rank(match_strip(brightness)?.misfits else panic("it's a label"))
+}
 
 test "any digits come first by a wide lead, sharp or blurred" (digits: Digits, is_blurred: Bool) {
   best = ranked(strip_of(digits, if is_blurred { 0.2 } else { 0.0 }))
@@ -36,19 +38,3 @@ test "a symbol that's halfway between two digits leaves almost no lead" {
 }
 
 test "blank paper has no reading" { expect match_strip([2000.0; strip_size]) is none }
-
-test "a margin may have one dark module, but not two" {
-  (inner, outer) = each((2, 1), (strip_size - 3, strip_size - 2))
-  var brightness = strip_of(carton)
-  brightness[inner] = 500.0
-  expect match_strip(brightness)?.has_margins == true
-  brightness[outer] = 500.0
-  expect match_strip(brightness)?.has_margins == false
-}
-
-test "a look may have a jerk or a spoiled guard, but doesn't find a whole label with both" {
-  (jerk, is_spoiled) = each((0.31, false), (0.3, true), (0.31, true))
-  var brightness = strip_of(carton)
-  if is_spoiled { brightness[margin + 47] = 500.0 }
-  expect match_strip(brightness, jerk)?.has_margins == (jerk <= 0.3 or not is_spoiled)
-}

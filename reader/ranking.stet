@@ -25,10 +25,9 @@ pub data Misfits {
   common: SymbolMisfit,
   // The indexes are the slot, the symbol set and the digit.
   symbols: [[[SymbolMisfit; 10]; 3]; symbol_count],
-  // They only count if the guards between them were found too. A look without them may still show a
-  // rival or a second label, but can't give a number.
-  has_margins: Bool = true,
-  // A look that isn't may give a number, but not a part of one.
+  // A look that can't may still show a rival or a second label. looks.stet sets this and the next.
+  can_give_number: Bool = true,
+  // A look that isn't steady may give a number, but not a part of one.
   is_steady: Bool = true,
 }
 

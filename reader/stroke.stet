@@ -14,7 +14,7 @@ pub type Stroke {
   times: [F64; span_count + 1],
   places: [F64; span_count + 1],
   lurch: Lurch? = none,
-  // It isn't the steadiest stroke across these bars, so it's only good for finding other numbers.
+  // It was found by counting edges, and isn't the steadiest stroke across these bars.
   pub readonly is_second_choice: Bool = false,
 }
 
@@ -75,8 +75,7 @@ pub fn Stroke.steadied(self) -> Stroke? {
   Stroke { ..self, times }
 }
 
-// Whether an outer guard took over twice as long as the symbol beside it suggests. Then it may
-// have taken in some dark ground, so the blank that's beyond it needn't be this label's margin.
+// Whether an outer guard took over twice as long as the symbol beside it suggests.
 pub fn Stroke.has_stretched_guard(self) -> Bool {
   @true_pace(0) > 2.0 * @true_pace(1)
     or @true_pace(span_count - 1) > 2.0 * @true_pace(span_count - 2)

@@ -12,8 +12,8 @@ const most_ambiguous_misfit = 600
 
 pub type Tally {
   best: Ranking? = none,
-  // That of the one look that fits best, of those that have both margins.
-  best_with_margins: Ranking? = none,
+  // That of the one look that fits best, of those that can give a number.
+  best_giver: Ranking? = none,
   // That look's fit, if its stroke is steady.
   steady_fit: Fit? = none,
   places: Places = Places(),
@@ -31,17 +31,17 @@ pub type Tally {
   claim if @best is some(best) {
     best.misfit <= best.rival and any look in @looks { look.has_rival(best) }
   }
-  claim if @best_with_margins is some(best) {
-    any look in @looks { look.has_margins and rank(look) == best }
+  claim if @best_giver is some(best) {
+    any look in @looks { look.can_give_number and rank(look) == best }
   }
   claim every look in @looks {
-    if look.has_margins {
-      @best_with_margins is some(best) and best.misfit <= rank(look).misfit
+    if look.can_give_number {
+      @best_giver is some(best) and best.misfit <= rank(look).misfit
     }
   }
   claim if @steady_fit is some(fit) {
-    @best_with_margins?.misfit == fit.misfit and any look in @looks {
-      look.has_margins
+    @best_giver?.misfit == fit.misfit and any look in @looks {
+      look.can_give_number
         and look.is_steady
         and rank(look).misfit == fit.misfit
         and look.common == fit.common
@@ -106,14 +106,14 @@ pub spec fn Tally.crosses_other_than(self, digits: Digits) -> Bool {
   }
 }
 
-// These digits are believable in a look that has a margin at each end.
-pub spec fn Tally.has_seen_margins_of(self, digits: Digits) -> Bool {
-  any look in @looks { look.has_margins and look.of(digits) <= 900 }
+// These digits are believable in a look that can give a number.
+pub spec fn Tally.can_give(self, digits: Digits) -> Bool {
+  any look in @looks { look.can_give_number and look.of(digits) <= 900 }
 }
 
 // The next three say what it takes to give a number, a bad check digit or an ambiguous sweep.
 pub spec fn Tally.is_sure_of(self, digits: Digits) -> Bool {
-  @is_led_by(digits) and @has_seen_margins_of(digits) and not @crosses_other_than(digits)
+  @is_led_by(digits) and @can_give(digits) and not @crosses_other_than(digits)
 }
 
 pub spec fn Tally.is_misprint(self) -> Bool {
@@ -139,9 +139,9 @@ pub fn Tally.add(edit self, look: Misfits, extent: Extent) {
   @places.add(Sighting { misfits: look, ranking, extent })
   @looks = proof_only(@looks + [look])
   @best = if @best is some(best) { merge(best, ranking) } else { ranking }
-  is_beaten = @best_with_margins is some(best) and best.misfit <= ranking.misfit
-  if look.has_margins and not is_beaten {
-    @best_with_margins = ranking
+  is_beaten = @best_giver is some(best) and best.misfit <= ranking.misfit
+  if look.can_give_number and not is_beaten {
+    @best_giver = ranking
     @steady_fit = if look.is_steady {
       Fit { misfit: ranking.misfit, common: look.common }
     } else {
@@ -163,15 +163,16 @@ fn is_convincing(ranking: Ranking) -> Bool {
   ranking.is_believable() and ranking.lead() >= least_lead + ranking.misfit / 16
 }
 
+// slow/find-near-misses.sh makes a reckless copy of this, by matching three of its lines.
 pub fn Tally.verdict(self) -> Digits fails Refusal {
   claim if @best is some(best) {
     if not wins_outright(best) {
       if best.misfit <= 600 { fails :ambiguous } else { fails :unreadable }
     } else if @places.has_other_label(best.digits) {
       fails :ambiguous
-    } else if not (@best_with_margins is some(whole)
-        and whole.digits == best.digits
-        and wins_outright(whole)) {
+    } else if not (@best_giver is some(giver)
+        and giver.digits == best.digits
+        and wins_outright(giver)) {
       fails :unreadable
     } else if has_right_check_digit(best.digits) {
       succeeds and result == best.digits
@@ -195,9 +196,9 @@ pub fn Tally.verdict(self) -> Digits fails Refusal {
   // The cleaner of two good labels needn't be the one that the picker meant.
   if @places.has_other_label(best.digits) { fail Refusal.ambiguous }
 
-  // Without its margins, a label with light bars could pass for another with dark ones.
-  whole = @best_with_margins else fail Refusal.unreadable
-  if whole.digits != best.digits or not is_convincing(whole) { fail Refusal.unreadable }
+  // The best look may be one that can't give a number, so the best that can has to agree.
+  giver = @best_giver else fail Refusal.unreadable
+  if giver.digits != best.digits or not is_convincing(giver) { fail Refusal.unreadable }
 
   if not passes_check_digit(best.digits) { fail Refusal.bad_check_digit }
   best.digits
@@ -206,15 +207,15 @@ pub fn Tally.verdict(self) -> Digits fails Refusal {
 // What a refused sweep is worth to an attempt.
 pub type Salvage = nothing | one_label(Impression) | two_labels
 
-// The impression is measured from the best look that has both margins, and its stroke is steady.
+// The impression is measured from the best look that can give a number, and its stroke is steady.
 pub spec fn Tally.gives(self, seen: Impression) -> Bool {
-  any whole in @looks {
-    misfit = rank(whole).misfit
-    whole.has_margins
-      and whole.is_steady
+  any giver in @looks {
+    misfit = rank(giver).misfit
+    giver.can_give_number
+      and giver.is_steady
       and misfit <= 1500
-      and seen.is_of(@looks, misfit + 120 + whole.common / 4)
-      and every look in @looks { not look.has_margins or misfit <= rank(look).misfit }
+      and seen.is_of(@looks, misfit + 120 + giver.common / 4)
+      and every look in @looks { not look.can_give_number or misfit <= rank(look).misfit }
   }
 }
 

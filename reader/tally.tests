@@ -168,19 +168,19 @@ test "a repeat with one doubtful digit isn't another number, however many come a
   expect verdict_on(looks, 500.0) == carton
 }
 
-fn without_margins(look: Misfits) -> Misfits { Misfits { ..look, has_margins: false } }
+fn rival_only(look: Misfits) -> Misfits { Misfits { ..look, can_give_number: false } }
 
-test "a number needs a look that has its margins, though that needn't be the best look" {
-  best = without_margins(look_at(carton))
+test "a number needs a look that can give one, though that needn't be the best look" {
+  best = rival_only(look_at(carton))
   expect verdict_on([best]) fails :unreadable
   expect verdict_on([best, look_at(carton, 70)]) fails :unreadable
   expect verdict_on([best, look_at(other_carton, 40)]) fails :unreadable
   expect verdict_on([best, look_at(carton, 40), look_at(carton, 70)]) == carton
 }
 
-test "a look without margins still counts as a rival, and as a second label" {
-  expect verdict_on([look_at(carton), without_margins(look_at(misprint, 5))]) fails :ambiguous
-  second = without_margins(look_at(other_carton, 40))
+test "a look that can't give a number still counts as a rival, and as a second label" {
+  expect verdict_on([look_at(carton), rival_only(look_at(misprint, 5))]) fails :ambiguous
+  second = rival_only(look_at(other_carton, 40))
   expect verdict_on([look_at(carton), second], 500.0) fails :ambiguous
 }
 
@@ -196,12 +196,12 @@ test "a label counts with nine clear symbols, but not with eight" {
   expect tally_of([blotted(look, [1, 3, 8, 9])]).salvage() is :nothing
 }
 
-test "a label counts only if its best look with margins has a steady stroke" {
+test "a label counts only if the best look that can give a number has a steady stroke" {
   best = blotted(look_at(carton), [3])
   next = Misfits { ..best, common: 10 }
   expect tally_of([]).salvage() is :nothing
-  expect tally_of([without_margins(best)]).salvage() is :nothing
-  expect tally_of([without_margins(best), next]).salvage() is :one_label(_)
+  expect tally_of([rival_only(best)]).salvage() is :nothing
+  expect tally_of([rival_only(best), next]).salvage() is :one_label(_)
   expect tally_of([best, Misfits { ..next, is_steady: false }]).salvage() is :one_label(_)
 
   jerky = Misfits { ..best, is_steady: false }
