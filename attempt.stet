@@ -136,33 +136,6 @@ spec fn Attempt.expects_other_than(self, digits: Digits) -> Bool {
   @expected is some(expected) and any at in 0..13 { expected[at] != digits[at] }
 }
 
-// What one sweep gives by itself.
-type Finding = number(Digits) | refused(Refusal, Salvage)
-
-// Gives what `read` does, and what can be kept of a sweep that it refuses.
-fn examine(samples: [u16]) -> Finding {
-  claim if read(samples) returns barcode { result == :number(barcode.digits) }
-  claim if read(samples) fails reason { result is :refused(same, _) and same == reason }
-  claim if result is :refused(_, salvage) { salvage == tally_of(samples).salvage() }
-  claim if result is :refused(_, :one_label(seen)) {
-    tally_of(samples).gives(seen) and seen.doubts() <= 3
-  }
-
-  if samples.is_empty() { return :refused(:incomplete_sweep, :nothing) }
-
-  sweep = Sweep(samples)
-  tally = tally_looks(sweep)
-  digits = tally.verdict() catch reason {
-    salvage = tally.salvage()
-    return :refused(
-      if reason == :unreadable { why_unreadable(sweep, salvage) } else { reason },
-      salvage,
-    )
-  }
-
-  :number(digits)
-}
-
 fn Attempt.answer(edit self, finding: Finding) -> Digits fails Refusal {
   digits = @reach(finding)
   @pieces = Pieces()

@@ -40,12 +40,38 @@ export fn read(samples: [u16]) -> Barcode fails Refusal {
   claim if tally_of(samples).verdict() fails :bad_check_digit { fails :bad_check_digit }
   claim if tally_of(samples).verdict() fails :ambiguous { fails :ambiguous }
 
-  if samples.is_empty() { fail Refusal.incomplete_sweep }
+  // An attempt starts from the same answer.
+  claim if succeeds { examine(samples) == :number(result.digits) }
+  claim if fails reason { examine(samples) is :refused(same, _) and same == reason }
+
+  match examine(samples) {
+    :number(digits) => Barcode { digits }
+    :refused(reason, _) => fail reason
+  }
+}
+
+// What one sweep gives by itself, and what an attempt can keep of it if it's refused.
+type Finding = number(ean13.Digits) | refused(Refusal, Salvage)
+
+fn examine(samples: [u16]) -> Finding {
+  claim if result is :refused(_, salvage) { salvage == tally_of(samples).salvage() }
+  claim if result is :refused(_, :one_label(seen)) {
+    tally_of(samples).gives(seen) and seen.doubts() <= 3
+  }
+
+  if samples.is_empty() { return :refused(:incomplete_sweep, :nothing) }
 
   sweep = Sweep(samples)
   tally = tally_looks(sweep)
-  digits = tally.verdict() catch :unreadable { fail why_unreadable(sweep, tally.salvage()) }
-  Barcode { digits }
+  digits = tally.verdict() catch reason {
+    salvage = tally.salvage()
+    return :refused(
+      if reason == :unreadable { why_unreadable(sweep, salvage) } else { reason },
+      salvage,
+    )
+  }
+
+  :number(digits)
 }
 
 // Damage can leave as few edges as part of a label has, but a sweep that counts shows a whole one.

@@ -258,14 +258,15 @@ fn compare(shades: Strip, bleed: Bleed) -> Misfits {
   misfits
 }
 
+const any_label: Bars = strip_bars([0; 13])
+
 // The squared error of the guards and the margins, which are the same for all digits. It leaves
 // out the strip's two ends, which something just beyond them may blur into.
 fn guard_error(shades: Strip, bleed: Bleed) -> F64 {
-  bars = strip_bars([0; 13])
   var error = 0.0
   for at in 1..strip_size - 1 {
     if not ean13.is_in_symbol(at - margin) {
-      error += squared(shades[at] - bleed.expected_shade(bars, at))
+      error += squared(shades[at] - bleed.expected_shade(any_label, at))
     }
   }
 
