@@ -113,18 +113,36 @@ fn edge_level(turns: Turns, turn: Int, around: Levels) -> F64 {
   halfway + max(-leeway, min(0.6 * ((black + white) / 2.0 - halfway), leeway))
 }
 
+// An edge's ink and paper are judged by this many turns on each side, which is a little over a
+// symbol. With fewer, blur more often dims them all. With more, the levels lag behind glare.
+const nearby_turns = 5
+
+// The ink and the paper around the edge that comes before a turn. A margin runs into a lamp beyond
+// it with no valley between, so a nearby peak may be the lamp's. Taking that for paper would move
+// the label's outer edge out to the lamp. Each of these two checks finds lamps that the other
+// misses.
+fn levels_around(sweep: Sweep, filter: Filter, turns: Turns, turn: Int) -> Levels {
+  require 1 <= turn < turns.count
+
+  nearby = turns.levels(turn - nearby_turns, turn + nearby_turns)
+  without_lamp_under_glare(sweep, filter, turns, turn, without_plain_lamp(turns, turn, nearby))
+}
+
+// That's two symbols' worth, so one side alone has nearly as many turns as both usually do.
+const one_sided_turns = 8
+
 // Blur dims the thin spaces, but a label has one that's nearly as bright as its paper within this
 // many turns.
 const turns_to_paper = 28
 
-// The ink and the paper around the edge that comes before a turn, leaving out a lamp that's
-// brighter than all the bars on one side.
-fn levels_by_bars(turns: Turns, turn: Int) -> Levels {
+// A lamp is plain if it's brighter than a long run of bars on one side. Then the paper is judged by
+// the nearest of those.
+fn without_plain_lamp(turns: Turns, turn: Int, nearby: Levels) -> Levels {
   require 1 <= turn < turns.count
 
-  var levels = turns.levels(turn - 5, turn + 5)
+  var levels = nearby
   for side in [-1, 1] {
-    near = turns.levels(turn, turn + side * 8)
+    near = turns.levels(turn, turn + side * one_sided_turns)
     far = turn + side * turns_to_paper
     if near.is_too_bright(levels.white)
         and 0 <= far <= turns.count
@@ -136,18 +154,26 @@ fn levels_by_bars(turns: Turns, turn: Int) -> Levels {
   levels
 }
 
-// Glare can make those bars as bright as the lamp. A margin runs into the lamp with no valley
-// between, so then the paper is judged by the margin itself, and by the bars on this side of it.
-fn levels_around(sweep: Sweep, filter: Filter, turns: Turns, turn: Int) -> Levels {
+// Glare can make some of that run as bright as the lamp. So this supposes that each nearby peak
+// lies beyond a margin, and judges the paper by that margin and the nearby bars on this side of it.
+fn without_lamp_under_glare(
+  sweep: Sweep,
+  filter: Filter,
+  turns: Turns,
+  turn: Int,
+  nearby: Levels,
+) -> Levels {
   require 1 <= turn < turns.count
 
-  var levels = levels_by_bars(turns, turn)
-  for peak in max(turn - 4, 0) / 2 * 2..min(turn + 5, turns.count) by 2 {
+  // Peaks are the even turns, so this rounds up.
+  first_peak = max(turn - nearby_turns + 1, 0) / 2 * 2
+  var levels = nearby
+  for peak in first_peak..min(turn + nearby_turns, turns.count) by 2 {
     side = if peak < turn { 1 } else { -1 }
     at = margin_beside(turns, peak, side) else continue
     if not (0 <= at <= sweep.size() - filter.smoothing) { continue }
 
-    var inside = turns.levels(peak + max(side, 0), turn + 5 * side)
+    var inside = turns.levels(peak + max(side, 0), turn + nearby_turns * side)
     inside.add(sweep.smoothed(at, filter.smoothing))
     if inside.is_too_bright(levels.white) { levels.white = inside.white }
   }

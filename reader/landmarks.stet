@@ -1,8 +1,10 @@
 // Picks out the edges of a label whose places are known, to measure the hand's speed by.
 //
 // Whatever its digits, a label has 16 landmarks: the edges where a guard or a symbol starts or
-// ends. On a clean label they could be found by counting edges. But a scuff can add a bar and
-// blur can hide one, so this looks for the landmarks that give the steadiest speed.
+// ends. There are two ways to find them. `find_landmarks` looks for those that give the steadiest
+// speed, since a scuff can add a bar and blur can hide one. `count_landmarks` just counts edges,
+// which finds a flawless label though the speed jumps. It's a second choice, which can show a rival
+// or a second label but can't give a number.
 
 import ./edges { Edges, batch_turns, turns_between_batches }
 

@@ -76,6 +76,17 @@ pub fn match_strip(brightness: Strip) -> Match? {
 // A 7 has the same edges as a 1 if its bars grow or shrink by a module, and so has an 8 as a 2.
 const twins: [(Digit, Digit); 2] = [(1, 7), (2, 8)]
 
+// Any label's contrast varies a little, so it's only faded below this share of the usual. Doubting
+// every dip would refuse about a quarter more blurred sweeps.
+const least_unfaded_contrast = 0.95
+
+// With no more blur than this, thin bars keep their shape, so pale ones are just pale. Doubting
+// those would refuse sharp labels under glare.
+const most_harmless_blur = 0.1
+
+// So contrast that's a fifth below the usual costs a lead of 225, if the blur is 0.2.
+const doubt_per_fade_and_blur = 15_000.0
+
 // Blur makes a run of thin bars look like wider ones in paler ink, and the fitted levels follow
 // that. So where a blurred label has less contrast than it does elsewhere, a 1 or a 2 loses some
 // or all of its lead over its twin. The twin never gets ahead by this.
@@ -86,10 +97,10 @@ fn doubt_faded_symbols(edit misfits: Misfits, contrasts: Strip, bleed: Bleed) {
   }
 
   usual = by_slot[..].sum() / F64(symbol_count)
-
+  excess_blur = max(bleed.blur() - most_harmless_blur, 0.0)
   for slot, contrast in by_slot {
-    // Contrast that's a fifth below the usual costs a lead of 225, if the blur is 0.2.
-    doubt = capped(15_000.0 * max(0.95 - contrast / usual, 0.0) * max(bleed.blur() - 0.1, 0.0))
+    fade = max(least_unfaded_contrast - contrast / usual, 0.0)
+    doubt = capped(doubt_per_fade_and_blur * fade * excess_blur)
     for edit choices in misfits.symbols[slot] {
       for (wide, thin) in twins {
         choices[thin] = min(choices[thin], max(choices[thin] - doubt, choices[wide]))

@@ -60,10 +60,11 @@ proof fn levels_agree(a: Sweep, b: Sweep, filter: Filter, turns: Turns, turn: In
   claim identical(levels_around(a, filter, turns, turn), levels_around(b, filter, turns, turn))
 
   smoothed_agrees(a, b, filter.smoothing)
-  prove every n in 0..levels_around.given(a, filter, turns, turn).passes() + 1 {
+  nearby = without_plain_lamp(turns, turn, turns.levels(turn - nearby_turns, turn + nearby_turns))
+  prove every n in 0..without_lamp_under_glare.given(a, filter, turns, turn, nearby).passes() + 1 {
     identical(
-      levels_around.given(a, filter, turns, turn).after(n).levels,
-      levels_around.given(b, filter, turns, turn).after(n).levels,
+      without_lamp_under_glare.given(a, filter, turns, turn, nearby).after(n).levels,
+      without_lamp_under_glare.given(b, filter, turns, turn, nearby).after(n).levels,
     )
   }
 }
