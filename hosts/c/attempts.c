@@ -8,6 +8,7 @@
 #include <string.h>
 
 #include "known_misreads.h"
+#include "outcomes.h"
 #include "scenes.h"
 #include "sweepcode.h"
 
@@ -47,8 +48,6 @@ static const Trial trials[] = {
 
 enum { trial_count = sizeof trials / sizeof *trials };
 
-typedef enum { right, misread, refused, outcome_count } Outcome;
-
 typedef struct {
   const Trial *trial;
   int attempts;
@@ -57,15 +56,6 @@ typedef struct {
   Sweep sweep;
   int together[outcome_count], alone[outcome_count], newly_misread;
 } Run;
-
-static Outcome outcome_of(sweepcode_BarcodeOrRefusal result, const Sweep *sweep) {
-  if (result.kind == sweepcode_BarcodeOrRefusal_failed) return refused;
-  return memcmp(result.ok.digits.data, sweep->digits, 13) == 0 ? right : misread;
-}
-
-static sweepcode_U16Slice samples_of(const Sweep *sweep) {
-  return (sweepcode_U16Slice){sweep->samples, sweep->count};
-}
 
 // Whatever those sweeps give, the firmware doesn't begin a new attempt as it should.
 static void sweep_other_carton(Run *run, Dice *dice, const uint8_t digits[13],
@@ -99,9 +89,9 @@ static void make_attempt(Run *run, uint64_t seed) {
   for (int i = 0; i < most_sweeps && trial->sweeps[i]; i++) {
     if (together != refused && alone != refused) break;
     make_retry(trial->sweeps[i], next_seed(&dice), digits, sweep);
-    if (alone == refused) alone = outcome_of(sweepcode_read(samples_of(sweep)), sweep);
+    if (alone == refused) alone = outcome_of(sweepcode_read(samples_of(sweep)), sweep->digits);
     if (together == refused) {
-      together = outcome_of(sweepcode_Attempt_read(&attempt, samples_of(sweep)), sweep);
+      together = outcome_of(sweepcode_Attempt_read(&attempt, samples_of(sweep)), sweep->digits);
     }
   }
 

@@ -3,6 +3,7 @@
 #include <stdio.h>
 #include <string.h>
 
+#include "outcomes.h"
 #include "sweepcode.h"
 #include "wand.h"
 
@@ -20,22 +21,16 @@ static bool passed = true;
 #define CHECK(condition) \
   ((condition) ? (void)0 : (passed = false, (void)printf("FAILED: line %d\n", __LINE__)))
 
-// The sweep is steady and noiseless.
 static sweepcode_BarcodeOrRefusal sweep(sweepcode_Attempt *attempt, sweepcode_U8Array13 number) {
-  enum { margin = 11, pace = 4, count = (label_modules + 2 * margin) * pace };
+  enum { pace = 4 };
   Label label = print_label(number.data);
-  uint16_t samples[count];
-  for (int i = 0; i < count; i++) {
-    int module = i / pace - margin;
-    samples[i] = module >= 0 && module < label_modules && label.ink[module] > 0 ? 200 : 1000;
-  }
+  uint16_t samples[steady_modules * pace];
+  size_t count = sweep_steadily(&label, pace, samples);
   return sweepcode_Attempt_read(attempt, (sweepcode_U16Slice){samples, count});
 }
 
 static bool gives(sweepcode_Attempt *attempt, sweepcode_U8Array13 number) {
-  sweepcode_BarcodeOrRefusal result = sweep(attempt, number);
-  return result.kind == sweepcode_BarcodeOrRefusal_ok &&
-         memcmp(result.ok.digits.data, number.data, 13) == 0;
+  return outcome_of(sweep(attempt, number), number.data) == right;
 }
 
 static bool refuses(sweepcode_Attempt *attempt, sweepcode_U8Array13 number, sweepcode_Refusal why) {

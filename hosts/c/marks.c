@@ -4,10 +4,11 @@
 #include <stdlib.h>
 #include <string.h>
 
+#include "outcomes.h"
 #include "sweepcode.h"
 #include "wand.h"
 
-enum { margin = 11, pace = 3, widest = 4, sample_count = (label_modules + 2 * margin) * pace };
+enum { pace = 3, widest = 4 };
 
 typedef struct { int first, width, ink; } Mark;
 
@@ -15,12 +16,9 @@ static sweepcode_BarcodeOrRefusal read_marked(const uint8_t digits[13], Mark mar
   Label label = print_label(digits);
   for (int i = 0; i < mark.width; i++) label.ink[mark.first + i] = mark.ink;
 
-  uint16_t samples[sample_count];
-  for (int i = 0; i < sample_count; i++) {
-    int module = i / pace - margin;
-    samples[i] = 0 <= module && module < label_modules && label.ink[module] > 0 ? 200 : 1000;
-  }
-  return sweepcode_read((sweepcode_U16Slice){samples, sample_count});
+  uint16_t samples[steady_modules * pace];
+  size_t count = sweep_steadily(&label, pace, samples);
+  return sweepcode_read((sweepcode_U16Slice){samples, count});
 }
 
 // Whether the mark is on a digit's symbol. The first digit has none, and comes from the next six.
@@ -35,26 +33,24 @@ static bool is_misread(const uint8_t digits[13], bool is_misprint, Mark mark,
   if (result.kind == sweepcode_BarcodeOrRefusal_failed) return false;
   for (int at = 0; at < 13; at++) {
     if (result.ok.digits.data[at] == digits[at] || (is_misprint && touches(mark, at))) continue;
-    for (int i = 0; i < 13; i++) putchar('0' + digits[i]);
-    printf(" with modules %d to %d %s: read as ", mark.first + 1, mark.first + mark.width,
+    print_digits("", digits);
+    printf(" with modules %d to %d %s", mark.first + 1, mark.first + mark.width,
            mark.ink ? "inked" : "blank");
-    for (int i = 0; i < 13; i++) putchar('0' + result.ok.digits.data[i]);
+    print_digits(": read as ", result.ok.digits.data);
     puts("  FAILED");
     return true;
   }
   return false;
 }
 
-typedef struct { int read, misread, refused; } Counts;
-
-static void try_mark(const uint8_t digits[13], Mark mark, Counts *counts) {
+static void try_mark(const uint8_t digits[13], Mark mark, int counts[outcome_count]) {
   sweepcode_BarcodeOrRefusal result = read_marked(digits, mark);
   if (result.kind != sweepcode_BarcodeOrRefusal_failed) {
-    *(is_misread(digits, false, mark, result) ? &counts->misread : &counts->read) += 1;
+    counts[is_misread(digits, false, mark, result) ? misread : right]++;
     return;
   }
 
-  counts->refused++;
+  counts[refused]++;
   if (result.failed != sweepcode_Refusal_bad_check_digit) return;
 
   // The check digit hides nine wrong readings in ten. Changing a digit that's far from the mark
@@ -64,7 +60,7 @@ static void try_mark(const uint8_t digits[13], Mark mark, Counts *counts) {
   int far = mark.first < 60 ? 12 : 1;
   for (int step = 1; step < 10; step++) {
     misprint[far] = (uint8_t)((digits[far] + step) % 10);
-    counts->misread += is_misread(misprint, true, mark, read_marked(misprint, mark));
+    counts[misread] += is_misread(misprint, true, mark, read_marked(misprint, mark));
   }
 }
 
@@ -76,17 +72,17 @@ int main(int argc, char **argv) {
     return 2;
   }
 
-  Counts counts = {0};
+  int counts[outcome_count] = {0};
   for (int i = 0; i < labels; i++) {
     uint8_t digits[13];
     random_number(&dice, digits);
     for (int width = 1; width <= widest; width++) {
       for (int first = 0; first <= label_modules - width; first++) {
-        for (int ink = 0; ink <= 1; ink++) try_mark(digits, (Mark){first, width, ink}, &counts);
+        for (int ink = 0; ink <= 1; ink++) try_mark(digits, (Mark){first, width, ink}, counts);
       }
     }
   }
 
-  printf("%d read, %d misread, %d refused\n", counts.read, counts.misread, counts.refused);
-  return counts.misread == 0 && counts.read > 0 ? 0 : 1;
+  printf("%d read, %d misread, %d refused\n", counts[right], counts[misread], counts[refused]);
+  return counts[misread] == 0 && counts[right] > 0 ? 0 : 1;
 }

@@ -2,23 +2,18 @@
 // the number of samples and the kind. A misread fails the run, unless it's a known one.
 #include <inttypes.h>
 #include <stdio.h>
-#include <string.h>
 
 #include "known_misreads.h"
+#include "outcomes.h"
 #include "scenes.h"
 #include "sweepcode.h"
-
-static void print_digits(const char *words, const uint8_t digits[13]) {
-  printf("%s", words);
-  for (int i = 0; i < 13; i++) putchar('0' + digits[i]);
-}
 
 int main(void) {
   static Sweep sweep;
   uint64_t seed;
   size_t count;
   char kind[32];
-  int right = 0, refused = 0, known = 0, misread = 0;
+  int counts[outcome_count] = {0}, newly_misread = 0;
   while (scanf("%" SCNu64 " %zu %31[^\n]", &seed, &count, kind) == 3) {
     make_sweep(kind, seed, &sweep);
     if (sweep.count != count) {
@@ -26,14 +21,12 @@ int main(void) {
       return 1;
     }
 
-    sweepcode_BarcodeOrRefusal result = sweepcode_read((sweepcode_U16Slice){sweep.samples, count});
-    if (result.kind == sweepcode_BarcodeOrRefusal_failed) {
-      refused++;
-    } else if (memcmp(result.ok.digits.data, sweep.digits, 13) == 0) {
-      right++;
-    } else {
+    sweepcode_BarcodeOrRefusal result = sweepcode_read(samples_of(&sweep));
+    Outcome outcome = outcome_of(result, sweep.digits);
+    counts[outcome]++;
+    if (outcome == misread) {
       bool is_known = is_known_misread(seed);
-      *(is_known ? &known : &misread) += 1;
+      newly_misread += !is_known;
       printf("%s %" PRIu64, kind, seed);
       print_digits(": read ", sweep.digits);
       print_digits(" as ", result.ok.digits.data);
@@ -41,6 +34,7 @@ int main(void) {
     }
   }
 
-  printf("%d read, %d refused, %d known misreads, %d new ones\n", right, refused, known, misread);
-  return feof(stdin) && refused + right > 0 && misread == 0 ? 0 : 1;
+  printf("%d read, %d refused, %d known misreads, %d new ones\n", counts[right], counts[refused],
+         counts[misread] - newly_misread, newly_misread);
+  return feof(stdin) && counts[refused] + counts[right] > 0 && newly_misread == 0 ? 0 : 1;
 }

@@ -4,12 +4,13 @@
 #include <stdlib.h>
 #include <time.h>
 
+#include "outcomes.h"
 #include "scenes.h"
 #include "sweepcode.h"
 
 // test/timing.sh counts the instructions inside this function, by its name.
 __attribute__((noinline)) sweepcode_BarcodeOrRefusal timed_read(const Sweep *sweep) {
-  return sweepcode_read((sweepcode_U16Slice){sweep->samples, sweep->count});
+  return sweepcode_read(samples_of(sweep));
 }
 
 int main(int argc, char **argv) {

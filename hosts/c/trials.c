@@ -7,6 +7,7 @@
 #include <string.h>
 
 #include "known_misreads.h"
+#include "outcomes.h"
 #include "scenes.h"
 #include "sweepcode.h"
 
@@ -62,7 +63,7 @@ typedef struct {
   Dice seeds;
   pthread_t thread;
   Sweep sweep;
-  int right, misread, newly_misread, refused, reasons[reason_count];
+  int counts[outcome_count], newly_misread, reasons[reason_count];
 } Run;
 
 static void *sweep_all(void *argument) {
@@ -71,15 +72,11 @@ static void *sweep_all(void *argument) {
   for (int i = 0; i < run->sweeps; i++) {
     uint64_t seed = next_seed(&run->seeds);
     make_sweep(run->trial->kind, seed, sweep);
-    sweepcode_BarcodeOrRefusal result =
-        sweepcode_read((sweepcode_U16Slice){sweep->samples, sweep->count});
-    if (result.kind == sweepcode_BarcodeOrRefusal_failed) {
-      run->refused++;
-      run->reasons[result.failed]++;
-    } else if (memcmp(result.ok.digits.data, sweep->digits, 13) == 0) {
-      run->right++;
-    } else {
-      run->misread++;
+    sweepcode_BarcodeOrRefusal result = sweepcode_read(samples_of(sweep));
+    Outcome outcome = outcome_of(result, sweep->digits);
+    run->counts[outcome]++;
+    if (outcome == refused) run->reasons[result.failed]++;
+    if (outcome == misread) {
       run->newly_misread += !is_known_misread(seed);
       printf("misread: %" PRIu64 " %zu %s\n", seed, sweep->count, run->trial->kind);
     }
@@ -90,12 +87,14 @@ static void *sweep_all(void *argument) {
 // Prints one row of counts, and returns whether the trial passed.
 static bool report(const Run *run) {
   const Trial *trial = run->trial;
-  double percent = 100.0 * run->right / run->sweeps;
-  bool passed = run->newly_misread == 0 &&
-                trial->least_read <= percent && percent <= trial->most_read &&
-                (trial->reason == any_reason || run->reasons[trial->reason] >= 0.9 * run->refused);
+  const int *counts = run->counts;
+  double percent = 100.0 * counts[right] / run->sweeps;
+  bool has_its_reason =
+      trial->reason == any_reason || run->reasons[trial->reason] >= 0.9 * counts[refused];
+  bool passed = run->newly_misread == 0 && has_its_reason &&
+                trial->least_read <= percent && percent <= trial->most_read;
 
-  printf("%-12s %7d %7d %7d |", trial->kind, run->right, run->misread, run->refused);
+  printf("%-12s %7d %7d %7d |", trial->kind, counts[right], counts[misread], counts[refused]);
   for (int reason = 0; reason < reason_count; reason++) printf(" %10d", run->reasons[reason]);
   puts(passed ? "" : "  FAILED");
   return passed;

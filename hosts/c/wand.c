@@ -156,6 +156,14 @@ size_t sweep_label(Dice *dice, const Label *label, const Conditions *conditions,
 
 static uint16_t to_sample(double light) { return (uint16_t)fmin(fmax(round(light), 0), 65535); }
 
+size_t sweep_steadily(const Label *label, int pace, uint16_t *samples) {
+  int count = steady_modules * pace;
+  for (int i = 0; i < count; i++) {
+    samples[i] = to_sample(1000 - 800 * ink_at(label, i / pace - steady_margin));
+  }
+  return (size_t)count;
+}
+
 void relight(uint16_t *samples, size_t count, double gain, double ambient) {
   for (size_t i = 0; i < count; i++) samples[i] = to_sample(samples[i] * gain + ambient);
 }

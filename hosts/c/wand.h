@@ -53,6 +53,12 @@ Label print_label(const uint8_t digits[13]);
 size_t sweep_label(Dice *dice, const Label *label, const Conditions *conditions,
                    uint16_t samples[wand_max_samples]);
 
+enum { steady_margin = 11, steady_modules = label_modules + 2 * steady_margin };
+
+// Sweeps at `pace` samples per module with no blur or noise, with paper at 1000 and ink at 200.
+// Returns how many samples it filled, which is `steady_modules * pace`.
+size_t sweep_steadily(const Label *label, int pace, uint16_t *samples);
+
 // Puts a sweep in another light, which may take all 16 bits: each sample is multiplied by `gain`,
 // and `ambient` is added.
 void relight(uint16_t *samples, size_t count, double gain, double ambient);
