@@ -1,37 +1,12 @@
+import ./reader/drawing {
+  blank, blended, blotted, blurred, clean, drawn, label, sharp, start_of, usual_margin,
+}
 import ./reader/ean13
-import ./reader/helpers { blurred, digits_of, with_check_digit }
+import ./reader/helpers { digits_of, with_check_digit }
 
 const a = digits_of("4006381333931")
 const b = digits_of("4006381333948")
 const misprint = digits_of("4006381333932")
-
-// The brightness of each module, with 11 blank ones at each end.
-fn printed(digits: Digits) -> List<u16> {
-  margin = List.filled(11, u16(1000))
-  margin + ean13.label_bars(digits)[..].map(is_bar => if is_bar { u16(200) } else { 1000 }) + margin
-}
-
-// The same for a row of modules, where 1 is a bar.
-fn drawn(row: Str) -> List<u16> {
-  margin = List.filled(11, u16(1000))
-  margin + row.bytes.map(module => if module == '1' { u16(200) } else { 1000 }) + margin
-}
-
-// Where a digit's symbol starts in those, counting the 13 digits from 1.
-fn start_of(digit: Int) -> Int { 11 + ean13.first_module(digit - 2) }
-
-fn stroke_over(modules: [u16], pace: Size = 4) -> List<u16> {
-  modules.flat_map(level => List.filled(pace, level))
-}
-
-// A blot grays the middle five modules of a digit's symbol.
-fn blotted(digits: Digits, blots: [Int], pace: Size = 4) -> List<u16> {
-  var modules = printed(digits)
-  for digit in blots { modules[start_of(digit) + 1..start_of(digit) + 6].fill(600) }
-  stroke_over(modules, pace)
-}
-
-fn clean(digits: Digits) -> List<u16> { stroke_over(printed(digits)) }
 
 fn turned(sweeps: [List<u16>]) -> List<List<u16>> { sweeps.map(samples => samples.reversed()) }
 
@@ -59,10 +34,10 @@ test "two sweeps with blots in different places are put together, and then forgo
 }
 
 test "doubts never add up, even if they all lean one way" {
-  var leaning = printed(a)
-  leaning[start_of(8) + 4] = 640
-  leaning[start_of(8) + 5] = 560
-  samples = each(blotted(a, [13]), stroke_over(leaning))
+  var leaning = label(a)
+  leaning[start_of(8) + 4] = 0.45
+  leaning[start_of(8) + 5] = 0.55
+  samples = each(blotted(a, [13]), sharp(leaning))
   expect answers(Attempt.ordinary(), List.filled(10, samples)) == List.filled(10, "ambiguous")
 }
 
@@ -102,12 +77,8 @@ test "a disagreement forgets the sweeps before that one, and keeps those after i
 
 test "a symbol that's in doubt can still contradict a clear one" {
   // The eighth digit is halfway between 4 and 5, and neither is anything like A's 3.
-  var torn = printed(digits_of("4006381433931"))
-  for module, other in printed(digits_of("4006381533931")) {
-    torn[module] = (torn[module] + other) / 2
-  }
-
-  sweeps = [stroke_over(torn), blotted(a, [5])]
+  torn = blended(digits_of("4006381433931"), digits_of("4006381533931"))
+  sweeps = [sharp(torn), blotted(a, [5])]
   expect ordinary(each(copy sweeps[..], sweeps.reversed())) == "ambiguous ambiguous"
 }
 
@@ -413,13 +384,13 @@ data Stain { first: u8, width: u8, level: u16 }
 type Stains = List<Stain> where it.size <= 3
 
 fn stained(digits: Digits, stains: Stains) -> List<u16> {
-  var modules = printed(digits)
+  var shades = label(digits)
   for stain in stains {
-    first = Int(stain.first) % (modules.size - 4)
-    modules[first..=first + stain.width % 4].fill(200 + stain.level % 801)
+    first = Int(stain.first) % (shades.size - 4)
+    shades[first..=first + stain.width % 4].fill(1.0 - F64(stain.level % 801) / 800.0)
   }
 
-  stroke_over(modules, pace: 3)
+  sharp(shades, pace: 3)
 }
 
 test "one sweep, however often and whichever way round, gets the answer that it does alone" (
@@ -458,22 +429,22 @@ test "a misprint's sweeps are remembered until one disagrees with them" {
 
 test "an EAN-8 label is incomplete, and doesn't make an attempt forget" {
   ean8 = drawn("1010001011010111101111010110111010101001110111001010001001011100101")
-  sweeps = [blotted(a, [5]), stroke_over(ean8), blotted(a, [10])]
+  sweeps = [blotted(a, [5]), sharp(ean8), blotted(a, [10])]
   expect ordinary(each(copy sweeps[..], turned(sweeps))) == "ambiguous incomplete_sweep A"
 }
 
 test "a book's price add-on isn't a second label" {
   book = digits_of("9780306406157")
-  add_on = drawn("10110110001010110011010001011010010111010110001")
-  samples = stroke_over(printed(book)[..11 + 95 + 9] + add_on[11..])
+  add_on = drawn("10110110001010110011010001011010010111010110001", margin: 0)
+  samples = sharp(blank(11) + label(book, margin: 0) + blank(9) + add_on + blank(11))
   expect samples.size == 692
   expect read(each(samples, samples.reversed())).digits == book
 }
 
 test "a label with a pen line or four blots can still be a second label" {
-  var inked = printed(digits_of("7889508297180"))
-  inked[11 + 3] = 200
-  samples = each(stroke_over(inked), blotted(another, [3, 6, 9, 12])) + clean(a)
+  var inked = label(digits_of("7889508297180"))
+  inked[usual_margin + 3] = 1.0
+  samples = each(sharp(inked), blotted(another, [3, 6, 9, 12])) + clean(a)
   expect samples.size == 936
   expect read(each(samples, samples.reversed())) fails :ambiguous
 }

@@ -1,34 +1,15 @@
 import random
+import ./reader/drawing {
+  blank, blended, blurred, clean, drawn, label, sharp, swept, usual_margin, with_jump,
+}
 import ./reader/ean13 { Digits }
-import ./reader/helpers { blurred, digits_of, with_check_digit }
+import ./reader/helpers { digits_of, with_check_digit }
 
 const carton = digits_of("4006381333931")
 const other_carton = digits_of("9780306406157")
 
-// The ink on each module, from 0 to 1, with ten blank modules on each side.
-fn label(digits: Digits) -> List<F64> {
-  margin = List.filled(10, 0.0)
-  margin + ean13.label_bars(digits)[..].map(is_bar => if is_bar { 1.0 } else { 0.0 }) + margin
-}
-
-// Sweeps with a spot that's one module wide. The paces are in samples per module.
-fn swept(ink: [F64], first_pace: F64 = 4.0, last_pace: F64 = 4.0) -> List<u16> {
-  var samples = List<u16>(), place = 0.0
-  while place.floor().to_int(0, ink.size - 2) is some(module) {
-    shade = ink[module] + (ink[module + 1] - ink[module]) * (place - F64(module))
-    samples.push(u16((3000.0 - 2400.0 * shade).to_int(0, 3000) else panic("a shade is 0 to 1")))
-    place += 1.0 / (first_pace + (last_pace - first_pace) * place / F64(ink.size))
-  }
-
-  samples
-}
-
-// A sweep with no blur or noise. The margin is in modules, and the pace in samples per module.
-fn sharp(digits: Digits, paper: u16, ink: u16, margin: Size = 11, pace: Size = 4) -> List<u16> {
-  blank = List.filled(margin, false)
-  bars = blank + ean13.label_bars(digits)[..] + blank
-  bars.flat_map(is_bar => List.filled(pace, if is_bar { ink } else { paper }))
-}
+// They're as wide as a label.
+const even_stripes: List<F64> = drawn("10".repeat(47) + "1")
 
 const lamp: List<u16> = List.filled(40, u16(4095))
 
@@ -50,14 +31,14 @@ test "a label reads at slow, fast and changing speeds" {
 
 test "a label reads if the hand suddenly doubles its speed" {
   slow = swept(label(carton), 8.0, 8.0)
-  lurch_at = 8 * (10 + each(12..84))
+  lurch_at = 8 * (usual_margin + each(12..84))
   fast = List.filled_by((slow.size - lurch_at) / 2, at => slow[lurch_at + 2 * at])
   expect read(slow[..lurch_at] + fast).digits == carton
 }
 
 test "a scratch or a speck in any module doesn't stop a read" {
   var samples = swept(label(carton))
-  at = 4 * (10 + each(0..95))
+  at = 4 * (usual_margin + each(0..95))
   samples[at] = 3600 - samples[at]
   expect read(samples).digits == carton
 }
@@ -75,26 +56,20 @@ test "a symbol that's halfway to another digit is refused, though only one passe
   var misprint = carton
   at = each(1..13)
   misprint[at] = (carton[at] + u8(each(1..10))) % 10
-  var ink = label(carton)
-  for module, other in label(misprint) { ink[module] = (ink[module] + other) / 2.0 }
-  expect read(swept(ink)) fails :ambiguous
+  expect read(swept(blended(carton, misprint))) fails :ambiguous
 }
 
 test "two scuffs that lean toward another valid number are refused" {
   // These differ in just two modules. A simulated sweep once read the first as the second.
-  var ink = label(digits_of("3514527337831"))
-  for module, other in label(digits_of("9574327337831")) {
-    ink[module] = 0.35 * ink[module] + 0.65 * other
-  }
-
-  expect read(swept(ink)) fails :ambiguous
+  scuffed = blended(digits_of("3514527337831"), digits_of("9574327337831"), 0.65)
+  expect read(swept(scuffed)) fails :ambiguous
 }
 
 test "one module of the wrong color never gives another number" {
   // Simulated sweeps once misread each of these, by taking a moved landmark for a jerk of the hand.
   number = digits_of(each("3496007774179", "5792772874129", "0674323519206", "1084712942321"))
   var ink = label(number)
-  module = 10 + each(0..95)
+  module = usual_margin + each(0..95)
   ink[module] = 1.0 - ink[module]
   barcode = read(swept(ink)) catch _ { return }
   expect barcode.digits == number
@@ -106,14 +81,15 @@ test "a label with a wrong check digit is refused" {
 
 test "a sweep that starts late or stops early is incomplete" {
   ink = label(carton)
-  cut = each(25..100)
+  cut = usual_margin + each(15..90)
   expect read(swept(ink[..cut])) fails :incomplete_sweep
   expect read(swept(ink[ink.size - cut..])) fails :incomplete_sweep
   expect read([]) fails :incomplete_sweep
 }
 
 test "a sweep that drifts off the label is incomplete" {
-  expect read(swept(label(carton)[..each(30..95)] + List.filled(40, 0.0))) fails :incomplete_sweep
+  cut = usual_margin + each(20..85)
+  expect read(swept(label(carton)[..cut] + blank(40))) fails :incomplete_sweep
 }
 
 test "a faint label reads if it's clean, and is weak contrast if it's lost in noise" {
@@ -127,10 +103,7 @@ test "a faint label reads if it's clean, and is weak contrast if it's lost in no
   expect read(List.filled(500, u16(each(0, 3000, 65535)))) fails :weak_contrast
 }
 
-test "bars that aren't EAN-13 are unreadable" {
-  margin = List.filled(10, 0.0)
-  expect read(swept(margin + List.filled_by(95, at => F64(1 - at % 2)) + margin)) fails :unreadable
-}
+test "bars that aren't EAN-13 are unreadable" { expect read(swept(even_stripes)) fails :unreadable }
 
 test "a sweep across two labels reads only if they agree" {
   expect read(swept(label(carton) + label(other_carton))) fails :ambiguous
@@ -149,24 +122,24 @@ test "garbage is refused" (runs: List<(u16, u8)>) {
 }
 
 test "a label reads with a lamp before it, after it or at both ends" {
-  clean = sharp(carton, 1000, 200, margin: each(11, 4))
-  samples = each(lamp + clean, clean + lamp, lamp + clean + lamp)
+  plain = clean(carton, margin: each(11, 4))
+  samples = each(lamp + plain, plain + lamp, lamp + plain + lamp)
   expect read(each(samples, samples.reversed())).digits == carton
 }
 
 test "a label reads after something that's twice as bright as its paper" {
-  samples = List.filled(40, u16(3000)) + sharp(carton, 1500, 300)
+  samples = List.filled(40, u16(3000)) + clean(carton, 1500, 300)
   expect read(each(samples, samples.reversed())).digits == carton
 }
 
 test "a label reads with one very bright sample in its margin" {
-  var samples = sharp(carton, 600, 100)
+  var samples = clean(carton, 600, 100)
   samples[2] = 65535
   expect read(each(samples, samples.reversed())).digits == carton
 }
 
 test "a misprint between two lamps is refused for its check digit" {
-  samples = lamp + sharp(digits_of("4006381333932"), 1000, 200) + lamp
+  samples = lamp + clean(digits_of("4006381333932")) + lamp
   expect read(each(samples, samples.reversed())) fails :bad_check_digit
 }
 
@@ -192,17 +165,17 @@ test "a label reads whatever lies beyond its margins" (
   after: Surroundings,
 ) {
   number = with_check_digit(digits)
-  clean = sharp(number, light.paper, light.ink, margin, pace)
-  expect read(clean).digits == number
-  expect read(samples_of(before) + clean + samples_of(after)).digits == number
+  plain = clean(number, light.paper, light.ink, margin, pace)
+  expect read(plain).digits == number
+  expect read(samples_of(before) + plain + samples_of(after)).digits == number
 }
 
 test "a sweep across a dim label and a bright one reads only if they agree" {
-  dim = sharp(carton, 1000, 200)
-  different = dim + sharp(digits_of("5901234123457"), 3500, 700)
+  dim = clean(carton)
+  different = dim + clean(digits_of("5901234123457"), 3500, 700)
   expect read(each(different, different.reversed())) fails :ambiguous
 
-  same = dim + sharp(carton, 3500, 700)
+  same = dim + clean(carton, 3500, 700)
   expect read(each(same, same.reversed())).digits == carton
 }
 
@@ -211,7 +184,7 @@ data Printing { digits: Digits, light: Light, margin: Margin, pace: Pace }
 fn Printing.number(self) -> Digits { with_check_digit(@digits) }
 
 fn Printing.samples(self) -> List<u16> {
-  sharp(@number(), @light.paper, @light.ink, @margin, @pace)
+  clean(@number(), @light.paper, @light.ink, @margin, @pace)
 }
 
 test "two labels read only if they agree, however they're lit" (
@@ -226,7 +199,7 @@ test "two labels read only if they agree, however they're lit" (
 }
 
 test "a lamp doesn't change the reason for half a label, or for blank paper" {
-  half = lamp + sharp(carton, 1000, 200)[..234]
+  half = lamp + clean(carton)[..234]
   expect read(each(half, half.reversed())) fails :incomplete_sweep
   expect read(lamp + List.filled(468, u16(1000)) + lamp) fails :weak_contrast
 }
@@ -240,26 +213,19 @@ test "a lamp of any brightness and size doesn't change why a sweep is refused" (
   size: LampSize,
 ) {
   before = List.filled(size, max(brightness, paper))
-  expect read(before + sharp(carton, paper, paper / 5)[..234]) fails :incomplete_sweep
-  expect read(before + sharp(carton, paper, paper - paper / 20)[..234]) fails :weak_contrast
-
-  margin = List.filled(44, paper)
-  stripes = List.filled_by(380, at => if at / 4 % 2 == 0 { paper / 5 } else { paper })
-  expect read(before + margin + stripes + margin) fails :unreadable
+  expect read(before + clean(carton, paper, paper / 5)[..234]) fails :incomplete_sweep
+  expect read(before + clean(carton, paper, paper - paper / 20)[..234]) fails :weak_contrast
+  expect read(before + sharp(even_stripes, paper, paper / 5)) fails :unreadable
 }
 
 test "a label needs its margins, whether the sweep ends there or meets dark print" {
   beyond = List.filled(each(0, 40), u16(200))
-  expect read(beyond + sharp(carton, 1000, 200, margin: 3) + beyond).digits == carton
-  expect read(beyond + sharp(carton, 1000, 200, margin: 2) + beyond) fails _
+  expect read(beyond + clean(carton, margin: 3) + beyond).digits == carton
+  expect read(beyond + clean(carton, margin: 2) + beyond) fails _
 }
 
 test "a worn label makes a sweep ambiguous, however many good ones it crosses" {
-  var worn = label(other_carton)
-  for module, other in label(digits_of("9780306708137")) {
-    worn[module] = (worn[module] + other) / 2.0
-  }
-
+  worn = blended(other_carton, digits_of("9780306708137"))
   expect read(swept(worn)) fails :ambiguous
   row = List.filled(each(1, 10), label(carton)).flat_map(ink => ink)
   expect read(swept(row)).digits == carton
@@ -270,14 +236,14 @@ test "a UPC-A label reads as 13 digits that start with 0" {
   // This is 036000291452, drawn by hand from UPC-A's own table.
   left = "0001101" + "0111101" + "0101111" + "0001101" + "0001101" + "0001101"
   right = "1101100" + "1110100" + "1100110" + "1011100" + "1001110" + "1101100"
-  picture = "000000000101{left}01010{right}101000000000"
-  samples = swept(picture.bytes.map(module => F64(module - '0')))
+  samples = swept(drawn("101{left}01010{right}101", margin: 9))
   expect read(samples).digits == digits_of("0036000291452")
 }
 
 test "light bars on a dark ground aren't read" (printing: Printing, beyond: Surroundings) {
   Light { paper, ink } = printing.light
-  inverted = sharp(printing.number(), ink, paper, printing.margin, printing.pace)
+  inverted =
+    clean(printing.number(), paper: ink, ink: paper, margin: printing.margin, pace: printing.pace)
   expect read(inverted) fails _
   expect read(samples_of(beyond) + inverted + samples_of(beyond)) fails _
 }
@@ -285,21 +251,22 @@ test "light bars on a dark ground aren't read" (printing: Printing, beyond: Surr
 test "a stroke that nearly stops in the bars is refused" {
   // It takes 20 times as long over one module.
   samples = swept(label(carton))
-  at = 4 * (10 + each(10..85))
+  at = 4 * (usual_margin + each(10..85))
   crawl = samples[at..at + 4].flat_map(level => List.filled(20, level))
   expect read(samples[..at] + crawl + samples[at + 4..]) fails _
 }
 
 test "a stroke that turns back in the bars, and then goes on, is refused" {
   samples = swept(label(carton))
-  turn = 4 * (10 + each(15..85))
+  turn = 4 * (usual_margin + each(15..85))
   resume = turn - 4 * each(2, 5, 10)
   expect read(samples[..turn] + samples[resume..turn].reversed() + samples[resume..]) fails _
 }
 
 test "a stroke that turns back in the bars, and leaves as it came, is refused" {
   // After half of the label, that's as many bars as a whole one, with a guard at each end.
-  outward = copy swept(label(each(carton, other_carton)))[..2 * each(40..190)]
+  turn = 4 * usual_margin + 2 * each(20..170)
+  outward = copy swept(label(each(carton, other_carton)))[..turn]
   expect read(outward + outward.reversed()) fails _
 }
 
@@ -310,18 +277,18 @@ test "blank paper is incomplete below 95 samples, and weak contrast from there o
 
 test "a turn back can give exactly the samples of another label with print beyond it" {
   // So no reader can refuse every such stroke, and also ignore what's beyond a margin.
-  samples = sharp(digits_of("5919484604176"), 1000, 200, margin: 4, pace: 2)
+  samples = clean(digits_of("5919484604176"), margin: 4, pace: 2)
   turn = 2 * (4 + 55)
   turned = samples[..turn] + samples[turn - 7..turn].reversed() + samples[turn - 7..]
   other = digits_of("5919484660417")
   expect ean13.passes_check_digit(other)
-  expect turned[..samples.size] == sharp(other, 1000, 200, margin: 4, pace: 2)
+  expect turned[..samples.size] == clean(other, margin: 4, pace: 2)
 }
 
 test "light bars on a narrow dark patch don't pass for another label" {
   // One module along, these are the symbols of 0555555555555. Only the margins give it away.
   ground = u16(each(200, 750))
-  inverted = sharp([0; 13], ground, 1000, margin: each(1..8), pace: each(1..5))
+  inverted = clean([0; 13], ground, 1000, margin: each(1..8), pace: each(1..5))
   beyond = List.filled(each(0, 1), u16(0)) + List.filled(each(4, 40), u16(1000))
   expect read(beyond + inverted + beyond) fails _
 }
@@ -329,33 +296,28 @@ test "light bars on a narrow dark patch don't pass for another label" {
 test "light bars don't pass for another label by taking their dark ground for a guard" {
   before = samples_of([(0, 2), (1000, 27)])
   after = samples_of([(0, 7), (1000, 31)])
-  expect read(before + sharp([0; 13], 172, 1000, margin: 4, pace: 1) + after) fails _
+  expect read(before + clean([0; 13], 172, 1000, margin: 4, pace: 1) + after) fails _
 }
 
 test "a label that's refused for a slow guard still counts as a second label" {
   // The hand speeds up from 9 samples per module to 4, just after the first guard.
-  slow = sharp(other_carton, 1000, 200, pace: 9)
-  lurching = slow[..14 * 9] + sharp(other_carton, 1000, 200)[14 * 4..]
+  slow = clean(other_carton, pace: 9)
+  lurching = with_jump(other_carton, 9, 3, 4)
   expect read(lurching) fails :unreadable
 
-  clean = sharp(carton, 1000, 200)
-  expect read(each(lurching + clean, clean + lurching)) fails :ambiguous
+  plain = clean(carton)
+  expect read(each(lurching + plain, plain + lurching)) fails :ambiguous
   expect read(lurching + slow).digits == other_carton
 }
 
 test "light bars with no ground at one end can give exactly the samples of another label" {
-  inverted = [u16(200)] + sharp([0; 13], 200, 1000, margin: 0, pace: 1)
-  expect inverted
-    == sharp(digits_of("0555555555555"), 1000, 200, margin: 0, pace: 1).reversed() + [u16(1000)]
+  inverted = [u16(200)] + clean([0; 13], 200, 1000, margin: 0, pace: 1)
+  expect inverted == clean(digits_of("0555555555555"), margin: 0, pace: 1).reversed() + [u16(1000)]
 }
 
 test "a worn label makes a sweep ambiguous, though it's only the next number in a series" {
   // Its last two digits are sharp, and aren't the carton's. Only its eighth is in doubt.
-  var worn = label(digits_of("4006381333948"))
-  for module, other in label(digits_of("4006381733948")) {
-    worn[module] = (worn[module] + other) / 2.0
-  }
-
+  worn = blended(digits_of("4006381333948"), digits_of("4006381733948"))
   expect read(swept(worn)) fails :ambiguous
   expect read(swept(each(worn + label(carton), label(carton) + worn))) fails :ambiguous
 }
@@ -377,18 +339,14 @@ test "a label with a doubtful symbol is still a second label, however close its 
   doubt: Change,
 ) {
   neighbor = with_check_digit(changed(digits, difference.at, difference.step))
-  var worn = label(neighbor)
-  for module, other in label(changed(neighbor, 1 + doubt.at, doubt.step)) {
-    worn[module] = (worn[module] + other) / 2.0
-  }
-
+  worn = blended(neighbor, changed(neighbor, 1 + doubt.at, doubt.step))
   expect read(swept(worn + label(with_check_digit(digits)))) fails :ambiguous
 }
 
 test "a label reads if the stroke starts from rest in its margin" {
   // The hand starts five modules from the bars, and gathers speed smoothly all the way.
   number = digits_of(each("8982625766399", "4876347120710"))
-  steady = swept(label(number)[5..], 40.0, 40.0)
+  steady = swept(label(number, margin: 10)[5..], 40.0, 40.0)
   count = 1320
   samples = List.filled_by(count, at => steady[steady.size * at.pow(3) / count.pow(3)])
   expect read(samples).digits == number
@@ -401,7 +359,7 @@ type Percent = Int where 0 <= it <= 100
 data Glare { middle: Module, strength: Percent }
 
 fn glaring(digits: Digits, margin: Size, glare: Glare) -> List<u16> {
-  var samples = sharp(digits, 1000, 200, margin)
+  var samples = clean(digits, margin: margin)
   for at, edit sample in samples {
     distance = F64(at / 4 - margin - glare.middle) / 16.0
     light = 10.0 * F64(glare.strength) * (-0.5 * distance * distance).exp()
@@ -418,7 +376,7 @@ test "a label under glare reads with something brighter beyond its margin" {
 
   tape = List.filled(40, u16(2000))
   expect read(tape + samples).digits == carton
-  expect read(sharp(other_carton, 2000, 400) + samples) fails :ambiguous
+  expect read(clean(other_carton, 2000, 400) + samples) fails :ambiguous
 }
 
 type Brightness = u16 where it <= 3000
@@ -438,7 +396,7 @@ test "a label under glare reads whatever the light beyond its margins" (
 
 test "a label reads with a dark line and then a lamp, just beyond a narrow margin" {
   (paper, light) = each((1, 2), (1000, 2000), (1000, 65535))
-  samples = sharp([0; 13], u16(paper), 0, margin: 3, pace: 1) + [0, u16(light)]
+  samples = clean([0; 13], u16(paper), 0, margin: 3, pace: 1) + [0, u16(light)]
   expect read(samples).digits == [0; 13]
 }
 
@@ -492,29 +450,15 @@ test "a flawless label that's swept steadily is never misread, however blurred i
 
 test "one pen line or tear doesn't give a number that isn't in the bars" {
   // The modules count from 1 at the first bar.
-  (text, first, last, level) = each(
-    ("7889508297180", 4, 4, 200),
-    ("2512342836622", 31, 32, 1000),
-    ("5369693736906", 37, 40, 200),
+  (text, first, last, shade) = each(
+    ("7889508297180", 4, 4, 1.0),
+    ("2512342836622", 31, 32, 0.0),
+    ("5369693736906", 37, 40, 1.0),
   )
 
-  pace = each(3, 4, 10)
-  var samples = sharp(digits_of(text), 1000, 200, pace: pace)
-  samples[(10 + first) * pace..(11 + last) * pace].fill(u16(level))
-  expect is_never_misread(samples, digits_of(text))
-}
-
-// The pace changes all at once, at the end of this many of the label's modules.
-fn with_jump(
-  digits: Digits,
-  first_pace: Size,
-  modules: Size,
-  last_pace: Size,
-  margin: Size = 11,
-) -> List<u16> {
-  before = sharp(digits, 1000, 200, margin, first_pace)
-  after = sharp(digits, 1000, 200, margin, last_pace)
-  before[..(margin + modules) * first_pace] + after[(margin + modules) * last_pace..]
+  var marked = label(digits_of(text))
+  marked[usual_margin + first - 1..usual_margin + last].fill(shade)
+  expect is_never_misread(sharp(marked, pace: each(3, 4, 10)), digits_of(text))
 }
 
 test "a flawless label is a second label, though the speed changes sharply over it" {
@@ -522,7 +466,7 @@ test "a flawless label is a second label, though the speed changes sharply over 
   second = with_jump(number, 3, 51, 9)
   expect read(second).digits == number
 
-  different = sharp(carton, 1000, 200, pace: 3) + second
+  different = clean(carton, pace: 3) + second
   samples = each(different, different.reversed())
   expect read(samples) fails :ambiguous
 
@@ -531,7 +475,7 @@ test "a flawless label is a second label, though the speed changes sharply over 
   var attempt = Attempt.ordinary_expecting(expected)
   expect attempt.read(samples) fails :ambiguous
 
-  same = sharp(number, 1000, 200, pace: 3) + second
+  same = clean(number, pace: 3) + second
   expect read(each(same, same.reversed())).digits == number
 }
 
@@ -571,7 +515,6 @@ test "two different labels that each read alone are ambiguous together, at any s
 }
 
 test "a label reads with the least contrast at either end of the scale, and when it's very slow" {
-  samples =
-    each(sharp(carton, 65535, 65534), sharp(carton, 1, 0), sharp(carton, 1000, 200, pace: 600))
+  samples = each(clean(carton, 65535, 65534), clean(carton, 1, 0), clean(carton, pace: 600))
   expect read(each(samples, samples.reversed())).digits == carton
 }

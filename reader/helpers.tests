@@ -22,23 +22,3 @@ pub fn look_at(digits: Digits, misfit: ranking.SymbolMisfit = 0) -> Misfits {
 
   look
 }
-
-// A steady sweep of a flawless label, with 11 blank modules at each end. The blur is a Gaussian's
-// standard deviation in modules, and the pace is in samples per module.
-pub fn blurred(digits: Digits, blur: F64, pace: Size = 4) -> List<u16> {
-  bars = ean13.label_bars(digits)
-  List.filled_by(117 * pace, at => {
-    place = (F64(at) + 0.5) / F64(pace) - 11.0
-    var ink = 0.0
-    for module, is_bar in bars {
-      past = place - F64(module)
-      if is_bar and past.abs() < 8.0 * blur + 1.0 {
-        ink += share_below(past / blur) - share_below((past - 1.0) / blur)
-      }
-    }
-
-    u16((1000.0 - 800.0 * ink).round().to_int(200, 1000) else panic("the ink is from 0 to 1"))
-  })
-}
-
-fn share_below(deviations: F64) -> F64 { (1.0 + (deviations / 2.0.sqrt()).erf()) / 2.0 }

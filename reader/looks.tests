@@ -1,15 +1,11 @@
-import ./ean13
+import ./drawing { label, strip_of, usual_margin }
 import ./helpers { digits_of }
 
 // A sharp label with these modules inked. They count from 0 at the first bar.
 fn strip_with_ink(modules: [Int]) -> Strip {
-  var strip: Strip = [2000.0; 103]
-  for module, is_bar in ean13.label_bars(digits_of("4006381333931")) {
-    if is_bar { strip[4 + module] = 500.0 }
-  }
-
-  for module in modules { strip[4 + module] = 500.0 }
-  strip
+  var shades = label(digits_of("4006381333931"))
+  for module in modules { shades[usual_margin + module] = 1.0 }
+  strip_of(shades)
 }
 
 test "a margin may have one dark module, but not two" {

@@ -1,16 +1,12 @@
 import random
-import ./ean13
+import ./drawing { label, sharp }
 import ./helpers { digits_of }
-
-fn bars(paper: u16, ink: u16, pace: Size) -> List<u16> {
-  modules = ean13.label_bars(digits_of("4006381333931"))
-  modules[..].flat_map(is_bar => List.filled(pace, if is_bar { ink } else { paper }))
-}
 
 fn faintest_in(samples: List<u16>) -> Levels? { least_patch(Sweep(samples), :contrast)?.levels }
 
 test "faint bars are found beside bold ones, at any speed" {
-  samples = bars(65535, 0, 4) + bars(1010, 1000, each(1, 2, 5, 40))
+  bars = label(digits_of("4006381333931"), margin: 0)
+  samples = sharp(bars, 65535, 0) + sharp(bars, 1010, 1000, each(1, 2, 5, 40))
   expect faintest_in(samples) is some(levels) and levels.black >= 1000.0 and levels.white <= 1010.0
 }
 
