@@ -2,10 +2,10 @@ import ./reader/drawing {
   blank, blended, blotted, blurred, clean, drawn, label, sharp, start_of, usual_margin,
 }
 import ./reader/ean13
-import ./reader/helpers { digits_of, with_check_digit }
+import ./reader/helpers { bytes_of, carton, digits_of, next_carton, third_carton, with_check_digit }
 
-const a = digits_of("4006381333931")
-const b = digits_of("4006381333948")
+const a = carton
+const b = next_carton
 const misprint = digits_of("4006381333932")
 
 fn turned(sweeps: [List<u16>]) -> List<List<u16>> { sweeps.map(samples => samples.reversed()) }
@@ -134,12 +134,6 @@ test "a held number outlasts any refusal but a sweep across two labels" {
     == "needs_confirming ambiguous needs_confirming"
 }
 
-fn bytes_of(digits: Digits) -> [u8; 13] {
-  var bytes: [u8; 13] = [0; 13]
-  for at, digit in digits { bytes[at] = digit }
-  bytes
-}
-
 fn expecting(digits: Digits, sweeps: [List<u16>]) -> Text {
   answers(Attempt.ordinary_expecting(bytes_of(digits)), sweeps).join(" ")
 }
@@ -222,10 +216,8 @@ test "blur doesn't confirm another number, or make the right carton the wrong on
   expect confirmed_expecting(number, sweeps) == "ambiguous ambiguous"
 }
 
-const another = digits_of("5901234123457")
-
 test "a second label with three blots makes a sweep ambiguous, and an attempt forget" {
-  pair = blotted(each(another, b), [3, 6, 10]) + clean(a)
+  pair = blotted(each(third_carton, b), [3, 6, 10]) + clean(a)
   samples = each(pair, pair.reversed())
   expect read(samples) fails :ambiguous
   expect confirmed([clean(a), samples, clean(a)]) == "needs_confirming ambiguous needs_confirming"
@@ -237,10 +229,10 @@ test "three blots on a second crossing of the same label don't stop a read" {
 }
 
 test "a whole label with three blots is unreadable, and half of one is incomplete" {
-  damaged = blotted(another, [3, 6, 10])
+  damaged = blotted(third_carton, [3, 6, 10])
   samples = each(damaged, damaged.reversed())
   expect read(samples) fails :unreadable
-  expect ordinary([samples, blotted(another, [5])]) == "unreadable {name_of(another)}"
+  expect ordinary([samples, blotted(third_carton, [5])]) == "unreadable {name_of(third_carton)}"
 
   half = copy clean(a)[..234]
   expect read(each(half, half.reversed())) fails :incomplete_sweep
@@ -444,7 +436,7 @@ test "a book's price add-on isn't a second label" {
 test "a label with a pen line or four blots can still be a second label" {
   var inked = label(digits_of("7889508297180"))
   inked[usual_margin + 3] = 1.0
-  samples = each(sharp(inked), blotted(another, [3, 6, 9, 12])) + clean(a)
+  samples = each(sharp(inked), blotted(third_carton, [3, 6, 9, 12])) + clean(a)
   expect samples.size == 936
   expect read(each(samples, samples.reversed())) fails :ambiguous
 }

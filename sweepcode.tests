@@ -3,10 +3,9 @@ import ./reader/drawing {
   blank, blended, blurred, clean, drawn, label, sharp, swept, usual_margin, with_jump,
 }
 import ./reader/ean13 { Digits }
-import ./reader/helpers { digits_of, with_check_digit }
-
-const carton = digits_of("4006381333931")
-const other_carton = digits_of("9780306406157")
+import ./reader/helpers {
+  bytes_of, carton, digits_of, next_carton, other_carton, third_carton, with_check_digit,
+}
 
 // They're as wide as a label.
 const even_stripes: List<F64> = drawn("10".repeat(47) + "1")
@@ -172,7 +171,7 @@ test "a label reads whatever lies beyond its margins" (
 
 test "a sweep across a dim label and a bright one reads only if they agree" {
   dim = clean(carton)
-  different = dim + clean(digits_of("5901234123457"), 3500, 700)
+  different = dim + clean(third_carton, 3500, 700)
   expect read(each(different, different.reversed())) fails :ambiguous
 
   same = dim + clean(carton, 3500, 700)
@@ -317,7 +316,7 @@ test "light bars with no ground at one end can give exactly the samples of anoth
 
 test "a worn label makes a sweep ambiguous, though it's only the next number in a series" {
   // Its last two digits are sharp, and aren't the carton's. Only its eighth is in doubt.
-  worn = blended(digits_of("4006381333948"), digits_of("4006381733948"))
+  worn = blended(next_carton, digits_of("4006381733948"))
   expect read(swept(worn)) fails :ambiguous
   expect read(swept(each(worn + label(carton), label(carton) + worn))) fails :ambiguous
 }
@@ -470,9 +469,7 @@ test "a flawless label is a second label, though the speed changes sharply over 
   samples = each(different, different.reversed())
   expect read(samples) fails :ambiguous
 
-  var expected: [u8; 13] = [0; 13]
-  for at, digit in each(carton, number) { expected[at] = digit }
-  var attempt = Attempt.ordinary_expecting(expected)
+  var attempt = Attempt.ordinary_expecting(bytes_of(each(carton, number)))
   expect attempt.read(samples) fails :ambiguous
 
   same = clean(number, pace: 3) + second

@@ -1,8 +1,6 @@
 import ./ean13 { Digits, SymbolSet, symbol_in }
-import ./helpers { digits_of, look_at }
+import ./helpers { carton, digits_of, look_at }
 import ./ranking { rank }
-
-const carton = digits_of("4006381333931")
 
 fn impression_of(looks: [Misfits]) -> Impression {
   var scores = SymbolScores()

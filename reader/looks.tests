@@ -1,9 +1,9 @@
 import ./drawing { label, strip_of, usual_margin }
-import ./helpers { digits_of }
+import ./helpers { carton }
 
 // A sharp label with these modules inked. They count from 0 at the first bar.
 fn strip_with_ink(modules: [Int]) -> Strip {
-  var shades = label(digits_of("4006381333931"))
+  var shades = label(carton)
   for module in modules { shades[usual_margin + module] = 1.0 }
   strip_of(shades)
 }

@@ -1,8 +1,6 @@
 import ./drawing { blended, label, strip_of }
-import ./helpers { digits_of }
+import ./helpers { carton, digits_of }
 import ./ranking { Ranking }
-
-const carton = digits_of("4006381333931")
 
 fn ranked(brightness: Strip) -> Ranking {
   rank(match_strip(brightness)?.misfits else panic("it's a label"))

@@ -1,11 +1,11 @@
 import random
 import ./drawing { label, sharp }
-import ./helpers { digits_of }
+import ./helpers { carton }
 
 fn faintest_in(samples: List<u16>) -> Levels? { least_patch(Sweep(samples), :contrast)?.levels }
 
 test "faint bars are found beside bold ones, at any speed" {
-  bars = label(digits_of("4006381333931"), margin: 0)
+  bars = label(carton, margin: 0)
   samples = sharp(bars, 65535, 0) + sharp(bars, 1010, 1000, each(1, 2, 5, 40))
   expect faintest_in(samples) is some(levels) and levels.black >= 1000.0 and levels.white <= 1010.0
 }

@@ -1,19 +1,9 @@
-import ./helpers { digits_of }
+import ./helpers { carton, digits_of, look_at }
 
-const carton = digits_of("4006381333931")
-
-// Every symbol has a misfit of 500, apart from the carton's, which have 10.
-fn clear_misfits() -> Misfits {
-  var misfits = Misfits { common: 5, symbols: [[[500; 10]; 3]; symbol_count] }
-  for slot in 0..symbol_count {
-    misfits.symbols[slot][Int(symbol_set(carton[0], slot))][carton[slot + 1]] = 10
-  }
-
-  misfits
-}
+const good_look = Misfits { ..look_at(carton, 10), common: 5 }
 
 test "the rival differs in the slot where the choice was closest" {
-  var misfits = clear_misfits()
+  var misfits = good_look
   expect rank(misfits) == Ranking { digits: carton, misfit: 125, rival: 615 }
   misfits.symbols[8][Int(SymbolSet.right)][0] = 17
   expect rank(misfits) == Ranking { digits: carton, misfit: 125, rival: 132 }
@@ -21,7 +11,7 @@ test "the rival differs in the slot where the choice was closest" {
 
 test "a rival with another first digit counts as closer than it is" {
   // Swapping the sets of the third and fifth slots turns a first digit of 4 into a 5.
-  var misfits = clear_misfits()
+  var misfits = good_look
   misfits.symbols[2][Int(SymbolSet.left_mirrored)][7] = 11
   misfits.symbols[4][Int(SymbolSet.left)][7] = 12
   expect rank(misfits) == Ranking { digits: carton, misfit: 125, rival: 125 }
@@ -30,7 +20,7 @@ test "a rival with another first digit counts as closer than it is" {
 }
 
 test "a symbol from a set that no first digit allows is no rival" {
-  var misfits = clear_misfits()
+  var misfits = good_look
   misfits.symbols[0][Int(SymbolSet.left_mirrored)][3] = 0
   expect rank(misfits) == Ranking { digits: carton, misfit: 125, rival: 615 }
 }

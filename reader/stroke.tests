@@ -1,13 +1,13 @@
 import ./ean13
 import ./edges { batch_turns }
-import ./helpers { digits_of }
+import ./helpers { carton }
 
 // The wand starts at 12 samples per module, and ends four times as fast.
 fn true_time(place: F64) -> F64 { 200.0 + 12.0 * place - 9.0 * place * place / 190.0 }
 
 // The places of a label's 60 edges, with each bar `spread` too wide.
 fn edge_places(spread: F64 = 0.0) -> List<F64> {
-  bars = [false] + ean13.label_bars(digits_of("4006381333931"))[..] + [false]
+  bars = [false] + ean13.label_bars(carton)[..] + [false]
   var places = List<F64>()
   for at in 0..96 {
     if bars[at] == bars[at + 1] { continue }

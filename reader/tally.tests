@@ -1,8 +1,6 @@
 import ./ean13
-import ./helpers { digits_of, look_at }
+import ./helpers { carton, digits_of, look_at, next_carton, other_carton }
 
-const carton = digits_of("4006381333931")
-const other_carton = digits_of("9780306406157")
 const misprint = digits_of("4006381338931")
 
 // Each look is `spacing` samples after the one before, and is 400 long.
@@ -226,7 +224,7 @@ test "a refused label with no doubtful symbol only counts if it's a misprint" {
 
 test "two labels are told apart, even if neither would read" {
   first = blotted(look_at(carton), each([], [3], [1, 3, 8])[..])
-  second = blotted(look_at(digits_of("4006381333948")), each([], [8], [2, 4, 6])[..])
+  second = blotted(look_at(next_carton), each([], [8], [2, 4, 6])[..])
   expect tally_of([first, second], 500.0).salvage() is :two_labels
 }
 
