@@ -1,31 +1,11 @@
-import ./reader/drawing {
-  blank, blended, blotted, blurred, clean, drawn, label, sharp, start_of, usual_margin,
+import ./answers {
+  a, answer_to, answers_to, b, confirmed, confirmed_expecting, expecting, misprint, name_of,
+  ordinary,
 }
-import ./reader/ean13
-import ./reader/helpers { bytes_of, carton, digits_of, next_carton, third_carton, with_check_digit }
-
-const a = carton
-const b = next_carton
-const misprint = digits_of("4006381333932")
+import ./reader/drawing { blended, blotted, blurred, clean, drawn, label, sharp, start_of }
+import ./reader/helpers { bytes_of, digits_of, third_carton }
 
 fn turned(sweeps: [List<u16>]) -> List<List<u16>> { sweeps.map(samples => samples.reversed()) }
-
-fn name_of(digits: Digits) -> Text {
-  if digits == a { "A" } else if digits == b { "B" } else { "{digits.map(digit => Int(digit))}" }
-}
-
-fn answer_to(edit attempt: Attempt, samples: [u16]) -> Text {
-  name_of(attempt.read(samples).digits) catch refusal { refusal.name }
-}
-
-fn answers(take attempt: Attempt, sweeps: [List<u16>]) -> List<Text> {
-  var given = List<Text>()
-  for samples in sweeps { given.push(answer_to(edit attempt, samples)) }
-  given
-}
-
-fn ordinary(sweeps: [List<u16>]) -> Text { answers(Attempt.ordinary(), sweeps).join(" ") }
-fn confirmed(sweeps: [List<u16>]) -> Text { answers(Attempt.confirmed(), sweeps).join(" ") }
 
 test "two sweeps with blots in different places are put together, and then forgotten" {
   brighter = blotted(a, [10], pace: 9).map(level => 3 * level).reversed()
@@ -38,23 +18,13 @@ test "doubts never add up, even if they all lean one way" {
   leaning[start_of(8) + 4] = 0.45
   leaning[start_of(8) + 5] = 0.55
   samples = each(blotted(a, [13]), sharp(leaning))
-  expect answers(Attempt.ordinary(), List.filled(10, samples)) == List.filled(10, "ambiguous")
+  expect answers_to(Attempt.ordinary(), List.filled(10, samples)) == List.filled(10, "ambiguous")
 }
 
 test "a sweep that doesn't count changes nothing" {
   useless = [copy clean(a)[..234], List.filled(468, u16(1000)), [], blotted(b, [3, 6, 9, 11])]
   expect ordinary([blotted(a, [5])] + useless[..] + [blotted(a, [10])])
     == "ambiguous incomplete_sweep weak_contrast incomplete_sweep incomplete_sweep A"
-}
-
-test "a sweep across two different labels makes an attempt forget" {
-  both = each(clean(a), blotted(a, [7])) + each(clean(b), blotted(b, [3]))
-  expect ordinary([blotted(a, [5]), both, blotted(a, [10])]) == "ambiguous ambiguous ambiguous"
-}
-
-test "a sweep across one damaged label twice doesn't make an attempt forget" {
-  twice = blotted(a, [5, 8]) + blotted(a, [5, each(3, 8, 12)])
-  expect ordinary([blotted(a, [5]), twice, blotted(a, [10])]) == "ambiguous ambiguous A"
 }
 
 test "a sweep that disagrees with an earlier one replaces it" {
@@ -93,7 +63,7 @@ test "an attempt remembers four sweeps" {
   again = blotted(a, [5, 10])
   last = blotted(a, [5])
   expect ordinary([first, again, again, last]) == "ambiguous ambiguous ambiguous A"
-  expect answers(Attempt.ordinary(), [first, again, again, again, last])
+  expect answers_to(Attempt.ordinary(), [first, again, again, again, last])
     == List.filled(5, "ambiguous")
 }
 
@@ -104,7 +74,7 @@ test "up to three blots are made up for by a sweep with one elsewhere" {
   blots = [first, second, each(second..14)]
   elsewhere = [2, 5, 9, 13].first_where(digit => not blots.has(digit)) else panic("there are four")
   given =
-    answers(Attempt.ordinary(), [blotted(a, blots, pace: 2), blotted(a, [elsewhere], pace: 2)])
+    answers_to(Attempt.ordinary(), [blotted(a, blots, pace: 2), blotted(a, [elsewhere], pace: 2)])
 
   // These also upset the levels of ink and paper around the sixth digit, which leaves eight clear.
   is_spoiled = blots == [5, 7, 8] or blots == [5, 7, 13]
@@ -132,14 +102,6 @@ test "a held number outlasts any refusal but a sweep across two labels" {
   expect confirmed([clean(a), between, clean(a)]) == "needs_confirming {reason} A"
   expect confirmed([clean(a), clean(a) + clean(b), clean(a)])
     == "needs_confirming ambiguous needs_confirming"
-}
-
-fn expecting(digits: Digits, sweeps: [List<u16>]) -> Text {
-  answers(Attempt.ordinary_expecting(bytes_of(digits)), sweeps).join(" ")
-}
-
-fn confirmed_expecting(digits: Digits, sweeps: [List<u16>]) -> Text {
-  answers(Attempt.confirmed_expecting(bytes_of(digits)), sweeps).join(" ")
 }
 
 test "any number but the expected one is the wrong carton, and the attempt goes on" {
@@ -191,13 +153,14 @@ test "every number is the wrong carton if what's expected isn't a number" {
 
   var ascii = bytes_of(a)
   for edit byte in ascii { byte += '0' }
-  expect answers(Attempt.ordinary_expecting(each(ascii, [255; 13])), [clean(a)]) == ["wrong_carton"]
+  expect answers_to(Attempt.ordinary_expecting(each(ascii, [255; 13])), [clean(a)])
+    == ["wrong_carton"]
 }
 
 test "each of the 13 expected bytes matters, even one that's ten too many" {
   var bytes = bytes_of(a)
   bytes[each(0..13)] += 10
-  expect answers(Attempt.ordinary_expecting(bytes), [clean(a)]) == ["wrong_carton"]
+  expect answers_to(Attempt.ordinary_expecting(bytes), [clean(a)]) == ["wrong_carton"]
 }
 
 test "a UPC-A label is expected by its 13 digits" {
@@ -216,18 +179,6 @@ test "blur doesn't confirm another number, or make the right carton the wrong on
   expect confirmed_expecting(number, sweeps) == "ambiguous ambiguous"
 }
 
-test "a second label with three blots makes a sweep ambiguous, and an attempt forget" {
-  pair = blotted(each(third_carton, b), [3, 6, 10]) + clean(a)
-  samples = each(pair, pair.reversed())
-  expect read(samples) fails :ambiguous
-  expect confirmed([clean(a), samples, clean(a)]) == "needs_confirming ambiguous needs_confirming"
-}
-
-test "three blots on a second crossing of the same label don't stop a read" {
-  twice = blotted(a, each([3, 6, 10], [2, 7, 13], [9, 11, 12])) + clean(a)
-  expect read(each(twice, twice.reversed())).digits == a
-}
-
 test "a whole label with three blots is unreadable, and half of one is incomplete" {
   damaged = blotted(third_carton, [3, 6, 10])
   samples = each(damaged, damaged.reversed())
@@ -238,40 +189,9 @@ test "a whole label with three blots is unreadable, and half of one is incomplet
   expect read(each(half, half.reversed())) fails :incomplete_sweep
 }
 
-// A digit that has a symbol, counting the 13 from 1.
-type Printed = Int where 2 <= it <= 13
-
-test "a label with up to three blots is a second label if they leave a difference showing" (
-  digits: Digits,
-  changed: Printed,
-  other_digits: Digits?,
-  blots: [Printed; 3],
-  is_turned: Bool,
-) {
-  // It's either the same number with one digit and the check digit changed, or any other.
-  number = with_check_digit(digits)
-  var neighbor = copy number
-  neighbor[changed - 1] = (neighbor[changed - 1] + 1) % 10
-  other = with_check_digit(other_digits else neighbor)
-
-  damaged = blotted(other, blots[..].map(digit => Int(digit)), pace: 3)
-  samples = clean(number) + if is_turned { damaged.reversed() } else { damaged }
-
-  // A second crossing that's worn may get even the same number refused.
-  if other == number {
-    expect (read(samples).digits catch :ambiguous { number }) == number
-  }
-
-  for digit in 2..14 {
-    if not blots.has(digit) and other[digit - 1] != number[digit - 1] {
-      expect read(samples) fails :ambiguous
-      return
-    }
-  }
-}
-
-// The model's labels are those three, and its sweeps have nothing wrong with them but blots.
+// The model's labels are A, B and the misprint, and they have no damage but blots.
 type Carton = first | second | misprinted
+
 type Spot = early | middle | twelfth | last
 type Blots = List<Spot> where it.size <= 2
 type Swipe = over(Carton, Blots) | part_way | across_both
@@ -294,7 +214,7 @@ fn Swipe.samples(self) -> List<u16> {
   }
 }
 
-// The ticket's rules, on the digits that can be seen. Its sweeps are in the order they were made.
+// An attempt's rules, on the digits that can be seen. Its sweeps are in the order they were made.
 data Model {
   is_confirmed: Bool,
   wanted: Carton?,
@@ -352,7 +272,7 @@ type Swipes = List<Swipe> where it.size <= 16
 
 fn compare_with_model(is_confirmed: Bool, wanted: Carton?, swipes: Swipes) {
   var model = Model { is_confirmed, wanted }
-  for at, given in answers(begun(is_confirmed, wanted), swipes.map(swipe => swipe.samples())) {
+  for at, given in answers_to(begun(is_confirmed, wanted), swipes.map(swipe => swipe.samples())) {
     expect given == model.answer(swipes[at])
   }
 }
@@ -373,6 +293,7 @@ test "an attempt that expects a number agrees with the model" (
 
 // A run of up to four modules that's all one brightness, as under a pen line, a tear or a smudge.
 data Stain { first: u8, width: u8, level: u16 }
+
 type Stains = List<Stain> where it.size <= 3
 
 fn stained(digits: Digits, stains: Stains) -> List<u16> {
@@ -391,7 +312,7 @@ test "one sweep, however often and whichever way round, gets the answer that it 
 ) {
   samples = stained(box.digits(), stains)
   alone = name_of(read(samples).digits) catch refusal { refusal.name }
-  expect answers(Attempt.ordinary(), [samples, samples.reversed(), samples])
+  expect answers_to(Attempt.ordinary(), [samples, samples.reversed(), samples])
     == List.filled(3, alone)
 }
 
@@ -405,7 +326,7 @@ test "turning sweeps round changes no answer" (is_confirmed: Bool, retries: Retr
     if retries[at].is_turned { forward[at].reversed() } else { forward[at] }
   })
 
-  expect answers(begun(is_confirmed), mixed) == answers(begun(is_confirmed), forward)
+  expect answers_to(begun(is_confirmed), mixed) == answers_to(begun(is_confirmed), forward)
 }
 
 test "clear symbols spell no number if their sets fit no first digit" {
@@ -423,22 +344,6 @@ test "an EAN-8 label is incomplete, and doesn't make an attempt forget" {
   ean8 = drawn("1010001011010111101111010110111010101001110111001010001001011100101")
   sweeps = [blotted(a, [5]), sharp(ean8), blotted(a, [10])]
   expect ordinary(each(copy sweeps[..], turned(sweeps))) == "ambiguous incomplete_sweep A"
-}
-
-test "a book's price add-on isn't a second label" {
-  book = digits_of("9780306406157")
-  add_on = drawn("10110110001010110011010001011010010111010110001", margin: 0)
-  samples = sharp(blank(11) + label(book, margin: 0) + blank(9) + add_on + blank(11))
-  expect samples.size == 692
-  expect read(each(samples, samples.reversed())).digits == book
-}
-
-test "a label with a pen line or four blots can still be a second label" {
-  var inked = label(digits_of("7889508297180"))
-  inked[usual_margin + 3] = 1.0
-  samples = each(sharp(inked), blotted(third_carton, [3, 6, 9, 12])) + clean(a)
-  expect samples.size == 936
-  expect read(each(samples, samples.reversed())) fails :ambiguous
 }
 
 test "two attempts that take turns share nothing" {

@@ -1,11 +1,10 @@
 import random
 import ./reader/drawing {
-  blank, blended, blurred, clean, drawn, label, sharp, swept, usual_margin, with_jump,
+  Light, Margin, Module, Pace, Printing, Surroundings, blank, blended, blurred, clean, drawn, label,
+  samples_of, sharp, swept, usual_margin,
 }
 import ./reader/ean13 { Digits }
-import ./reader/helpers {
-  bytes_of, carton, digits_of, next_carton, other_carton, third_carton, with_check_digit,
-}
+import ./reader/helpers { carton, digits_of, other_carton, with_check_digit }
 
 // They're as wide as a label.
 const even_stripes: List<F64> = drawn("10".repeat(47) + "1")
@@ -104,11 +103,6 @@ test "a faint label reads if it's clean, and is weak contrast if it's lost in no
 
 test "bars that aren't EAN-13 are unreadable" { expect read(swept(even_stripes)) fails :unreadable }
 
-test "a sweep across two labels reads only if they agree" {
-  expect read(swept(label(carton) + label(other_carton))) fails :ambiguous
-  expect read(swept(label(carton) + label(carton).reversed())).digits == carton
-}
-
 test "a damaged label ends the same way in both directions" (stains: List<(u8, u8)>) {
   var ink = label(carton)
   for (place, shade) in stains { ink[Int(place) % ink.size] = F64(shade) / 255.0 }
@@ -142,19 +136,6 @@ test "a misprint between two lamps is refused for its check digit" {
   expect read(each(samples, samples.reversed())) fails :bad_check_digit
 }
 
-// Any light at all in which the ink is darker than the paper.
-data Light { paper: u16, ink: u16 } where ink < paper
-
-type Margin = Int where 3 <= it <= 12
-type Pace = Int where 1 <= it <= 6
-
-// Each stretch is a brightness, and the number of samples that it lasts.
-type Surroundings = List<(u16, u8)> where it.size <= 6
-
-fn samples_of(surroundings: Surroundings) -> List<u16> {
-  surroundings.flat_map(((level, size)) => List.filled(size, level))
-}
-
 test "a label reads whatever lies beyond its margins" (
   digits: Digits,
   light: Light,
@@ -167,34 +148,6 @@ test "a label reads whatever lies beyond its margins" (
   plain = clean(number, light.paper, light.ink, margin, pace)
   expect read(plain).digits == number
   expect read(samples_of(before) + plain + samples_of(after)).digits == number
-}
-
-test "a sweep across a dim label and a bright one reads only if they agree" {
-  dim = clean(carton)
-  different = dim + clean(third_carton, 3500, 700)
-  expect read(each(different, different.reversed())) fails :ambiguous
-
-  same = dim + clean(carton, 3500, 700)
-  expect read(each(same, same.reversed())).digits == carton
-}
-
-data Printing { digits: Digits, light: Light, margin: Margin, pace: Pace }
-
-fn Printing.number(self) -> Digits { with_check_digit(@digits) }
-
-fn Printing.samples(self) -> List<u16> {
-  clean(@number(), @light.paper, @light.ink, @margin, @pace)
-}
-
-test "two labels read only if they agree, however they're lit" (
-  first: Printing,
-  second: Printing,
-  between: Surroundings,
-) {
-  lead_in = first.samples() + samples_of(between)
-  again = Printing { ..second, digits: first.digits }
-  expect read(lead_in + again.samples().reversed()).digits == first.number()
-  if second.number() != first.number() { expect read(lead_in + second.samples()) fails :ambiguous }
 }
 
 test "a lamp doesn't change the reason for half a label, or for blank paper" {
@@ -221,14 +174,6 @@ test "a label needs its margins, whether the sweep ends there or meets dark prin
   beyond = List.filled(each(0, 40), u16(200))
   expect read(beyond + clean(carton, margin: 3) + beyond).digits == carton
   expect read(beyond + clean(carton, margin: 2) + beyond) fails _
-}
-
-test "a worn label makes a sweep ambiguous, however many good ones it crosses" {
-  worn = blended(other_carton, digits_of("9780306708137"))
-  expect read(swept(worn)) fails :ambiguous
-  row = List.filled(each(1, 10), label(carton)).flat_map(ink => ink)
-  expect read(swept(row)).digits == carton
-  expect read(swept(each(worn + row, row + worn, row + worn + row))) fails :ambiguous
 }
 
 test "a UPC-A label reads as 13 digits that start with 0" {
@@ -298,48 +243,9 @@ test "light bars don't pass for another label by taking their dark ground for a 
   expect read(before + clean([0; 13], 172, 1000, margin: 4, pace: 1) + after) fails _
 }
 
-test "a label that's refused for a slow guard still counts as a second label" {
-  // The hand speeds up from 9 samples per module to 4, just after the first guard.
-  slow = clean(other_carton, pace: 9)
-  lurching = with_jump(other_carton, 9, 3, 4)
-  expect read(lurching) fails :unreadable
-
-  plain = clean(carton)
-  expect read(each(lurching + plain, plain + lurching)) fails :ambiguous
-  expect read(lurching + slow).digits == other_carton
-}
-
 test "light bars with no ground at one end can give exactly the samples of another label" {
   inverted = [u16(200)] + clean([0; 13], 200, 1000, margin: 0, pace: 1)
   expect inverted == clean(digits_of("0555555555555"), margin: 0, pace: 1).reversed() + [u16(1000)]
-}
-
-test "a worn label makes a sweep ambiguous, though it's only the next number in a series" {
-  // Its last two digits are sharp, and aren't the carton's. Only its eighth is in doubt.
-  worn = blended(next_carton, digits_of("4006381733948"))
-  expect read(swept(worn)) fails :ambiguous
-  expect read(swept(each(worn + label(carton), label(carton) + worn))) fails :ambiguous
-}
-
-type Position = Int where 0 <= it < 12
-
-// One digit of a number, changed to any other.
-data Change { at: Position, step: u8 } where 1 <= step <= 9
-
-fn changed(digits: Digits, at: Int, step: u8) -> Digits {
-  var other = digits
-  other[at] = (other[at] + step) % 10
-  other
-}
-
-test "a label with a doubtful symbol is still a second label, however close its number" (
-  digits: Digits,
-  difference: Change,
-  doubt: Change,
-) {
-  neighbor = with_check_digit(changed(digits, difference.at, difference.step))
-  worn = blended(neighbor, changed(neighbor, 1 + doubt.at, doubt.step))
-  expect read(swept(worn + label(with_check_digit(digits)))) fails :ambiguous
 }
 
 test "a label reads if the stroke starts from rest in its margin" {
@@ -351,7 +257,6 @@ test "a label reads if the stroke starts from rest in its margin" {
   expect read(samples).digits == number
 }
 
-type Module = Int where 0 <= it < 95
 type Percent = Int where 0 <= it <= 100
 
 // A patch of glare that peaks over one module, at up to the paper's own brightness.
@@ -458,57 +363,6 @@ test "one pen line or tear doesn't give a number that isn't in the bars" {
   var marked = label(digits_of(text))
   marked[usual_margin + first - 1..usual_margin + last].fill(shade)
   expect is_never_misread(sharp(marked, pace: each(3, 4, 10)), digits_of(text))
-}
-
-test "a flawless label is a second label, though the speed changes sharply over it" {
-  number = digits_of("9016160261923")
-  second = with_jump(number, 3, 51, 9)
-  expect read(second).digits == number
-
-  different = clean(carton, pace: 3) + second
-  samples = each(different, different.reversed())
-  expect read(samples) fails :ambiguous
-
-  var attempt = Attempt.ordinary_expecting(bytes_of(each(carton, number)))
-  expect attempt.read(samples) fails :ambiguous
-
-  same = clean(number, pace: 3) + second
-  expect read(each(same, same.reversed())).digits == number
-}
-
-test "a label is a second label, though a look at it takes in the other's first bar" {
-  first = with_jump(digits_of("7902484215679"), 5, 85, 2, margin: 5)
-  second = with_jump(digits_of("7902484213675"), 8, 77, 9, margin: 3)
-  expect read(first).digits == digits_of("7902484215679")
-  expect read(first + second) fails :ambiguous
-}
-
-// A flawless label, crossed at one pace and then suddenly at another.
-data Crossing { digits: Digits, first_pace: Pace, modules: Module, last_pace: Pace, margin: Margin }
-
-fn Crossing.samples(self) -> List<u16> {
-  with_jump(with_check_digit(@digits), 2 * @first_pace, @modules, 2 * @last_pace, @margin)
-}
-
-fn number_in(samples: [u16]) -> Digits? {
-  read(samples).digits catch _ { none }
-}
-
-test "two different labels that each read alone are ambiguous together, at any speeds" (
-  first: Crossing,
-  second: Crossing,
-) {
-  set_time_limit(120s)
-  one = number_in(first.samples()) else return
-  other = number_in(second.samples()) else return
-  if one == other { return }
-
-  // Either label may be upside down.
-  for before in [first.samples(), first.samples().reversed()] {
-    for after in [second.samples(), second.samples().reversed()] {
-      expect read(before + after) fails :ambiguous
-    }
-  }
 }
 
 test "a label reads with the least contrast at either end of the scale, and when it's very slow" {

@@ -2,7 +2,10 @@
 // is 0 for paper and 1 for solid ink. A pace is in samples per module.
 
 import ./ean13 { Digits }
+import ./helpers { with_check_digit }
 import ./matching { Strip }
+
+// ---- Drawings ----
 
 // In modules, at each end.
 pub const usual_margin = 11
@@ -31,6 +34,8 @@ pub fn blended(digits: Digits, other: Digits, share: F64 = 0.5) -> List<F64> {
 
 // Where a digit's symbol starts in a label, counting the 13 digits from 1.
 pub fn start_of(digit: Int) -> Int { usual_margin + ean13.first_module(digit - 2) }
+
+// ---- Sweeps ----
 
 // Sweeps steadily, with no blur or noise.
 pub fn sharp(shades: [F64], paper: u16 = 1000, ink: u16 = 200, pace: Size = 4) -> List<u16> {
@@ -115,4 +120,28 @@ pub fn strip_of(shades: [F64], blur: F64 = 0.0) -> Strip {
   }
 
   strip
+}
+
+// ---- Inputs for generated tests ----
+
+// Any light at all in which the ink is darker than the paper.
+pub data Light { paper: u16, ink: u16 } where ink < paper
+
+pub type Margin = Int where 3 <= it <= 12
+pub type Pace = Int where 1 <= it <= 6
+pub type Module = Int where 0 <= it < 95
+
+// Each stretch is a brightness, and the number of samples that it lasts.
+pub type Surroundings = List<(u16, u8)> where it.size <= 6
+
+pub fn samples_of(surroundings: Surroundings) -> List<u16> {
+  surroundings.flat_map(((level, size)) => List.filled(size, level))
+}
+
+pub data Printing { digits: Digits, light: Light, margin: Margin, pace: Pace }
+
+pub fn Printing.number(self) -> Digits { with_check_digit(@digits) }
+
+pub fn Printing.samples(self) -> List<u16> {
+  clean(@number(), @light.paper, @light.ink, @margin, @pace)
 }
