@@ -8,6 +8,17 @@ pub const a: Digits = carton
 pub const b: Digits = next_carton
 pub const misprint: Digits = digits_of("4006381333932")
 
+// One of those three, for generated tests.
+pub type Carton = first | second | misprinted
+
+pub fn Carton.digits(self) -> Digits {
+  match self {
+    :first => a
+    :second => b
+    :misprinted => misprint
+  }
+}
+
 pub fn name_of(digits: Digits) -> Text {
   if digits == a { "A" } else if digits == b { "B" } else { "{digits.map(digit => Int(digit))}" }
 }

@@ -1,5 +1,7 @@
+// Tests attempts. model.tests also compares them with a plain model.
+
 import ./answers {
-  a, answer_to, answers_to, b, confirmed, confirmed_expecting, expecting, misprint, name_of,
+  Carton, a, answer_to, answers_to, b, confirmed, confirmed_expecting, expecting, misprint, name_of,
   ordinary,
 }
 import ./reader/drawing { blended, blotted, blurred, clean, drawn, label, sharp, start_of }
@@ -7,10 +9,53 @@ import ./reader/helpers { bytes_of, digits_of, third_carton }
 
 fn turned(sweeps: [List<u16>]) -> List<List<u16>> { sweeps.map(samples => samples.reversed()) }
 
+// A run of up to four modules that's all one brightness, as under a pen line, a tear or a smudge.
+data Stain { first: u8, width: u8, level: u16 }
+
+type Stains = List<Stain> where it.size <= 3
+
+fn stained(digits: Digits, stains: Stains) -> List<u16> {
+  var shades = label(digits)
+  for stain in stains {
+    first = Int(stain.first) % (shades.size - 4)
+    shades[first..=first + stain.width % 4].fill(1.0 - F64(stain.level % 801) / 800.0)
+  }
+
+  sharp(shades, pace: 3)
+}
+
+data Retry { stains: Stains, is_turned: Bool }
+type Retries = List<Retry> where it.size <= 5
+
+// ---- Piecing sweeps together ----
+
 test "two sweeps with blots in different places are put together, and then forgotten" {
   brighter = blotted(a, [10], pace: 9).map(level => 3 * level).reversed()
   second = each(blotted(a, [10]), brighter)
   expect ordinary([blotted(a, [5]), second, blotted(a, [5])]) == "ambiguous A ambiguous"
+}
+
+test "up to three blots are made up for by a sweep with one elsewhere" {
+  set_time_limit(120s)
+  first = each(2..14)
+  second = each(first..14)
+  blots = [first, second, each(second..14)]
+  elsewhere = [2, 5, 9, 13].first_where(digit => not blots.has(digit)) else panic("there are four")
+  given =
+    answers_to(Attempt.ordinary(), [blotted(a, blots, pace: 2), blotted(a, [elsewhere], pace: 2)])
+
+  // These also upset the levels of ink and paper around the sixth digit, which leaves eight clear.
+  is_spoiled = blots == [5, 7, 8] or blots == [5, 7, 13]
+  expect given[1] == if is_spoiled { "ambiguous" } else { "A" }
+}
+
+test "an attempt remembers four sweeps" {
+  first = blotted(a, [10, 12])
+  again = blotted(a, [5, 10])
+  last = blotted(a, [5])
+  expect ordinary([first, again, again, last]) == "ambiguous ambiguous ambiguous A"
+  expect answers_to(Attempt.ordinary(), [first, again, again, again, last])
+    == List.filled(5, "ambiguous")
 }
 
 test "doubts never add up, even if they all lean one way" {
@@ -21,20 +66,66 @@ test "doubts never add up, even if they all lean one way" {
   expect answers_to(Attempt.ordinary(), List.filled(10, samples)) == List.filled(10, "ambiguous")
 }
 
+test "clear symbols spell no number if their sets fit no first digit" {
+  sweeps = [blotted(a, [4]), blotted(digits_of("5006381333930"), [6, 13])]
+  expect ordinary(each(copy sweeps[..], turned(sweeps))) == "ambiguous ambiguous"
+}
+
+test "a sweep that reads alone gives its number, whatever came before" {
+  expect ordinary([blotted(a, [5]), clean(b), blotted(a, [10])]) == "ambiguous B ambiguous"
+}
+
+test "one sweep, however often and whichever way round, gets the answer that it does alone" (
+  box: Carton,
+  stains: Stains,
+) {
+  samples = stained(box.digits(), stains)
+  alone = name_of(read(samples).digits) catch refusal { refusal.name }
+  expect answers_to(Attempt.ordinary(), [samples, samples.reversed(), samples])
+    == List.filled(3, alone)
+}
+
+test "turning sweeps round changes no answer" (is_confirmed: Bool, retries: Retries) {
+  set_time_limit(120s)
+  forward = retries.map(retry => stained(a, retry.stains))
+  mixed = List.filled_by(retries.size, at => {
+    if retries[at].is_turned { forward[at].reversed() } else { forward[at] }
+  })
+
+  attempt = if is_confirmed { Attempt.confirmed() } else { Attempt.ordinary() }
+  expect answers_to(attempt, mixed) == answers_to(attempt, forward)
+}
+
+// ---- Which sweeps count ----
+
+test "a whole label with three blots is unreadable, and half of one is incomplete" {
+  damaged = blotted(third_carton, [3, 6, 10])
+  samples = each(damaged, damaged.reversed())
+  expect read(samples) fails :unreadable
+  expect ordinary([samples, blotted(third_carton, [5])]) == "unreadable {name_of(third_carton)}"
+
+  half = copy clean(a)[..234]
+  expect read(each(half, half.reversed())) fails :incomplete_sweep
+}
+
 test "a sweep that doesn't count changes nothing" {
   useless = [copy clean(a)[..234], List.filled(468, u16(1000)), [], blotted(b, [3, 6, 9, 11])]
   expect ordinary([blotted(a, [5])] + useless[..] + [blotted(a, [10])])
     == "ambiguous incomplete_sweep weak_contrast incomplete_sweep incomplete_sweep A"
 }
 
+test "an EAN-8 label is incomplete, and doesn't make an attempt forget" {
+  ean8 = drawn("1010001011010111101111010110111010101001110111001010001001011100101")
+  sweeps = [blotted(a, [5]), sharp(ean8), blotted(a, [10])]
+  expect ordinary(each(copy sweeps[..], turned(sweeps))) == "ambiguous incomplete_sweep A"
+}
+
+// ---- Sweeps that disagree, and misprints ----
+
 test "a sweep that disagrees with an earlier one replaces it" {
   expect ordinary([blotted(a, [5]), blotted(b, [10]), blotted(b, [5])]) == "ambiguous ambiguous B"
   expect ordinary([blotted(a, [5]), blotted(b, [10]), blotted(a, [10])])
     == "ambiguous ambiguous ambiguous"
-}
-
-test "a sweep that reads alone gives its number, whatever came before" {
-  expect ordinary([blotted(a, [5]), clean(b), blotted(a, [10])]) == "ambiguous B ambiguous"
 }
 
 test "a disagreement forgets the sweeps before that one, and keeps those after it" {
@@ -58,28 +149,13 @@ test "a pieced misprint has a bad check digit, and the check digit settles no di
   expect ordinary([blotted(a, [5]), blotted(misprint, [10])]) == "ambiguous ambiguous"
 }
 
-test "an attempt remembers four sweeps" {
-  first = blotted(a, [10, 12])
-  again = blotted(a, [5, 10])
-  last = blotted(a, [5])
-  expect ordinary([first, again, again, last]) == "ambiguous ambiguous ambiguous A"
-  expect answers_to(Attempt.ordinary(), [first, again, again, again, last])
-    == List.filled(5, "ambiguous")
+test "a misprint's sweeps are remembered until one disagrees with them" {
+  sweeps = [clean(misprint), blotted(misprint, [5]), blotted(a, [5]), blotted(a, [10])]
+  expect ordinary(each(copy sweeps[..], turned(sweeps)))
+    == "bad_check_digit bad_check_digit ambiguous A"
 }
 
-test "up to three blots are made up for by a sweep with one elsewhere" {
-  set_time_limit(120s)
-  first = each(2..14)
-  second = each(first..14)
-  blots = [first, second, each(second..14)]
-  elsewhere = [2, 5, 9, 13].first_where(digit => not blots.has(digit)) else panic("there are four")
-  given =
-    answers_to(Attempt.ordinary(), [blotted(a, blots, pace: 2), blotted(a, [elsewhere], pace: 2)])
-
-  // These also upset the levels of ink and paper around the sixth digit, which leaves eight clear.
-  is_spoiled = blots == [5, 7, 8] or blots == [5, 7, 13]
-  expect given[1] == if is_spoiled { "ambiguous" } else { "A" }
-}
+// ---- Confirming ----
 
 test "a confirmed attempt gives a number the second time running, and then starts afresh" {
   expect confirmed([clean(a), clean(a), clean(a)]) == "needs_confirming A needs_confirming"
@@ -103,6 +179,17 @@ test "a held number outlasts any refusal but a sweep across two labels" {
   expect confirmed([clean(a), clean(a) + clean(b), clean(a)])
     == "needs_confirming ambiguous needs_confirming"
 }
+
+test "blur doesn't confirm another number, or make the right carton the wrong one" {
+  number = digits_of("4006381098878")
+  samples = blurred(number, 0.7)
+  sweeps = [each(samples, samples.reversed()), each(samples, samples.reversed())]
+  expect confirmed(sweeps) == "ambiguous ambiguous"
+  expect expecting(number, sweeps) == "ambiguous ambiguous"
+  expect confirmed_expecting(number, sweeps) == "ambiguous ambiguous"
+}
+
+// ---- Expecting a number ----
 
 test "any number but the expected one is the wrong carton, and the attempt goes on" {
   sweeps = [clean(b), clean(a), clean(b), clean(a)]
@@ -170,181 +257,7 @@ test "a UPC-A label is expected by its 13 digits" {
   expect attempt.read(clean(a)) fails :wrong_carton
 }
 
-test "blur doesn't confirm another number, or make the right carton the wrong one" {
-  number = digits_of("4006381098878")
-  samples = blurred(number, 0.7)
-  sweeps = [each(samples, samples.reversed()), each(samples, samples.reversed())]
-  expect confirmed(sweeps) == "ambiguous ambiguous"
-  expect expecting(number, sweeps) == "ambiguous ambiguous"
-  expect confirmed_expecting(number, sweeps) == "ambiguous ambiguous"
-}
-
-test "a whole label with three blots is unreadable, and half of one is incomplete" {
-  damaged = blotted(third_carton, [3, 6, 10])
-  samples = each(damaged, damaged.reversed())
-  expect read(samples) fails :unreadable
-  expect ordinary([samples, blotted(third_carton, [5])]) == "unreadable {name_of(third_carton)}"
-
-  half = copy clean(a)[..234]
-  expect read(each(half, half.reversed())) fails :incomplete_sweep
-}
-
-// The model's labels are A, B and the misprint, and they have no damage but blots.
-type Carton = first | second | misprinted
-
-type Spot = early | middle | twelfth | last
-type Blots = List<Spot> where it.size <= 2
-type Swipe = over(Carton, Blots) | part_way | across_both
-
-fn Carton.digits(self) -> Digits {
-  match self {
-    :first => a
-    :second => b
-    :misprinted => misprint
-  }
-}
-
-fn Spot.digit(self) -> Int { [3, 9, 12, 13][Int(self)] }
-
-fn Swipe.samples(self) -> List<u16> {
-  match self {
-    :over(box, blots) => blotted(box.digits(), blots.map(spot => spot.digit()), pace: 2)
-    :part_way => copy clean(a)[..234]
-    :across_both => clean(a) + clean(b)
-  }
-}
-
-// An attempt's rules, on the digits that can be seen. Its sweeps are in the order they were made.
-data Model {
-  is_confirmed: Bool,
-  wanted: Carton?,
-  sweeps: List<List<u8?>> = [],
-  held: Digits? = none,
-}
-
-fn Model.answer(edit self, swipe: Swipe) -> Text {
-  :over(box, blots) = swipe else {
-    if swipe is :part_way { return "incomplete_sweep" }
-    self = Model { is_confirmed: @is_confirmed, wanted: @wanted }
-    return "ambiguous"
-  }
-
-  var number = box.digits(), seen: List<u8?> = List.filled_by(13, at => number[at])
-  for spot in blots { seen[spot.digit() - 1] = none }
-  if not blots.is_empty() or box is :misprinted {
-    if @sweeps.find_last_where(earlier => differ(earlier, seen)) is some(at) {
-      @sweeps.remove_range(0, at + 1)
-    }
-
-    @sweeps.push(seen)
-    if @sweeps.size > 4 { @sweeps.remove_range(0, 1) }
-    for at in 0..13 {
-      number[at] = @sweeps.filter_map(sweep => sweep[at]).first() else return "ambiguous"
-    }
-
-    if not ean13.passes_check_digit(number) { return "bad_check_digit" }
-  }
-
-  @sweeps.clear()
-  earlier = @held.take()
-  if @wanted is some(wanted) and wanted.digits() != number { return "wrong_carton" }
-  if not @is_confirmed { return name_of(number) }
-  if earlier == number { return name_of(number) }
-  @held = number
-  if earlier is none { "needs_confirming" } else { "ambiguous" }
-}
-
-fn differ(earlier: [u8?], later: [u8?]) -> Bool {
-  for at, digit in later {
-    if digit is not none and earlier[at] is not none and earlier[at] != digit { return true }
-  }
-
-  false
-}
-
-fn begun(is_confirmed: Bool, wanted: Carton? = none) -> Attempt {
-  box = wanted else return if is_confirmed { Attempt.confirmed() } else { Attempt.ordinary() }
-  bytes = bytes_of(box.digits())
-  if is_confirmed { Attempt.confirmed_expecting(bytes) } else { Attempt.ordinary_expecting(bytes) }
-}
-
-type Swipes = List<Swipe> where it.size <= 16
-
-fn compare_with_model(is_confirmed: Bool, wanted: Carton?, swipes: Swipes) {
-  var model = Model { is_confirmed, wanted }
-  for at, given in answers_to(begun(is_confirmed, wanted), swipes.map(swipe => swipe.samples())) {
-    expect given == model.answer(swipes[at])
-  }
-}
-
-test "an attempt agrees with a plain model" (is_confirmed: Bool, swipes: Swipes) {
-  set_time_limit(120s)
-  compare_with_model(is_confirmed, none, swipes)
-}
-
-test "an attempt that expects a number agrees with the model" (
-  is_confirmed: Bool,
-  wanted: Carton,
-  swipes: Swipes,
-) {
-  set_time_limit(120s)
-  compare_with_model(is_confirmed, wanted, swipes)
-}
-
-// A run of up to four modules that's all one brightness, as under a pen line, a tear or a smudge.
-data Stain { first: u8, width: u8, level: u16 }
-
-type Stains = List<Stain> where it.size <= 3
-
-fn stained(digits: Digits, stains: Stains) -> List<u16> {
-  var shades = label(digits)
-  for stain in stains {
-    first = Int(stain.first) % (shades.size - 4)
-    shades[first..=first + stain.width % 4].fill(1.0 - F64(stain.level % 801) / 800.0)
-  }
-
-  sharp(shades, pace: 3)
-}
-
-test "one sweep, however often and whichever way round, gets the answer that it does alone" (
-  box: Carton,
-  stains: Stains,
-) {
-  samples = stained(box.digits(), stains)
-  alone = name_of(read(samples).digits) catch refusal { refusal.name }
-  expect answers_to(Attempt.ordinary(), [samples, samples.reversed(), samples])
-    == List.filled(3, alone)
-}
-
-data Retry { stains: Stains, is_turned: Bool }
-type Retries = List<Retry> where it.size <= 5
-
-test "turning sweeps round changes no answer" (is_confirmed: Bool, retries: Retries) {
-  set_time_limit(120s)
-  forward = retries.map(retry => stained(a, retry.stains))
-  mixed = List.filled_by(retries.size, at => {
-    if retries[at].is_turned { forward[at].reversed() } else { forward[at] }
-  })
-
-  expect answers_to(begun(is_confirmed), mixed) == answers_to(begun(is_confirmed), forward)
-}
-
-test "clear symbols spell no number if their sets fit no first digit" {
-  sweeps = [blotted(a, [4]), blotted(digits_of("5006381333930"), [6, 13])]
-  expect ordinary(each(copy sweeps[..], turned(sweeps))) == "ambiguous ambiguous"
-}
-
-test "a misprint's sweeps are remembered until one disagrees with them" {
-  sweeps = [clean(misprint), blotted(misprint, [5]), blotted(a, [5]), blotted(a, [10])]
-  expect ordinary(each(copy sweeps[..], turned(sweeps)))
-    == "bad_check_digit bad_check_digit ambiguous A"
-}
-
-test "an EAN-8 label is incomplete, and doesn't make an attempt forget" {
-  ean8 = drawn("1010001011010111101111010110111010101001110111001010001001011100101")
-  sweeps = [blotted(a, [5]), sharp(ean8), blotted(a, [10])]
-  expect ordinary(each(copy sweeps[..], turned(sweeps))) == "ambiguous incomplete_sweep A"
-}
+// ---- Several attempts ----
 
 test "two attempts that take turns share nothing" {
   sweeps = [blotted(a, [5]), blotted(a, [10]), blotted(a, [10]), blotted(a, [5]), clean(a)]
