@@ -92,32 +92,41 @@ Sweeps go to `sweepcode_Attempt_read`, as above. Any other number is refused as 
 A misprint is still `bad_check_digit`. Any 13 bytes are safe to pass, but if they fail the check digit or one is over 9, every number is the wrong carton. Expecting a number doesn't help to read it, so a misread of the right carton is called the wrong carton too.
 
 ## Limits
-These are accepted. A remedy for any of the first four would refuse more good sweeps, or double the time.
+The owner accepts these limits. All the rates come from simulated sweeps. For faltering strokes, covered ends, poor second labels and strokes from rest, a remedy would refuse more good sweeps, or double the time.
+
+### A wrong number from one sweep
 - **A stroke that falters or skips can misread.** About 1 in 5,000 that nearly stop or turn back give a wrong number, and about 1 in 2,000 that turn back abruptly. So does about 1 in 2,500 that skips a few modules, as over a crease. A confirmed attempt guards against those, unless the same thing happens on each sweep.
-- **A stroke from rest is refused more often.** That's about 2 in 100 decent sweeps, if the hand starts and stops 4 to 12 modules from the bars.
-- **A poor label can go unnoticed beside a good one,** whose number is then given. In simulated pairs, that happened for 6 to 9 in 100 of the blurred, noisy, glaring or gouged labels. Of those that read alone, it was under 1 in 100 of the blurred or noisy ones, 6 in 100 of the gouged ones, and under 1 in 1,000 of the glaring or scuffed ones. A label with three blots is missed about 1 time in 2,000, when they leave too little clear for it to count in an attempt. It didn't happen with two decent labels.
-- **A label whose end is covered by other print can misread,** about 1 time in 3,000.
-- **An attempt can't see a change of carton if damage hides every digit that differs.** Cartons in a series differ in just their last two digits, and one pen line on the last guard can put both in doubt.
-- **Piecing adds a few misreads of its own.** In 10,000 attempts of three strokes that all turned back, 2 wrong numbers were pieced, beside 4 that a sweep gave alone.
-- **A refused sweep doesn't count if its stroke jerks,** since that would nearly double those misreads. So attempts leave a very jerky hand about a quarter fewer pen-lined labels unread, where others have two thirds fewer.
-- **Sweeps across two damaged labels can give the number of one of them.** When three sweeps each cross two pen-lined labels, about 4 attempts in 1,000 piece it together.
 - **Two marks on a label, or one on a misprint, can leave exactly another label's bars.** That number may be given. With two pen lines or two tears of 1 to 3 modules, about 1 sweep in 2,000 misreads, which is 1 in 230 of the numbers given. A misprint with one such mark gets a number in about 8 sweeps in 1,000.
-- **Confirming doesn't guard against a crease that stays in one place.** Of 40,000 labels with a crease that hid 0.5 to 4 modules, 6 misread, and 5 of those gave the same number again within three sweeps.
+- **One pen line or tear can misread if the hand also changes speed,** since the mark can then pass for a lurch. That's about 1 such sweep in 100,000. It didn't happen on a steady stroke, in the long run's 149,600 marked sweeps.
+- **A label whose end is covered by other print can misread,** about 1 time in 3,000.
+- **A few labels with light bars can misread,** if their dark ground doesn't show at both ends. They're refused if it does. The library isn't meant for such labels.
+
+### A wrong number from an attempt
+- **An attempt can't see a change of carton if damage hides every digit that differs.** It may then give the earlier carton's number. Cartons in a series differ in just their last two digits, and one pen line on the last guard can put both in doubt.
 - **An unseen change of carton can give a number that's on neither.** It takes two cartons whose differing digits are each hidden in one of the sweeps. When their last four differ, and blots hide two on each, that's about 1 attempt in 8. Piecing never did it in the long run's 10,000 changes to a random carton with a pen line.
+- **Piecing adds a few misreads of its own.** In 10,000 attempts of three strokes that all turned back, 2 wrong numbers were pieced, beside 4 that a sweep gave alone.
+- **Confirming doesn't guard against a crease that stays in one place.** Of 40,000 labels with a crease that hid 0.5 to 4 modules, 6 misread, and 5 of those gave the same number again within three sweeps.
+
+### A number from a sweep across two labels
+Such a sweep should be refused, since the number may not be the one that the picker meant.
+- **A poor label can go unnoticed beside a good one,** whose number is then given. That happened for 6 to 9 in 100 of the blurred, noisy, glaring or gouged labels. Of those that read alone, it was under 1 in 100 of the blurred or noisy ones, 6 in 100 of the gouged ones, and under 1 in 1,000 of the glaring or scuffed ones. A label with three blots is missed about 1 time in 2,000, when they leave too little clear for it to count in an attempt. It didn't happen with two decent labels.
 - **A pen line or a tear can hide a second label, and so can a stroke that wouldn't read it alone.** The other label's number is then given. That's about 7 in 100 second labels with a pen line or a tear, and 6 in 1,000 of those that read alone. It's about 2 in 3 if the stroke nearly stops in the second label, and 1 in 2 if it turns back there. It's about 1 in 100 if the speed jumps by two to four times and the margins may be narrow, but none of those read alone.
+- **Sweeps across two damaged labels can give the number of one of them.** When three sweeps each cross two pen-lined labels, about 4 attempts in 1,000 piece it together.
+
+### A needless refusal
+These only cost the picker another sweep.
+- **A stroke from rest may be refused.** That's about 2 in 100 decent sweeps, if the hand starts and stops 4 to 12 modules from the bars.
+- **A false start may be refused,** though it goes back to its margin and then crosses the whole label. That's about 13 times in 100, for flawless labels and a turn that's 4 to 94 modules into the bars.
 - **A sudden jump in speed of double or more may be refused.** That's about 1 decent label in 100 at double, 12 at 2.5 times and 32 at triple.
-- **So may a quick tremor,** which comes every 4 to 20 modules. That's about 4 decent labels in 100 if the speed varies by a tenth, 82 by a fifth and 97 by three tenths.
-- **So may edges that are rounded to a coarse printer's dots.** At 203 dots an inch, that's about 8 full-size labels in 100, and 69 at 80% size. At 300 dots an inch, it's under 1 full-size label in 100.
-- **So may a shadow's edge on the bars.** If it's sharp, and the shadow leaves 30 to 90% of the light, that's about 37 sweeps in 100.
+- **A quick tremor may be refused,** if it comes every 4 to 20 modules. That's about 4 decent labels in 100 if the speed varies by a tenth, 82 by a fifth and 97 by three tenths.
+- **A coarse printer's label may be refused,** since its edges are rounded to whole dots. At 203 dots an inch, that's about 8 full-size labels in 100, and 69 at 80% size. At 300 dots an inch, it's under 1 full-size label in 100.
+- **A label with a shadow's edge on its bars may be refused.** If the edge is sharp, and the shadow leaves 30 to 90% of the light, that's about 37 sweeps in 100.
+- **A label with glare on its bars may be refused,** and so may one with a bright spot within the three blank modules.
+- **Something brighter beyond the margins can tip a sweep that only just reads.** That refuses about 1 in 20 of the blurred or noisy sweeps that read alone, 1 or 2 in 100 of the glaring ones, and hardly any decent one.
+- **A refused sweep doesn't count in an attempt if its stroke jerks,** since that would nearly double the misreads from strokes that turn back. So attempts leave a very jerky hand about a quarter fewer pen-lined labels unread, where others have two thirds fewer.
 
-One pen line or tear can still give a wrong number if the hand changes speed, since the mark can then pass for a lurch. That's about 1 such sweep in 100,000. It didn't happen on a steady stroke, in the long run's 149,600 marked sweeps.
-
-It isn't meant for labels with light bars. They're refused if their dark ground shows at both ends, and a few can misread if it doesn't.
-
-### In uneven light
-- Glare on the bars themselves may be refused, and so may a bright spot within the three blank modules.
-- Something brighter beyond the margins can tip a sweep that only just reads. That refuses about 1 in 20 of the blurred or noisy sweeps that read alone, 1 or 2 in 100 of the glaring ones, and hardly any decent one.
-- Part of a label that runs straight into something noisy is often called unreadable, and not incomplete.
+### The wrong reason for a refusal
+Part of a label that runs straight into something noisy is often called unreadable, and not incomplete.
 
 ## How it works
 | In reader/ | Its job |
