@@ -1,8 +1,10 @@
 # sweepcode
-A library for a barcode wand's C firmware. It turns one sweep of brightness samples into the 13 digits of an EAN-13 barcode, or says why it needs another sweep. It can also put a picker's retries together, and say when it's the wrong carton. It keeps no state of its own, and needs no heap.
+Warehouse pickers read a carton's barcode by dragging a wand across it. This library is for the wand's C firmware. It turns the brightness samples of one such *sweep* into the 13 digits of an EAN-13 barcode, or says why it needs another sweep. A wrong number sends out the wrong carton, so it would rather refuse than guess.
+
+It can also put a picker's retries together, and say when it's the wrong carton. It's written in Stet, keeps no state of its own, and needs no heap.
 
 ## Try it
-Build the library, and a demo that makes an attempt at a simulated label with a pen line:
+You need `stet` and a C compiler. Run these commands in the project's top folder. They build the library, and a demo that sweeps a simulated label with a pen line until it's read.
 
     stet release --lib c --freestanding sweepcode.stet -o dist/c
     cc -O2 -iquote dist/c hosts/c/demo.c hosts/c/wand.c dist/c/sweepcode_rt.c dist/c/libsweepcode.a -lm -o dist/demo
@@ -33,12 +35,16 @@ void on_trigger_released(const uint16_t *samples, size_t count) {
   }
 }
 ```
-The samples are evenly spaced in time, and higher is brighter, on any scale. Include the blank margins, and aim for at least 3 samples per module at the fastest hand speed. A module is the width of the thinnest bar. Beyond three blank modules at each end, the sweep may see anything, such as a lamp, shiny wrap or a shadow.
+Compile it as the demo is, with the header, sweepcode_rt.c and libsweepcode.a from dist/c.
+
+A *module* is the width of the thinnest bar. A label has 95 of them, which make twelve *symbols* of one digit each, and a *guard* of thin bars at each end and in the middle. The first of the 13 digits has no symbol, and is given by which *sets* the next six come from. A UPC-A label reads as 13 digits that start with 0.
+
+The samples are evenly spaced in time, and higher is brighter, on any scale. Aim for at least 3 samples per module at the fastest hand speed. Include a *margin* of three blank modules at each end. Beyond those, the sweep may see anything, such as a lamp, shiny wrap or a shadow.
 
 | `sweepcode_Refusal_…` | What it means |
 |-|-|
 | `weak_contrast` | The bars are too faint to read, or there aren't any |
-| `incomplete_sweep` | The sweep covers only part of a label, or damage looks like the label's end. A sweep that would count in an attempt never gets this |
+| `incomplete_sweep` | The sweep has fewer than 95 samples or covers only part of a label, or damage looks like the label's end. A sweep that would count in an attempt is `unreadable` instead |
 | `unreadable` | The bars are too damaged, blurred or fast to read, or aren't EAN-13 |
 | `ambiguous` | Two readings are about equally believable, or the sweep crossed two different labels. In a confirmed attempt, it may also be that the number isn't the one that was held |
 | `bad_check_digit` | One reading is clearly the best, but its check digit is wrong |
@@ -47,7 +53,7 @@ The samples are evenly spaced in time, and higher is brighter, on any scale. Inc
 
 `sweepcode_Refusal_advice` gives a sentence for the picker. The first three reasons are a best guess.
 
-It needs a 64-bit processor with floating point, and about 195 KB of code on x86-64. Its own frames take about 23 KB of stack, and the header's `sweepcode_stet_stack` asks for 92 KB to be safe. On a desktop processor, a typical sweep takes about 4 ms, and one with a long stretch of something else about 20 ms. The slowest garbage that was tried takes about 80 ms for each 1,000 samples, and a noisy rest can take nearly as long, so the size of your buffer bounds the wait.
+It needs a 64-bit processor with floating point, and about 190 KB of code on x86-64. Its own frames take about 23 KB of stack, and the header's `sweepcode_stet_stack` asks for 92 KB to be safe. On a desktop processor, a typical sweep takes about 4 ms, and one with a long stretch of something else about 20 ms. The slowest garbage that was tried takes about 80 ms for each 1,000 samples, and a noisy rest can take nearly as long, so the size of your buffer bounds the wait.
 
 ## Put retries together
 A pen line or a tear falls on another digit when the picker retries along another line. An *attempt* remembers what was clear in each refused sweep, and gives the number once every symbol has been clear.
@@ -70,9 +76,15 @@ void on_trigger_released(const uint16_t *samples, size_t count) {
 ```
 **Begin a new attempt for each carton.** An attempt forgets its sweeps when a new one plainly disagrees with them. But the samples can't reveal a change of carton if damage hides every digit in which the two differ, and then the earlier carton's number may be given, or rarely a mix of the two. Begin an attempt before its first sweep, and use it on one thread at a time.
 
-A sweep that reads alone yields its number at once. A refused one counts if it shows one whole label with at least nine of its twelve symbols clear, and the latest four that count are remembered. A sweep takes about as long as it does alone.
+An attempt *yields* a number when it reaches a whole one. It then forgets its sweeps, and an ordinary attempt gives the number at once.
+- A sweep that reads alone yields its number, whatever came before.
+- A refused sweep *counts* if it shows one whole label with at least nine of its twelve symbols clear. The latest four that count are remembered, including the new one. If it disagrees with a remembered sweep, that one and all before it are forgotten.
+- Once every symbol is clear in some remembered sweep, they yield the number that they spell, or are refused for a bad check digit. Until then, each sweep gets the reason that it would alone.
+- A refused sweep that doesn't count gets that reason too, and changes nothing. But one across two different labels makes the attempt forget its sweeps and any held number.
 
-A *confirmed* attempt holds back the first number that it reaches, as `needs_confirming`, and gives it only if the next is the same. A different one is `ambiguous`, and is held instead. NOTES.md has the exact rules.
+A *confirmed* attempt holds back the first number that it yields, as `needs_confirming`, and gives it only if the next is the same. A different one is `ambiguous`, and is held instead.
+
+A sweep takes about as long in an attempt as it does alone. NOTES.md has the finer rules.
 
 ## Expect a number
 If the firmware knows which number the picker was sent for, it can begin either kind of attempt with that.
@@ -87,7 +99,7 @@ void on_new_pick(const sweepcode_U8Array13 *digits, bool is_costly) {
   }
 }
 ```
-Sweeps go to `sweepcode_Attempt_read`, as above. Any other number is refused as `wrong_carton`, at once even in a confirmed attempt. That forgets the sweeps and any held number, so the picker can turn to the right carton and sweep, with no new attempt. The expected number is given as usual, and is still expected afterwards. If the picker changes cartons between refused sweeps, damage can still hide the change, as above.
+Sweeps go to `sweepcode_Attempt_read`, as above. Any other number is refused as `wrong_carton`, at once even in a confirmed attempt. That forgets the sweeps and any held number, so the picker can turn to the right carton and sweep, with no new attempt. The expected number is given as usual, so a confirmed attempt still has to reach it twice running. It's expected until a new attempt is begun. If the picker changes cartons between refused sweeps, damage can still hide the change, as above.
 
 A misprint is still `bad_check_digit`. Any 13 bytes are safe to pass, but if they fail the check digit or one is over 9, every number is the wrong carton. Expecting a number doesn't help to read it, so a misread of the right carton is called the wrong carton too.
 
@@ -129,6 +141,8 @@ These only cost the picker another sweep.
 Part of a label that runs straight into something noisy is often called unreadable, and not incomplete.
 
 ## How it works
+The hand's speed and the noise aren't known, so a read takes many *looks*, each with its own guess at where a label's modules lie. A look scores how badly every number fits there, and lower is better. sweepcode.stet runs these stages on one sweep, and attempt.stet has the attempts.
+
 | In reader/ | Its job |
 |-|-|
 | sweep.stet | Puts the samples in one order, whichever way the wand went |
@@ -148,49 +162,45 @@ Part of a label that runs straight into something noisy is often called unreadab
 | diagnosis.stet | Guesses what went wrong, if no reading is believable |
 | direction/ | Has the proof that the direction makes no difference |
 
-sweepcode.stet runs those stages on one sweep, and attempt.stet has the attempts.
-
 ## What's proved
-These hold of `read`, whatever the samples. A read takes many *looks*, and each scores how badly every number fits one place in the sweep. Lower is better, and a score of up to 900 is *believable*.
+Stet's prover checks these for every possible sweep, and for any attempt that's been begun. For a picker, they mean this:
+- **No sweep can hang or crash the library.** A read always ends, never panics and never allocates, alone or in an attempt.
+- **The direction makes no difference.** The same samples backward get the same number or the same reason, and leave an attempt the same.
+- **Every number that's given passes its check digit,** so it's never just one digit away from the number on a correctly printed label.
+- **A close call is refused.** A sweep only reads alone if the library scored its number well ahead of every other, even those that fail the check digit, and saw no second label.
+- **A clear winner isn't refused,** and one sweep is only called ambiguous if the scores show a rival or a sign of a second label.
+- **Retries never fill in a digit by guessing.** A pieced number has every symbol clear in one of the remembered sweeps, and plainly contradicted in none.
+- **A confirmed number was reached twice running,** from separate sweeps.
+- **An attempt that expects a number never gives another.** It says "wrong carton" exactly when it yields a different one, which is whole and passes its check digit.
 
-- A read always ends, never panics and never allocates.
-- A sweep and its mirror image give the same number, or the same reason.
-- A number that's returned has the check digit that the standard asks for, and no number that differs from it in just one digit does.
-- A number is given only if its best score is believable, and is at least 100 better than any other 13-digit number's in any look. That includes numbers that fail the check digit.
-- A number is given only if it's believable in a look that *can give a number*. One can't if it has a dark margin, a stretched guard, a second-choice stroke, or a jerk with a spoiled guard. It still counts against other numbers.
-- No number is given if a second label was seen, however many labels the sweep crosses. One is *seen* if the best look at some place scores up to 1,000 and is clearly another number. It's also seen if that look fits another number well, and this one differs in five digits or scores at least 100 worse. And it's seen if that look scores up to 1,700 and has eight clear symbols, one of which isn't this number's. A symbol is *clear* in a look if every other in its place scores at least 120 worse there, or more as the guards fit worse.
-- A bad check digit is reported only if a number with a wrong one was at least 100 ahead, and no second label was seen.
-- A sweep is called ambiguous only if a second number really was within about 240 of the best, or was itself the best in some look that scored up to 1,000 or had eight clear symbols.
-- A clear winner isn't refused. That's a number that's believable, far enough ahead and has the right check digit, both overall and in the best look that can give a number, when no look that scores up to 1,000 or has eight clear symbols fits another number best.
-- A sweep of fewer than 95 samples is incomplete, and one that would count in an attempt never is.
+It isn't proved that the number is the one on the label, even if it was confirmed or expected. The proofs about numbers start from the scores, so taking the right looks and scoring them fairly are only tested.
 
-These hold of an attempt that's been begun, whatever sweeps it's given. It *yields* a number when it reaches a whole one, which it may then give, hold back or call the wrong carton. A sweep *plainly contradicts* a symbol if every reading in every look, with that symbol put in, scores at least 120 worse than the best look that can give a number. That gap grows as the guards fit worse. A symbol is *clear* if all the others in its place are contradicted.
-
-- Its calls always end, never panic and never allocate.
-- A sweep that reads alone yields that number, whatever came before. Any number that's given has the right check digit.
-- Any other number has every symbol clear in one of the remembered sweeps, and plainly contradicted in none. If a sweep that counts leaves such a number, it's yielded or called a bad check digit. Otherwise the sweep gets the reason that it does alone.
-- A refused sweep counts only if it has at least nine clear symbols, and its best look that can give a number was judged a steady stroke. What's then remembered is that sweep and up to three before it, but none that disagrees with it or came before one that does.
-- A refused sweep that doesn't count changes nothing, unless it's taken for two labels. Then the sweeps and any held number are forgotten. It's taken for two if its best number is far enough ahead, and a second label was seen.
-- A sweep that counts is never called incomplete.
-- Once a number is yielded, the sweeps are forgotten. An ordinary attempt gives it at once, unless it expects another.
-- A confirmed attempt gives a number only if it's the one that was last yielded and held. So it has been reached twice running, from separate sweeps.
-- An attempt that expects a number never gives a different one, and no sweep changes what it expects. That holds for any 13 bytes.
-- "Wrong carton" is the answer exactly when the attempt expects a number and yields a different one, which is whole and has the right check digit. Any held number is then forgotten.
-- A sweep and its mirror image get the same answer, and leave the attempt the same.
-
-The proofs about numbers start from the scores. Taking the right looks, scoring them fairly, and judging their places, margins and steadiness are only tested. So are the symbols' bar patterns. It isn't proved that a number is the one on the label, even if it was confirmed or expected, or that a second label is always seen.
+### The same in terms of scores
+These are the exact terms, for anyone who changes the library.
+- A score of up to 900 is *believable*. A sweep gives a number or a bad check digit only if that number's best score is believable, and is at least 100 better than any other's in any look. It also has to be believable in a look that *can give a number*. reader/looks.stet denies that to one with a dark margin, a stretched guard, a second-choice stroke, or a jerk with a spoiled guard, and that judgment is only tested.
+- It gives neither if a second label was *seen*, however many labels it crosses. That's when the best look at some place is one of these three kinds:
+  1. It scores up to 1,000, and another number leads there by at least 50.
+  2. It scores up to 600 for another number, and this one differs in five digits or scores at least 100 worse.
+  3. It scores up to 1,700 and has eight clear symbols, one of which isn't this number's. A symbol is *clear* in a look if every other in its place scores at least 120 worse there, or more as the guards fit worse.
+- A sweep is called ambiguous only if a second number was within about 240 of the best, or was itself the best in some look that scored up to 1,000 or had eight clear symbols.
+- A *clear winner* is believable, far enough ahead and has the right check digit, both overall and in the best look that can give a number. Also, no look that scores up to 1,000 or has eight clear symbols fits another number best.
+- A sweep *plainly contradicts* a symbol if every reading in every look, with that symbol put in, scores at least 120 worse than the best look that can give a number. That gap also grows as the guards fit worse. A symbol is clear in a sweep if all the others in its place are contradicted.
+- A refused sweep counts only if it has at least nine clear symbols, and that best look's stroke was judged steady. It's taken for two labels if its best number is far enough ahead, and a second label was seen. Given those judgments, an attempt is proved to remember, forget, yield and hold as "Put retries together" and "Expect a number" say, for any 13 expected bytes.
+- A sweep of fewer than 95 samples is incomplete, and one that counts never is.
 
 ## What's only tested
-- That the number is the one on the label, and that a decent label reads at all, at any ordinary speed and whatever is beyond its margins.
-- That blur never makes a flawless label another number, and that one pen line or tear doesn't on a steady stroke.
-- That a second label is seen, at any speed or with three blots. A poor one can be missed.
-- That a damaged sweep counts at all, that two damaged labels are told apart, and that one label isn't taken for two.
-- That one sweep, even repeated, yields nothing that it wouldn't alone.
-- Which of the first three reasons is given, apart from the rules above, and the seven sentences of advice.
-- That UPC-A reads, that light bars on a dark ground don't, and that a stroke which falters is nearly always refused.
-- How long a read takes, and how much stack it needs.
+These are tested on simulated sweeps, and the limits above list the exceptions.
+- The number that's given is the one on the label. That rests on the symbols' bar patterns, and on judging each look's scores, place, margins and steadiness.
+- A decent label reads, at any ordinary speed and whatever is beyond its margins.
+- Blur never makes a flawless label another number, and nor does one pen line or tear on a steady stroke.
+- A second label is seen, at any speed or with three blots.
+- A damaged sweep counts, two damaged labels are told apart, and one label isn't taken for two.
+- One sweep, even repeated, yields nothing that it wouldn't alone.
+- The right one of the first three reasons is given, and each of the seven has its sentence of advice.
+- A UPC-A label reads, light bars on a dark ground don't, and a stroke that nearly stops or turns back in the bars is nearly always refused.
+- A read is quick, and fits in the stack that the header asks for.
 
-No real wand's sweeps have been tried. `stet test --scripts` runs the C callers on simulated ones:
+No real wand's sweeps have been tried. `stet prove` checks the proofs, and `stet test` runs the tests that are written in Stet. `stet test --scripts` also runs these C callers:
 
 | In test/ | What it checks |
 |-|-|
