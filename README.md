@@ -168,7 +168,7 @@ Stet's prover checks these for every possible sweep, and for any attempt that's 
 - **The direction makes no difference.** The same samples backward get the same number or the same reason, and leave an attempt the same.
 - **Every number that's given passes its check digit,** so it's never just one digit away from the number on a correctly printed label.
 - **A close call is refused.** A sweep only reads alone if the library scored its number well ahead of every other, even those that fail the check digit, and saw no second label.
-- **A clear winner isn't refused,** and one sweep is only called ambiguous if the scores show a rival or a sign of a second label.
+- **A clear winner isn't refused,** and a sweep that's read alone is only called ambiguous if the scores show a rival or a sign of a second label.
 - **Retries never fill in a digit by guessing.** A pieced number has every symbol clear in one of the remembered sweeps, and plainly contradicted in none.
 - **A confirmed number was reached twice running,** from separate sweeps.
 - **An attempt that expects a number never gives another.** It says "wrong carton" exactly when it yields a different one, which is whole and passes its check digit.
@@ -177,12 +177,12 @@ It isn't proved that the number is the one on the label, even if it was confirme
 
 ### The same in terms of scores
 These are the exact terms, for anyone who changes the library.
-- A score of up to 900 is *believable*. A sweep gives a number or a bad check digit only if that number's best score is believable, and is at least 100 better than any other's in any look. It also has to be believable in a look that *can give a number*. reader/looks.stet denies that to one with a dark margin, a stretched guard, a second-choice stroke, or a jerk with a spoiled guard, and that judgment is only tested.
+- A score of up to 900 is *believable*. Alone, a sweep gives a number or a bad check digit only if that number's best score is believable, and is at least 100 better than any other's in any look. It also has to be believable in a look that *can give a number*. reader/looks.stet denies that to one with a dark margin, a stretched guard, a second-choice stroke, or a jerk with a spoiled guard, and that judgment is only tested.
 - It gives neither if a second label was *seen*, however many labels it crosses. That's when the best look at some place is one of these three kinds:
   1. It scores up to 1,000, and another number leads there by at least 50.
   2. It scores up to 600 for another number, and this one differs in five digits or scores at least 100 worse.
   3. It scores up to 1,700 and has eight clear symbols, one of which isn't this number's. A symbol is *clear* in a look if every other in its place scores at least 120 worse there, or more as the guards fit worse.
-- A sweep is called ambiguous only if a second number was within about 240 of the best, or was itself the best in some look that scored up to 1,000 or had eight clear symbols.
+- Alone, a sweep is called ambiguous only if a second number was within about 240 of the best, or was itself the best in some look that scored up to 1,000 or had eight clear symbols.
 - A *clear winner* is believable, far enough ahead and has the right check digit, both overall and in the best look that can give a number. Also, no look that scores up to 1,000 or has eight clear symbols fits another number best.
 - A sweep *plainly contradicts* a symbol if every reading in every look, with that symbol put in, scores at least 120 worse than the best look that can give a number. That gap also grows as the guards fit worse. A symbol is clear in a sweep if all the others in its place are contradicted.
 - A refused sweep counts only if it has at least nine clear symbols, and that best look's stroke was judged steady. It's taken for two labels if its best number is far enough ahead, and a second label was seen. Given those judgments, an attempt is proved to remember, forget, yield and hold as "Put retries together" and "Expect a number" say, for any 13 expected bytes.
