@@ -29,6 +29,7 @@ pub proof fn either_direction_finds_the_same(forward: [u16], backward: [u16]) {
   claim identical(examine(forward), examine(backward))
 
   if forward.size > 0 {
+    // As above, the two give the same view of the samples.
     mirror_is_alike(forward, backward)
     tallies_agree(Sweep(forward), Sweep(backward))
     diagnoses_agree(Sweep(forward), Sweep(backward))
